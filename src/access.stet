@@ -61,3 +61,13 @@ Regions is tables.Shared { name = "region" }
 
 pub fn regions() -> sql.Rows<Regions> { Regions.rows().read_only() }
 pub fn regions_to_write(_: Taxonomist) -> sql.Writable<Regions, sql.Everyone> { Regions.rows() }
+
+pub type Sites {}
+
+Sites is tables.Shared {
+  name = "site"
+  fixed = ["region_id"]
+}
+
+pub fn sites() -> sql.Rows<Sites> { Sites.rows().read_only() }
+pub fn sites_to_write(_: Taxonomist) -> sql.Writable<Sites, sql.Everyone> { Sites.rows() }

@@ -33,5 +33,16 @@ pub Migrations is db.Schema {
           name_key text not null unique)
         """,
     ),
+    db.step(
+      "create_site",
+      """
+        create table site (
+          id bigserial primary key,
+          region_id bigint not null references region,
+          name text not null,
+          name_key text not null,
+          unique (region_id, name_key))
+        """,
+    ),
   ]
 }

@@ -1,31 +1,8 @@
-// These tests run the real server beside an empty database, on a simulated network and clock.
-import json
-import keys { FakeKeys }
-import server/db { Schema }
-import server/scenarios { Reply, TestClient, anonymous, as_user }
-import server/test_db
+import server/scenarios { anonymous }
+import ./scenes { admin, hire, with_server }
 
 with scenarios
-
-const admin_token: Str = "the admin's token for tests"
-
-// The test database accepts any client, so its password is empty.
-with Keys, KeyChecks =
-  FakeKeys.with_keys([("DATABASE_URL", "".bytes), ("ADMIN_TOKEN", admin_token.bytes)])
-
-fn with_server(scene: fn()) { test_db.run(main, database.Migrations.steps, scene) }
-
-fn with_token(name: Str, token: Str) -> TestClient {
-  as_user(name).with_header("authorization", "Bearer {token}")
-}
-
-fn admin() -> TestClient { with_token("admin", admin_token) }
-
-fn hire(name: Str, role: Str) -> TestClient {
-  body = json.object().text("name", name).text("role", role).finish()
-  id = admin().post("/accounts", body).int_at("id")
-  with_token(name, admin().post("/accounts/{id}/token", "").text_at("token"))
-}
+with Keys, KeyChecks = scenes.test_keys()
 
 test "only an admin hands out tokens, and a new token ends the last one" {
   with_server(() => {
@@ -34,15 +11,5 @@ test "only an admin hands out tokens, and a new token ends the last one" {
     expect tam.post("/accounts/2/token", "").status() == 403
     expect admin().post("/accounts/2/token", "").status() == 201
     expect tam.post("/regions", `{"name":"North"}`).status() == 401
-  })
-}
-
-test "a taxonomist adds a region once" {
-  with_server(() => {
-    (tam, rae) = (hire("tam", "taxonomist"), hire("rae", "reviewer"))
-    expect rae.post("/regions", `{"name":"North"}`).status() == 403
-    expect tam.post("/regions", `{"name":"North"}`).status() == 201
-    expect tam.post("/regions", `{"name":" NORTH"}`).text_at("code") == "name_taken"
-    expect tam.post("/regions", `{"name":" "}`).status() == 400
   })
 }

@@ -18,7 +18,8 @@ pub Range is Row
 // A species may have several ranges in one region, and the depths between them don't count.
 pub fn fits(ranges: [Range], place: Place) -> Bool {
   claim result == any range in ranges {
-    range.region_id == place.region_id and range.min_depth_m <= place.depth_m
+    range.region_id == place.region_id
+      and range.min_depth_m <= place.depth_m
       and place.depth_m <= range.max_depth_m
   }
 
