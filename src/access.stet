@@ -71,3 +71,22 @@ Sites is tables.Shared {
 
 pub fn sites() -> sql.Rows<Sites> { Sites.rows().read_only() }
 pub fn sites_to_write(_: Taxonomist) -> sql.Writable<Sites, sql.Everyone> { Sites.rows() }
+
+pub type AllSpecies {}
+
+AllSpecies is tables.Shared {
+  name = "species"
+  fixed = ["name", "name_key"]
+}
+
+pub fn species() -> sql.Rows<AllSpecies> { AllSpecies.rows().read_only() }
+
+pub fn species_to_write(_: Taxonomist) -> sql.Writable<AllSpecies, sql.Everyone> {
+  AllSpecies.rows()
+}
+
+pub type Ranges {}
+Ranges is tables.Shared { name = "species_range" }
+
+pub fn ranges() -> sql.Rows<Ranges> { Ranges.rows().read_only() }
+pub fn ranges_to_write(_: Taxonomist) -> sql.Writable<Ranges, sql.Everyone> { Ranges.rows() }

@@ -44,5 +44,23 @@ pub Migrations is db.Schema {
           unique (region_id, name_key))
         """,
     ),
+    db.step(
+      "create_species",
+      """
+        create table species (
+          id bigserial primary key,
+          name text not null,
+          name_key text not null,
+          constraint species_name_is_unique unique (name_key));
+        create table species_range (
+          species_id bigint not null references species,
+          region_id bigint not null references region,
+          min_depth_m numeric(6, 1) not null,
+          max_depth_m numeric(6, 1) not null,
+          check (0 <= min_depth_m and min_depth_m <= max_depth_m));
+        create index range_by_species on species_range (species_id);
+        create index range_by_region on species_range (region_id)
+        """,
+    ),
   ]
 }

@@ -7,6 +7,7 @@ import server/scenarios { TestClient, as_user }
 import server/test_db
 import ./database
 import ./main
+import ./ranges { Depth, Range }
 
 const admin_token: Str = "the admin's token for tests"
 
@@ -35,4 +36,16 @@ pub fn add_region(name: Str) -> Int {
 
 pub fn site_body(name: Str, region_id: Int) -> Text {
   json.object().put("name", name).put("region_id", region_id).finish()
+}
+
+pub fn range(region_id: Int, min_depth_m: Depth, max_depth_m: Depth) -> Range {
+  Range { region_id, min_depth_m, max_depth_m }
+}
+
+pub fn species_body(name: Str, lives_in: [Range]) -> Text {
+  json.object().put("name", name).put("ranges", lives_in).finish()
+}
+
+pub fn add_species(name: Str, lives_in: [Range]) -> Int {
+  admin().post("/species", species_body(name, lives_in)).int_at("id")
 }

@@ -1,0 +1,85 @@
+// The species list.
+import error
+import json { Json }
+import sql { Row }
+import server/db { Page, Tx }
+import server/http { Created, SignedIn }
+import server/row
+import server/verbs { Verbs }
+import ./access { Taxonomist }
+import ./api { Added, Paging }
+import ./names { Name }
+import ./ranges { Range }
+
+pub fn add_routes(edit router: http.Router<Text>) {
+  router.query("GET /species", list_species)
+  router.query("GET /species/:id", show_species)
+  router.change("POST /species", add_species)
+}
+
+pub data Species { id: Int, name: Text, ranges: List<Range> }
+pub Species is Json { writes_null = true }
+
+data SpeciesRow is Row { id: Int, name: Text }
+data RangeRow is Row { species_id: Int, range: Range }
+
+fn with_ranges(edit tx: Tx, rows: [SpeciesRow]) -> List<Species> {
+  var ranges_by_species = Map<Int, List<Range>>()
+  found = tx.all<RangeRow>("""
+    select * from {access.ranges()} where species_id = any({rows.map(each_row => each_row.id)})
+    order by region_id, min_depth_m, max_depth_m
+    """)
+  for each_row in found {
+    ranges_by_species.get_or_insert(each_row.species_id, []).push(each_row.range)
+  }
+
+  rows.map(species => Species {
+    id: species.id,
+    name: species.name,
+    ranges: ranges_by_species.get(species.id) else panic("every species has a range"),
+  })
+}
+
+// Returns the species that have these ids, by id.
+pub fn find_all(edit tx: Tx, ids: [Int]) -> Map<Int, Species> {
+  rows = tx.all<SpeciesRow>("select * from {access.species()} where id = any({ids}) order by id")
+  Map.of(with_ranges(edit tx, rows), species => (species.id, species))
+}
+
+fn show_species(_: SignedIn<Text>, edit tx: Tx, id: Int) -> Species {
+  error.found(find_all(edit tx, [id]).swap_remove(id))
+}
+
+data Filter is http.Query { name: Name? = none }
+
+fn list_species(_: SignedIn<Text>, edit tx: Tx, filter: Filter, paging: Paging) -> Page<Species> {
+  var rows = access.species()
+  if filter.name is some(name) { rows = rows.where("name_key = {names.key(name)}") }
+  page = tx.page<SpeciesRow>(rows, "id", paging.page())
+  Page { items: with_ranges(edit tx, page.items), next: page.next }
+}
+
+pub type Ranges = List<Range> where 1 <= it.size <= 1000
+pub data NewSpecies is Json { name: Name, ranges: Ranges }
+
+fn add_species(taxonomist: Taxonomist, edit tx: Tx, new: NewSpecies) -> Created<Added> {
+  Created(Added { id: insert(edit tx, taxonomist, new) })
+}
+
+fn insert(edit tx: Tx, taxonomist: Taxonomist, new: NewSpecies) -> Int {
+  wanted = Set.of(new.ranges.map(range => range.region_id)).keys()
+  known = tx.one<Int>("select count(*) from {access.regions()} where id = any({wanted})")
+  if row.required(known) != wanted.size {
+    fail api.refused("ranges", "a range names no known region", code: "unknown_region")
+  }
+
+  id = tx.execute_one<Int>("""
+    insert into {access.species_to_write(taxonomist)} (name, name_key)
+    values ({new.name}, {names.key(new.name)})
+    on conflict do nothing returning id
+    """)
+    else fail error.conflict("a species already has that name", code: "name_taken")
+  rows = new.ranges.map(range => RangeRow { species_id: id, range })
+  _ = tx.insert_all(access.ranges_to_write(taxonomist), rows)
+  id
+}

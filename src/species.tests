@@ -1,0 +1,40 @@
+import keys
+import server/scenarios
+import ./scenes { admin, hire, range, species_body, with_server }
+
+with scenarios
+with Keys, keys.KeyChecks = scenes.test_keys()
+
+test "a taxonomist adds a species, and anyone signed in reads it" {
+  with_server(() => {
+    (north, dee) = (scenes.add_region("North"), hire("dee", "diver"))
+    body = species_body("Acropora ficta", [range(north, 20, 30.5), range(north, 0, 5)])
+    expect dee.post("/species", body).status() == 403
+    expect admin().post("/species", body).int_at("id") == 1
+    _ = scenes.add_species("Porites falsa", [range(north, 0, 5)])
+
+    expect dee.get("/species/1").json_at("ranges.1")
+      == `{"region_id":1,"min_depth_m":20.0,"max_depth_m":30.5}`
+    expect dee.get("/species/3").status() == 404
+    expect dee.get("/species").int_at("items.size") == 2
+    expect dee.get("/species?name=porites%20FALSA").int_at("items.0.id") == 2
+    expect admin().post("/species", body).text_at("code") == "name_taken"
+  })
+}
+
+test "a species needs ranges that make sense" {
+  with_server(() => {
+    _ = scenes.add_region("North")
+    for (listed, status) in [
+      ("", 400),
+      (`{"region_id":1,"min_depth_m":9,"max_depth_m":8}`, 400),
+      (`{"region_id":1,"min_depth_m":-1,"max_depth_m":8}`, 400),
+      (`{"region_id":1,"min_depth_m":1,"max_depth_m":8.25}`, 400),
+      (`{"region_id":2,"min_depth_m":1,"max_depth_m":8}`, 422),
+    ] {
+      expect admin().post("/species", `{"name":"A","ranges":[` + listed + "]}").status() == status
+    }
+
+    expect admin().get("/species").int_at("items.size") == 0
+  })
+}
