@@ -43,6 +43,10 @@ pub fn sign_in(request: http.SignInRequest, admin_token: keys.Key) -> auth.SignI
   })
 }
 
+pub fn account_id(caller: SignedIn<Text>) -> Int {
+  caller.id.to_int() else panic("sign_in gives only the ids of accounts")
+}
+
 // ## Tables
 
 pub type Accounts {}
@@ -90,3 +94,22 @@ Ranges is tables.Shared { name = "species_range" }
 
 pub fn ranges() -> sql.Rows<Ranges> { Ranges.rows().read_only() }
 pub fn ranges_to_write(_: Taxonomist) -> sql.Writable<Ranges, sql.Everyone> { Ranges.rows() }
+
+pub type Surveys {}
+Surveys is tables.Shared { name = "survey" }
+
+pub fn surveys() -> sql.Rows<Surveys> { Surveys.rows().read_only() }
+
+pub fn own_surveys(diver: SignedIn<Text>) -> sql.Writable<Surveys, sql.Everyone> {
+  Surveys.rows().restrict_to("diver_id = {account_id(diver)}")
+}
+
+pub type Sightings {}
+
+Sightings is tables.Shared {
+  name = "sighting"
+  fixed = ["survey_id", "written_name", "depth_m", "colonies"]
+}
+
+pub fn sightings() -> sql.Rows<Sightings> { Sightings.rows().read_only() }
+pub fn sightings_to_write() -> sql.Writable<Sightings, sql.Everyone> { Sightings.rows() }

@@ -1,5 +1,6 @@
 // The tables. `stet test` checks every statement in the program against them.
 import server/db
+import server/db_rules
 import server/idempotency_sql
 
 pub type Migrations {}
@@ -60,6 +61,47 @@ pub Migrations is db.Schema {
           check (0 <= min_depth_m and min_depth_m <= max_depth_m));
         create index range_by_species on species_range (species_id);
         create index range_by_region on species_range (region_id)
+        """,
+    ),
+    db.step(
+      "create_survey",
+      """
+        create table survey (
+          id bigserial primary key,
+          site_id bigint not null references site,
+          diver_id bigint not null references account,
+          surveyed_on date not null,
+          colonies bigint not null);
+        create index survey_by_site on survey (site_id, id);
+        create table sighting (
+          id bigserial primary key,
+          survey_id bigint not null references survey,
+          written_name text not null,
+          depth_m numeric(6, 1) not null check (depth_m >= 0),
+          colonies bigint not null check (colonies > 0),
+          version bigint not null default 1,
+          is_firm boolean not null,
+          species_ids bigint[] not null check (cardinality(species_ids) > 0),
+          constraint firm_has_one_species check (not is_firm or cardinality(species_ids) = 1));
+        create index sighting_by_survey on sighting (survey_id, id)
+        """,
+    ),
+    db_rules.on_update("survey_is_final", "survey", "false"),
+    db_rules.on_delete("survey_is_kept", "survey", "false"),
+    db_rules.on_delete("sighting_is_kept", "sighting", "false"),
+    db_rules.on_update(
+      "divers_record_is_final",
+      "sighting",
+      """
+        new.survey_id = old.survey_id and new.written_name = old.written_name
+          and new.depth_m = old.depth_m and new.colonies = old.colonies
+        """,
+    ),
+    db_rules.always(
+      "colonies_add_up",
+      "survey",
+      """
+        colonies = (select coalesce(sum(colonies), 0) from sighting where survey_id = survey.id)
         """,
     ),
   ]

@@ -14,11 +14,13 @@ import ./accounts
 import ./database
 import ./places
 import ./species
+import ./surveys
 
 fn add_routes(edit router: http.Router<Text>) {
   accounts.add_routes(edit router)
   places.add_routes(edit router)
   species.add_routes(edit router)
+  surveys.add_routes(edit router)
   router.health("/healthz", () => true)
 }
 

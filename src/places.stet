@@ -20,6 +20,7 @@ pub data Region is Json, Row { id: Int, name: Text }
 pub data Site is Json, Row { id: Int, name: Text, region_id: Int }
 
 pub fn find_region(edit tx: Tx, id: Int) -> Region? { tx.find<Region>(access.regions(), id) }
+pub fn find_site(edit tx: Tx, id: Int) -> Site? { tx.find<Site>(access.sites(), id) }
 
 fn list_regions(_: SignedIn<Text>, paging: Paging) -> Page<Region> {
   db.page<Region>(access.regions(), "id", paging.page())

@@ -1,6 +1,6 @@
 // Helpers for the tests that run the real server beside an empty database, on a simulated network
 // and clock. The clock starts on 2027-03-01.
-import json
+import json { Json }
 import keys { FakeKeys }
 import server/db { Schema }
 import server/scenarios { TestClient, as_user }
@@ -48,4 +48,21 @@ pub fn species_body(name: Str, lives_in: [Range]) -> Text {
 
 pub fn add_species(name: Str, lives_in: [Range]) -> Int {
   admin().post("/species", species_body(name, lives_in)).int_at("id")
+}
+
+pub fn add_site(name: Str, region_id: Int) -> Int {
+  admin().post("/sites", site_body(name, region_id)).int_at("id")
+}
+
+pub data Seen is Json { name: Text, depth_m: Depth, colonies: Int }
+
+pub fn seen(name: Str, depth_m: Depth, colonies: Int) -> Seen { Seen { name, depth_m, colonies } }
+
+pub fn survey_body(site_id: Int, sightings: [Seen], day: Str = "2027-02-01") -> Text {
+  json.object().put("site_id", site_id).put("surveyed_on", day).put("sightings", sightings).finish()
+}
+
+// Logs a survey, and returns its id.
+pub fn log(site_id: Int, sightings: [Seen], day: Str = "2027-02-01") -> Int {
+  admin().post("/surveys", survey_body(site_id, sightings, day)).int_at("id")
 }

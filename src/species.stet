@@ -40,14 +40,31 @@ fn with_ranges(edit tx: Tx, rows: [SpeciesRow]) -> List<Species> {
   })
 }
 
-// Returns the species that have these ids, by id.
-pub fn find_all(edit tx: Tx, ids: [Int]) -> Map<Int, Species> {
-  rows = tx.all<SpeciesRow>("select * from {access.species()} where id = any({ids}) order by id")
-  Map.of(with_ranges(edit tx, rows), species => (species.id, species))
+// The species that some stored rows refer to.
+pub type ById { species: Map<Int, Species> }
+
+pub fn ById.at(self, id: Int) -> read Species {
+  @species.get(id) else panic("a species is never deleted")
+}
+
+pub fn find_all(edit tx: Tx, ids: [Int]) -> ById {
+  wanted = Set.of(ids).keys()
+  rows = tx.all<SpeciesRow>("select * from {access.species()} where id = any({wanted})")
+  ById { species: Map.of(with_ranges(edit tx, rows), species => (species.id, species)) }
+}
+
+pub fn find(edit tx: Tx, id: Int) -> Species? { find_all(edit tx, [id]).species.get(id) }
+
+data Keyed is Row { name_key: Text, id: Int }
+
+// Returns the species that each of these names' keys means. Unknown names are left out.
+pub fn ids_by_key(edit tx: Tx, keys: [Text]) -> Map<Text, Int> {
+  rows = tx.all<Keyed>("select * from {access.species()} where name_key = any({keys})")
+  Map.of(rows, keyed => (keyed.name_key, keyed.id))
 }
 
 fn show_species(_: SignedIn<Text>, edit tx: Tx, id: Int) -> Species {
-  error.found(find_all(edit tx, [id]).swap_remove(id))
+  error.found(find(edit tx, id))
 }
 
 data Filter is http.Query { name: Name? = none }

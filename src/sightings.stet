@@ -1,0 +1,99 @@
+// Sightings as they're stored and shown: what the diver wrote, and what it's taken to be now.
+import json { Json }
+import sql { Row }
+import server/db { Tx }
+import ./identify { Identification }
+import ./ranges { Depth, Place }
+import ./species { Species }
+import ./access
+
+pub type Colonies = Int where 1 <= it <= 1_000_000
+
+// An Identification, in the columns that store it.
+pub data Identified is Row { is_firm: Bool, species_ids: List<Int> }
+
+pub fn Identified.of(identification: Identification) -> Identified {
+  claim result.identification() == identification
+
+  Identified { is_firm: identification is :firm(_), species_ids: identification.possible_species() }
+}
+
+pub fn Identified.identification(self) -> Identification {
+  if not @is_firm { return :undecided(@species_ids) }
+  [id] = @species_ids else panic("a check constraint gives a firm sighting one species")
+  :firm(id)
+}
+
+pub data Sighting is Row {
+  id: Int,
+  survey_id: Int,
+  site_id: Int,
+  written_name: Text,
+  colonies: Colonies,
+  place: Place,
+  version: Int,
+  identified: Identified,
+}
+
+pub fn all() -> sql.Rows<Sighting> {
+  """
+    select sighting.*, survey.site_id, site.region_id
+    from {access.sightings()}
+    join {access.surveys()} on survey.id = sighting.survey_id
+    join {access.sites()} on site.id = survey.site_id
+    """
+}
+
+type Status = firm | undecided
+
+data Named { id: Int, name: Text }
+
+// `fits` says whether its ranges cover the sighting's region and depth.
+data Candidate { id: Int, name: Text, fits: Bool }
+
+pub data View {
+  id: Int,
+  survey_id: Int,
+  site_id: Int,
+  written_name: Text,
+  depth_m: Depth,
+  colonies: Colonies,
+  version: Int,
+  status: Status,
+  species: Named?,
+  candidates: List<Candidate>,
+}
+
+pub View is Json { writes_null = true }
+
+pub fn views(edit tx: Tx, sightings: [Sighting]) -> List<View> {
+  ids = sightings.flat_map(sighting => sighting.identified.species_ids)
+  known = species.find_all(edit tx, ids)
+  sightings.map(sighting => sighting.view(known))
+}
+
+fn Sighting.view(self, known: species.ById) -> View {
+  var view = View {
+    id: @id,
+    survey_id: @survey_id,
+    site_id: @site_id,
+    written_name: @written_name,
+    depth_m: @place.depth_m,
+    colonies: @colonies,
+    version: @version,
+    status: if @identified.is_firm { :firm } else { :undecided },
+    species: none,
+    candidates: [],
+  }
+
+  match @identified.identification() {
+    :firm(id) => view.species = Named { id, name: known.at(id).name }
+    :undecided(ids) => for id in ids {
+      candidate = known.at(id)
+      fits = ranges.fits(candidate.ranges, @place)
+      view.candidates.push(Candidate { id, name: candidate.name, fits })
+    }
+  }
+
+  view
+}

@@ -1,0 +1,94 @@
+// Divers log surveys. A survey is one day's sightings at one site, and is never edited.
+import error
+import format
+import json { Json }
+import sql { Row }
+import time { Date }
+import server/db { Page, Tx }
+import server/http { Created, SignedIn }
+import server/row
+import server/verbs { Verbs }
+import ./api { Added, Paging }
+import ./names { Name }
+import ./ranges { Depth }
+import ./sightings { Colonies, Identified, Sighting }
+import ./access
+import ./places
+import ./species
+
+pub fn add_routes(edit router: http.Router<Text>) {
+  router.read("GET /surveys", list_surveys)
+  router.query("GET /surveys/:id", show_survey)
+  router.change("POST /surveys", log_survey)
+}
+
+data Survey is Json, Row { id: Int, site_id: Int, diver_id: Int, surveyed_on: Date, colonies: Int }
+data Filter is http.Query { site_id: Int? = none }
+
+fn list_surveys(_: SignedIn<Text>, filter: Filter, paging: Paging) -> Page<Survey> {
+  var rows = access.surveys()
+  if filter.site_id is some(site_id) { rows = rows.where("site_id = {site_id}") }
+  db.page<Survey>(rows, "id", paging.page())
+}
+
+data FullSurvey is Json { survey: format.Flat<Survey>, sightings: List<sightings.View> }
+
+fn show_survey(_: SignedIn<Text>, edit tx: Tx, id: Int) -> FullSurvey {
+  survey = error.found(tx.find<Survey>(access.surveys(), id))
+  seen = tx.all<Sighting>("select * from {sightings.all()} where survey_id = {id} order by id")
+  FullSurvey { survey: format.Flat(survey), sightings: sightings.views(edit tx, seen) }
+}
+
+data NewSighting is Json { name: Name, depth_m: Depth, colonies: Colonies }
+type NewSightings = List<NewSighting> where it.size <= 1000
+data NewSurvey is Json { site_id: Int, surveyed_on: Date, sightings: NewSightings }
+
+data SightingRow is Row {
+  survey_id: Int,
+  written_name: Text,
+  depth_m: Depth,
+  colonies: Colonies,
+  identified: Identified,
+}
+
+// `today` is in UTC, so it may already be tomorrow on the reef. Postgres has no year 0.
+fn is_possible_day(day: Date, today: Date) -> Bool {
+  day.year >= 1 and time.days_between(today, day) <= 1
+}
+
+fn log_survey(diver: SignedIn<Text>, edit tx: Tx, new: NewSurvey) -> Created<Added> {
+  site = places.find_site(edit tx, new.site_id)
+    else fail api.refused("site_id", "there's no such site", code: "unknown_site")
+
+  today = time.date(row.required(tx.one<Moment>("select now()")))
+  if not is_possible_day(new.surveyed_on, today) {
+    fail api.refused("surveyed_on", "that day is in the future or the year 0", code: "bad_date")
+  }
+
+  survey_id = row.required(tx.execute_one<Int>("""
+    insert into {access.own_surveys(diver)} (site_id, diver_id, surveyed_on, colonies)
+    values ({site.id}, {access.account_id(diver)}, {new.surveyed_on},
+      {new.sightings.sum(seen => Int(seen.colonies))})
+    returning id
+    """))
+
+  meant = species.ids_by_key(edit tx, new.sightings.map(seen => names.key(seen.name)))
+  var rows = List<SightingRow>()
+  for index, seen in new.sightings {
+    species_id = meant.get(names.key(seen.name)) else fail api.refused(
+      "sightings[{index}].name",
+      "that name isn't on the species list",
+      code: "unknown_species",
+    )
+    rows.push(SightingRow {
+      survey_id,
+      written_name: seen.name,
+      depth_m: seen.depth_m,
+      colonies: seen.colonies,
+      identified: Identified.of(:firm(species_id)),
+    })
+  }
+
+  _ = tx.insert_all(access.sightings_to_write(), rows)
+  Created(Added { id: survey_id })
+}

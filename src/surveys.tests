@@ -1,0 +1,88 @@
+import keys
+import server/db
+import server/scenarios
+import server/test_db
+import ./scenes { admin, hire, log, range, seen, survey_body, with_server }
+
+with scenarios
+with Keys, keys.KeyChecks = scenes.test_keys()
+
+// Returns a site in the one region, where Acropora ficta lives down to 30 m.
+fn set_up() -> Int {
+  north = scenes.add_region("North")
+  _ = scenes.add_species("Acropora ficta", [range(north, 0, 30)])
+  scenes.add_site("The Wall", north)
+}
+
+test "a survey keeps each name as it was written, and is firm even outside the known range" {
+  with_server(() => {
+    (site, dee) = (set_up(), hire("dee", "diver"))
+    body = survey_body(site, [seen(" acropora  FICTA", 4.5, 7), seen("Acropora ficta", 45, 2)])
+    survey = dee.get("/surveys/{dee.post("/surveys", body).int_at("id")}")
+    expect survey.int_at("colonies") == 9 and survey.int_at("diver_id") == 2
+    expect survey.text_at("sightings.0.written_name") == " acropora  FICTA"
+    expect survey.json_at("sightings.0.depth_m") == "4.5"
+    expect survey.json_at("sightings.0.species") == `{"id":1,"name":"Acropora ficta"}`
+    expect survey.text_at("sightings.1.status") == "firm"
+  })
+}
+
+test "a survey that found nothing is kept too, and surveys are listed by site" {
+  with_server(() => {
+    (wall, lagoon) = (set_up(), scenes.add_site("Lagoon", 1))
+    _ = log(wall, [seen("Acropora ficta", 3, 1)])
+    expect admin().get("/surveys/{log(lagoon, [])}").int_at("colonies") == 0
+    expect admin().get("/surveys").int_at("items.size") == 2
+    expect admin().get("/surveys?site_id={lagoon}").int_at("items.size") == 1
+    expect admin().get("/surveys/3").status() == 404
+  })
+}
+
+test "a survey with a mistake is refused whole" {
+  with_server(() => {
+    (site, good) = (set_up(), seen("Acropora ficta", 3, 1))
+    for (body, field) in [
+      (survey_body(site, [good, seen("Acropora vera", 3, 1)]), "sightings[1].name"),
+      (survey_body(site, [good, seen("Acropora ficta", 3, 0)]), "sightings[1].colonies"),
+      (survey_body(99, [good]), "site_id"),
+      (survey_body(site, [good], "2027-03-03"), "surveyed_on"),
+      (survey_body(site, [good], "0000-01-01"), "surveyed_on"),
+    ] {
+      expect admin().post("/surveys", body).text_at("field") == field
+    }
+
+    expect admin().get("/surveys").int_at("items.size") == 0
+    expect admin().post("/surveys", survey_body(site, [good], "2027-03-02")).status() == 201
+  })
+}
+
+test "a retry doesn't count the colonies twice, even if a reply is lost" {
+  with_server(() => {
+    body = survey_body(set_up(), [seen("Acropora ficta", 3, 5)])
+    dee = hire("dee", "diver").with_header("idempotency-key", "slate 1")
+    _ = simulate(only: [:lost_reply], () => dee.post("/surveys", body))
+    expect dee.post("/surveys", body).status() == 201
+    expect dee.get("/surveys").int_at("items.size") == 1
+  })
+}
+
+test "the database refuses to change what a diver recorded" {
+  with_server(() => {
+    _ = log(set_up(), [seen("Acropora ficta", 3, 5), seen("Acropora ficta", 4, 2)])
+    before = admin().get("/surveys/1").body
+    with db.Pool = db.new_pool(), db.Db = test_db.of_scene() {
+      expect db.execute("update sighting set written_name = 'Porites falsa'") fails _
+      expect db.execute("update sighting set colonies = 7 - colonies") fails _
+      expect db.execute("update sighting set depth_m = 9") fails _
+      expect db.execute("delete from sighting") fails _
+      expect db.execute("update survey set surveyed_on = '2020-01-01'") fails _
+      expect db.execute("""
+        insert into sighting (survey_id, written_name, depth_m, colonies, is_firm, species_ids)
+        values (1, 'Acropora ficta', 3, 1, true, array[1])
+        """) fails _
+      expect db.execute("update sighting set version = version") == 2
+    }
+
+    expect admin().get("/surveys/1").body == before
+  })
+}
