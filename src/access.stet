@@ -5,7 +5,9 @@ import json { Json }
 import keys
 import sql { Row }
 import server/auth
+import server/db { Tx }
 import server/http { SignedIn, Staff }
+import server/row
 import server/tables
 import server/verbs
 
@@ -47,6 +49,21 @@ pub fn account_id(caller: SignedIn<Text>) -> Int {
   caller.id.to_int() else panic("sign_in gives only the ids of accounts")
 }
 
+// ## Taking turns
+
+type Turns {}
+Turns is tables.Shared { name = "turn" }
+
+// Shows that no other transaction can change a species or a sighting until this one ends. Without
+// that, a survey could be saved under a species that a revision was retiring.
+pub check Turn {}
+
+// Call this before reading what the write depends on.
+pub fn take_turn(edit tx: Tx) -> Turn {
+  _ = row.required(tx.one<Int>("select id from {Turns.rows()} for update"))
+  Turn {}
+}
+
 // ## Tables
 
 pub type Accounts {}
@@ -85,7 +102,7 @@ AllSpecies is tables.Shared {
 
 pub fn species() -> sql.Rows<AllSpecies> { AllSpecies.rows().read_only() }
 
-pub fn species_to_write(_: Taxonomist) -> sql.Writable<AllSpecies, sql.Everyone> {
+pub fn species_to_write(_: Taxonomist, _: Turn) -> sql.Writable<AllSpecies, sql.Everyone> {
   AllSpecies.rows()
 }
 
@@ -112,4 +129,13 @@ Sightings is tables.Shared {
 }
 
 pub fn sightings() -> sql.Rows<Sightings> { Sightings.rows().read_only() }
-pub fn sightings_to_write() -> sql.Writable<Sightings, sql.Everyone> { Sightings.rows() }
+pub fn sightings_to_write(_: Turn) -> sql.Writable<Sightings, sql.Everyone> { Sightings.rows() }
+
+pub type Revisions {}
+Revisions is tables.Shared { name = "revision" }
+
+pub fn revisions() -> sql.Rows<Revisions> { Revisions.rows().read_only() }
+
+pub fn revisions_to_write(_: Taxonomist, _: Turn) -> sql.Writable<Revisions, sql.Everyone> {
+  Revisions.rows()
+}

@@ -104,5 +104,28 @@ pub Migrations is db.Schema {
         colonies = (select coalesce(sum(colonies), 0) from sighting where survey_id = survey.id)
         """,
     ),
+    db.step(
+      "create_revision",
+      """
+        create table turn (id bigint primary key check (id = 1));
+        insert into turn values (1);
+        create table revision (
+          id bigserial primary key,
+          kind text not null,
+          reference text not null,
+          taxonomist_id bigint not null references account,
+          made_at timestamptz not null default now());
+        alter table species
+          add introduced_by bigint references revision,
+          add retired_by bigint references revision,
+          add check (introduced_by < retired_by),
+          drop constraint species_name_is_unique;
+        create unique index species_name_is_unique on species (name_key) where retired_by is null;
+        create index species_by_name on species (name_key);
+        create index species_by_introduction on species (introduced_by);
+        create index species_by_retirement on species (retired_by);
+        create index sighting_by_species on sighting using gin (species_ids)
+        """,
+    ),
   ]
 }

@@ -13,6 +13,7 @@ import ./access { Role }
 import ./accounts
 import ./database
 import ./places
+import ./revisions
 import ./species
 import ./surveys
 
@@ -21,6 +22,7 @@ fn add_routes(edit router: http.Router<Text>) {
   places.add_routes(edit router)
   species.add_routes(edit router)
   surveys.add_routes(edit router)
+  revisions.add_routes(edit router)
   router.health("/healthz", () => true)
 }
 
@@ -39,9 +41,9 @@ pub fn main() {
   // Check the settings first, since a migration can't be undone.
   http_config.validate(host)
 
-  // Transactions behave as if they ran one at a time, across all copies of the server. So what a
-  // handler has checked is still true when it commits.
-  var opened = db.open_from_settings(db.all_serializable())
+  // Writes to species and sightings wait for one lock (access.take_turn). Under serializable, a
+  // long revision would start again whenever a survey came in.
+  var opened = db.open_from_settings(db.all_read_committed())
   opened.migrate<database.Migrations>()
 
   // Up to four cores serve requests. They share what's created above, and the database's

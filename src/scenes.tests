@@ -3,7 +3,7 @@
 import json { Json }
 import keys { FakeKeys }
 import server/db { Schema }
-import server/scenarios { TestClient, as_user }
+import server/scenarios { Reply, TestClient, as_user }
 import server/test_db
 import ./database
 import ./main
@@ -65,4 +65,59 @@ pub fn survey_body(site_id: Int, sightings: [Seen], day: Str = "2027-02-01") -> 
 // Logs a survey, and returns its id.
 pub fn log(site_id: Int, sightings: [Seen], day: Str = "2027-02-01") -> Int {
   admin().post("/surveys", survey_body(site_id, sightings, day)).int_at("id")
+}
+
+pub fn revision_body(kind: Str, retired_ids: [Int], successors: [Text]) -> Text {
+  retired = json.encode(retired_ids)
+  listed = successors.join(",")
+  "\{\"kind\":\"{kind}\",\"reference\":\"A paper\",\"retired_ids\":{retired},\"successors\":[{listed}]}"
+}
+
+// Returns what each of a survey's sightings is now, as "alta" if it's firm or else "alta|ima?".
+pub fn identified(survey_id: Int) -> List<Text> {
+  survey = admin().get("/surveys/{survey_id}")
+  var found = List<Text>()
+  for index in 0..survey.int_at("sightings.size") {
+    at = "sightings.{index}"
+    if survey.text_at("{at}.status") == "firm" {
+      found.push(survey.text_at("{at}.species.name"))
+      continue
+    }
+
+    count = survey.int_at("{at}.candidates.size")
+    found.push(
+      List.filled_by(count, i => survey.text_at("{at}.candidates.{i}.name")).join("|") + "?"
+    )
+  }
+
+  found
+}
+
+// Two regions with a site in each, where ficta (species 1) and falsa (2) live down to 30 m.
+pub data Reef { north: Int, south: Int, north_site: Int, south_site: Int }
+
+pub fn Reef.set_up() -> Reef {
+  (north, south) = (add_region("North"), add_region("South"))
+  for name in ["ficta", "falsa"] {
+    _ = add_species(name, [range(north, 0, 30), range(south, 0, 30)])
+  }
+
+  Reef { north, south, north_site: add_site("Wall", north), south_site: add_site("Lagoon", south) }
+}
+
+// In the north, alta (3) is shallow and ima (4) is deep, and both live at 10 to 15 m. The south has
+// only australis (5).
+pub fn Reef.split_ficta(self) -> Reply {
+  admin().post(
+    "/revisions",
+    revision_body(
+      "split",
+      [1],
+      [
+        species_body("alta", [range(@north, 0, 15)]),
+        species_body("ima", [range(@north, 10, 30)]),
+        species_body("australis", [range(@south, 0, 30)]),
+      ],
+    ),
+  )
 }

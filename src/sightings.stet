@@ -5,7 +5,7 @@ import server/db { Tx }
 import ./identify { Identification }
 import ./ranges { Depth, Place }
 import ./species { Species }
-import ./access
+import ./access { Turn }
 
 pub type Colonies = Int where 1 <= it <= 1_000_000
 
@@ -42,6 +42,15 @@ pub fn all() -> sql.Rows<Sighting> {
     join {access.surveys()} on survey.id = sighting.survey_id
     join {access.sites()} on site.id = survey.site_id
     """
+}
+
+pub fn identify_as(edit tx: Tx, turn: Turn, ids: [Int], identification: Identification) {
+  new = Identified.of(identification)
+  tx.must_change("""
+    update {access.sightings_to_write(turn)}
+    set version = version + 1, is_firm = {new.is_firm}, species_ids = {new.species_ids}::bigint[]
+    where id = any({ids})
+    """)
 }
 
 type Status = firm | undecided

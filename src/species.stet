@@ -1,4 +1,5 @@
-// The species list.
+// The species list. A revision never edits a species: it retires it, and introduces successors. So
+// an id always means the same corals, though a name may pass to a successor.
 import error
 import json { Json }
 import sql { Row }
@@ -6,8 +7,9 @@ import server/db { Page, Tx }
 import server/http { Created, SignedIn }
 import server/row
 import server/verbs { Verbs }
-import ./access { Taxonomist }
+import ./access { Taxonomist, Turn }
 import ./api { Added, Paging }
+import ./identify { Revision, Successor }
 import ./names { Name }
 import ./ranges { Range }
 
@@ -17,10 +19,11 @@ pub fn add_routes(edit router: http.Router<Text>) {
   router.change("POST /species", add_species)
 }
 
-pub data Species { id: Int, name: Text, ranges: List<Range> }
+// `introduced_by` and `retired_by` are revisions. A species is current until it's retired.
+pub data Species { id: Int, name: Text, ranges: List<Range>, introduced_by: Int?, retired_by: Int? }
 pub Species is Json { writes_null = true }
 
-data SpeciesRow is Row { id: Int, name: Text }
+data SpeciesRow is Row { id: Int, name: Text, introduced_by: Int?, retired_by: Int? }
 data RangeRow is Row { species_id: Int, range: Range }
 
 fn with_ranges(edit tx: Tx, rows: [SpeciesRow]) -> List<Species> {
@@ -37,6 +40,8 @@ fn with_ranges(edit tx: Tx, rows: [SpeciesRow]) -> List<Species> {
     id: species.id,
     name: species.name,
     ranges: ranges_by_species.get(species.id) else panic("every species has a range"),
+    introduced_by: species.introduced_by,
+    retired_by: species.retired_by,
   })
 }
 
@@ -59,19 +64,33 @@ data Keyed is Row { name_key: Text, id: Int }
 
 // Returns the species that each of these names' keys means. Unknown names are left out.
 pub fn ids_by_key(edit tx: Tx, keys: [Text]) -> Map<Text, Int> {
-  rows = tx.all<Keyed>("select * from {access.species()} where name_key = any({keys})")
+  rows = tx.all<Keyed>(
+    "select * from {access.species()} where name_key = any({keys}) and retired_by is null"
+  )
   Map.of(rows, keyed => (keyed.name_key, keyed.id))
+}
+
+pub fn revision(edit tx: Tx, id: Int) -> Revision {
+  retired = tx.all<Int>("select id from {access.species()} where retired_by = {id}")
+  rows =
+    tx.all<SpeciesRow>("select * from {access.species()} where introduced_by = {id} order by id")
+  successors = with_ranges(edit tx, rows).map(new => Successor { id: new.id, ranges: new.ranges })
+  Revision { retired, successors }
 }
 
 fn show_species(_: SignedIn<Text>, edit tx: Tx, id: Int) -> Species {
   error.found(find(edit tx, id))
 }
 
-data Filter is http.Query { name: Name? = none }
+data Filter is http.Query { name: Name? = none, is_current: Bool? = none }
 
 fn list_species(_: SignedIn<Text>, edit tx: Tx, filter: Filter, paging: Paging) -> Page<Species> {
   var rows = access.species()
   if filter.name is some(name) { rows = rows.where("name_key = {names.key(name)}") }
+  if filter.is_current is some(is_current) {
+    rows = rows.where("(retired_by is null) = {is_current}")
+  }
+
   page = tx.page<SpeciesRow>(rows, "id", paging.page())
   Page { items: with_ranges(edit tx, page.items), next: page.next }
 }
@@ -80,10 +99,24 @@ pub type Ranges = List<Range> where 1 <= it.size <= 1000
 pub data NewSpecies is Json { name: Name, ranges: Ranges }
 
 fn add_species(taxonomist: Taxonomist, edit tx: Tx, new: NewSpecies) -> Created<Added> {
-  Created(Added { id: insert(edit tx, taxonomist, new) })
+  turn = access.take_turn(edit tx)
+
+  // Old surveys may still use a retired name, so only a revision can bring it back.
+  key = names.key(new.name)
+  if tx.one<Int>("select id from {access.species()} where name_key = {key} limit 1") is not none {
+    fail error.conflict("a species has or had that name", code: "name_taken")
+  }
+
+  Created(Added { id: insert(edit tx, taxonomist, turn, new, introduced_by: none) })
 }
 
-fn insert(edit tx: Tx, taxonomist: Taxonomist, new: NewSpecies) -> Int {
+pub fn insert(
+  edit tx: Tx,
+  taxonomist: Taxonomist,
+  turn: Turn,
+  new: NewSpecies,
+  introduced_by: Int?,
+) -> Int {
   wanted = Set.of(new.ranges.map(range => range.region_id)).keys()
   known = tx.one<Int>("select count(*) from {access.regions()} where id = any({wanted})")
   if row.required(known) != wanted.size {
@@ -91,12 +124,34 @@ fn insert(edit tx: Tx, taxonomist: Taxonomist, new: NewSpecies) -> Int {
   }
 
   id = tx.execute_one<Int>("""
-    insert into {access.species_to_write(taxonomist)} (name, name_key)
-    values ({new.name}, {names.key(new.name)})
+    insert into {access.species_to_write(taxonomist, turn)} (name, name_key, introduced_by)
+    values ({new.name}, {names.key(new.name)}, {introduced_by})
     on conflict do nothing returning id
     """)
     else fail error.conflict("a species already has that name", code: "name_taken")
   rows = new.ranges.map(range => RangeRow { species_id: id, range })
   _ = tx.insert_all(access.ranges_to_write(taxonomist), rows)
   id
+}
+
+// Fails unless the id that the request's `field` gave is a current species.
+pub fn check_current(edit tx: Tx, id: Int, field: Str) {
+  found = tx.find<SpeciesRow>(access.species(), id)
+    else fail api.refused(field, "there's no such species", code: "unknown_species")
+  if found.retired_by is not none {
+    fail error.conflict("a revision has retired that species", code: "retired_species")
+  }
+}
+
+pub fn retire(edit tx: Tx, taxonomist: Taxonomist, turn: Turn, ids: [Int], revision_id: Int) {
+  if Set.of(ids).size != ids.size {
+    fail api.refused("retired_ids", "a species is listed twice", code: "repeated_species")
+  }
+
+  for index, id in ids { check_current(edit tx, id, "retired_ids[{index}]") }
+
+  tx.must_change("""
+    update {access.species_to_write(taxonomist, turn)} set retired_by = {revision_id}
+    where id = any({ids})
+    """)
 }

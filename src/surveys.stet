@@ -65,6 +65,7 @@ fn log_survey(diver: SignedIn<Text>, edit tx: Tx, new: NewSurvey) -> Created<Add
     fail api.refused("surveyed_on", "that day is in the future or the year 0", code: "bad_date")
   }
 
+  turn = access.take_turn(edit tx)
   survey_id = row.required(tx.execute_one<Int>("""
     insert into {access.own_surveys(diver)} (site_id, diver_id, surveyed_on, colonies)
     values ({site.id}, {access.account_id(diver)}, {new.surveyed_on},
@@ -89,6 +90,6 @@ fn log_survey(diver: SignedIn<Text>, edit tx: Tx, new: NewSurvey) -> Created<Add
     })
   }
 
-  _ = tx.insert_all(access.sightings_to_write(), rows)
+  _ = tx.insert_all(access.sightings_to_write(turn), rows)
   Created(Added { id: survey_id })
 }

@@ -1,0 +1,94 @@
+// A taxonomist lumps, splits and redescribes species. Each revision is one transaction, so nobody
+// sees the new species list without the reassigned sightings.
+import json { Json }
+import sql { Row }
+import server/db { Page, Tx }
+import server/http { Created, SignedIn }
+import server/row
+import server/verbs { Verbs }
+import ./access { Taxonomist }
+import ./api { Paging }
+import ./reassign
+import ./species { NewSpecies }
+import ./sightings
+
+pub fn add_routes(edit router: http.Router<Text>) {
+  router.read("GET /revisions", list_revisions)
+  router.with(http.Options { time_limit: 10m }, slow => slow.change("POST /revisions", revise))
+}
+
+// A redescription gives one species a new name, new ranges or both.
+type Kind = split | lump | redescription
+Kind is Json
+Kind is Row
+
+fn Kind.allows(self, retired_count: Int, successor_count: Int) -> Bool {
+  match self {
+    :split => retired_count == 1 and successor_count >= 2
+    :lump => retired_count >= 2 and successor_count == 1
+    :redescription => retired_count == 1 and successor_count == 1
+  }
+}
+
+data Listed is Json, Row {
+  id: Int,
+  kind: Kind,
+  reference: Text,
+  taxonomist_id: Int,
+  made_at: Moment,
+  retired_ids: List<Int>,
+  successor_ids: List<Int>,
+}
+
+fn list_revisions(_: SignedIn<Text>, paging: Paging) -> Page<Listed> {
+  rows: sql.Rows<Listed> = """
+    select revision.*,
+      array(select id from {access.species()} where retired_by = revision.id order by id)
+        as retired_ids,
+      array(select id from {access.species()} where introduced_by = revision.id order by id)
+        as successor_ids
+    from {access.revisions()}
+    """
+  db.page<Listed>(rows, "id", paging.page())
+}
+
+type Reference = Text where 1 <= it.char_count() <= 2000
+type RetiredIds = List<Int> where it.size <= 100
+type Successors = List<NewSpecies> where it.size <= 100
+
+data NewRevision is Json {
+  kind: Kind,
+  reference: Reference,
+  retired_ids: RetiredIds,
+  successors: Successors,
+}
+
+// The counts are of sightings.
+data Revised is Json { id: Int, successor_ids: List<Int>, reassigned: Int, undecided: Int }
+
+fn revise(taxonomist: Taxonomist, edit tx: Tx, new: NewRevision) -> Created<Revised> {
+  if not new.kind.allows(new.retired_ids.size, new.successors.size) {
+    fail api.refused(
+      "kind",
+      "a split is one species into several, a lump several into one, and a redescription one into one",
+      code: "wrong_shape",
+    )
+  }
+
+  turn = access.take_turn(edit tx)
+  id = row.required(tx.execute_one<Int>("""
+    insert into {access.revisions_to_write(taxonomist, turn)} (kind, reference, taxonomist_id)
+    values ({new.kind}, {new.reference}, {access.account_id(taxonomist.caller)})
+    returning id
+    """))
+
+  // Retiring comes first, so that a successor can keep an old name.
+  species.retire(edit tx, taxonomist, turn, new.retired_ids, revision_id: id)
+  var successor_ids = List<Int>()
+  for successor in new.successors {
+    successor_ids.push(species.insert(edit tx, taxonomist, turn, successor, introduced_by: id))
+  }
+
+  counts = reassign.apply(edit tx, turn, id, sightings.all())
+  Created(Revised { id, successor_ids, reassigned: counts.reassigned, undecided: counts.undecided })
+}
