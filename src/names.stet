@@ -1,4 +1,6 @@
 // The names that people type for species and places, and how they're compared.
+import sql { Row }
+import time { Date }
 import unicode
 
 pub type Name = Text
@@ -9,3 +11,18 @@ pub fn key(name: Str) -> Text { unicode.name_key(name).words().list().join(" ") 
 
 expect key("  Acropora   FICTA ") == key("Acropora ficta")
 expect key("Acropora ficta") != key("Acroporaficta")
+
+// A species that has or had some name. `since` is the day of the revision that introduced it.
+pub data Bearer is Row { species_id: Int, since: Date? }
+
+fn Bearer.had_name_before(self, day: Date) -> Bool {
+  @since is none or @since is some(since) and since < day
+}
+
+// Returns the species that a diver meant by a name on `day`, given its bearers from first to last.
+// On a revision's own day that's still the older one, since the dive may have come first. A survey
+// from before the name was coined gets its first bearer.
+pub fn meaning(bearers: [Bearer], day: Date) -> Int? {
+  first = try bearers.first()
+  (bearers.last_where(bearer => bearer.had_name_before(day)) else first).species_id
+}

@@ -38,3 +38,18 @@ pub fn apply(edit tx: Tx, turn: Turn, revision_id: Int, among: sql.Rows<Sighting
 
   counts
 }
+
+// Takes a survey that was logged with retired names through the revisions that it missed, in their
+// order, so that it ends as it would have if it had been logged in time.
+pub fn catch_up(edit tx: Tx, turn: Turn, survey_id: Int) {
+  loop {
+    missed = tx.one<Int>("""
+      select retired_by from {access.species()}
+      where retired_by is not null
+        and id in (select unnest(species_ids) from {access.sightings()} where survey_id = {survey_id})
+      order by retired_by limit 1
+      """)
+      else return
+    _ = apply(edit tx, turn, missed, sightings.all().where("survey_id = {survey_id}"))
+  }
+}

@@ -3,6 +3,7 @@
 import error
 import json { Json }
 import sql { Row }
+import time { Date }
 import server/db { Page, Tx }
 import server/http { Created, SignedIn }
 import server/row
@@ -10,7 +11,7 @@ import server/verbs { Verbs }
 import ./access { Taxonomist, Turn }
 import ./api { Added, Paging }
 import ./identify { Revision, Successor }
-import ./names { Name }
+import ./names { Bearer, Name }
 import ./ranges { Range }
 
 pub fn add_routes(edit router: http.Router<Text>) {
@@ -60,14 +61,22 @@ pub fn find_all(edit tx: Tx, ids: [Int]) -> ById {
 
 pub fn find(edit tx: Tx, id: Int) -> Species? { find_all(edit tx, [id]).species.get(id) }
 
-data Keyed is Row { name_key: Text, id: Int }
+data Keyed is Row { name_key: Text, bearer: Bearer }
 
-// Returns the species that each of these names' keys means. Unknown names are left out.
-pub fn ids_by_key(edit tx: Tx, keys: [Text]) -> Map<Text, Int> {
-  rows = tx.all<Keyed>(
-    "select * from {access.species()} where name_key = any({keys}) and retired_by is null"
-  )
-  Map.of(rows, keyed => (keyed.name_key, keyed.id))
+// Returns the species that each of these names' keys meant on `day`, which may since have been
+// retired. Unknown names are left out.
+pub fn meanings(edit tx: Tx, keys: [Text], day: Date) -> Map<Text, Int> {
+  rows = tx.all<Keyed>("""
+    select name_key, species.id as species_id, (made_at at time zone 'UTC')::date as since
+    from {access.species()} left join {access.revisions()} on revision.id = species.introduced_by
+    where name_key = any({keys}) order by species.id
+    """)
+  var bearers_by_key = Map<Text, List<Bearer>>()
+  for keyed in rows {
+    bearers_by_key.get_or_insert(keyed.name_key, []).push(keyed.bearer)
+  }
+
+  Map.of_pairs(bearers_by_key.filter_map((key, bearers) => (key, try names.meaning(bearers, day))))
 }
 
 pub fn revision(edit tx: Tx, id: Int) -> Revision {

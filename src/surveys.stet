@@ -11,6 +11,7 @@ import server/verbs { Verbs }
 import ./api { Added, Paging }
 import ./names { Name }
 import ./ranges { Depth }
+import ./reassign
 import ./sightings { Colonies, Identified, Sighting }
 import ./access
 import ./places
@@ -73,7 +74,8 @@ fn log_survey(diver: SignedIn<Text>, edit tx: Tx, new: NewSurvey) -> Created<Add
     returning id
     """))
 
-  meant = species.ids_by_key(edit tx, new.sightings.map(seen => names.key(seen.name)))
+  meant =
+    species.meanings(edit tx, new.sightings.map(seen => names.key(seen.name)), new.surveyed_on)
   var rows = List<SightingRow>()
   for index, seen in new.sightings {
     species_id = meant.get(names.key(seen.name)) else fail api.refused(
@@ -91,5 +93,6 @@ fn log_survey(diver: SignedIn<Text>, edit tx: Tx, new: NewSurvey) -> Created<Add
   }
 
   _ = tx.insert_all(access.sightings_to_write(turn), rows)
+  reassign.catch_up(edit tx, turn, survey_id)
   Created(Added { id: survey_id })
 }
