@@ -139,3 +139,9 @@ pub fn revisions() -> sql.Rows<Revisions> { Revisions.rows().read_only() }
 pub fn revisions_to_write(_: Taxonomist, _: Turn) -> sql.Writable<Revisions, sql.Everyone> {
   Revisions.rows()
 }
+
+pub type History {}
+History is tables.Shared { name = "identification" }
+
+pub fn history() -> sql.Rows<History> { History.rows().read_only() }
+pub fn history_to_write(_: Turn) -> sql.Writable<History, sql.Everyone> { History.rows() }

@@ -127,5 +127,20 @@ pub Migrations is db.Schema {
         create index sighting_by_species on sighting using gin (species_ids)
         """,
     ),
+    db.step(
+      "create_identification",
+      """
+        create table identification (
+          sighting_id bigint not null references sighting,
+          version bigint not null,
+          is_firm boolean not null,
+          species_ids bigint[] not null,
+          made_at timestamptz not null default now(),
+          revision_id bigint references revision,
+          primary key (sighting_id, version))
+        """,
+    ),
+    db_rules.on_update("history_is_final", "identification", "false"),
+    db_rules.on_delete("history_is_kept", "identification", "false"),
   ]
 }

@@ -12,6 +12,7 @@ import server/http
 import ./access { Role }
 import ./accounts
 import ./database
+import ./history
 import ./places
 import ./revisions
 import ./species
@@ -23,6 +24,7 @@ fn add_routes(edit router: http.Router<Text>) {
   species.add_routes(edit router)
   surveys.add_routes(edit router)
   revisions.add_routes(edit router)
+  history.add_routes(edit router)
   router.health("/healthz", () => true)
 }
 

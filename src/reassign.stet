@@ -28,7 +28,7 @@ pub fn apply(edit tx: Tx, turn: Turn, revision_id: Int, among: sql.Rows<Sighting
     }
 
     for outcome, ids in ids_by_outcome {
-      sightings.identify_as(edit tx, turn, ids, outcome)
+      sightings.identify_as(edit tx, turn, ids, outcome, sightings.Cause { revision_id })
       match outcome {
         :firm(_) => counts.reassigned += ids.size
         :undecided(_) => counts.undecided += ids.size

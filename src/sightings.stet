@@ -4,7 +4,7 @@ import sql { Row }
 import server/db { Tx }
 import ./identify { Identification }
 import ./ranges { Depth, Place }
-import ./species { Species }
+import ./species { Named }
 import ./access { Turn }
 
 pub type Colonies = Int where 1 <= it <= 1_000_000
@@ -22,6 +22,13 @@ pub fn Identified.identification(self) -> Identification {
   if not @is_firm { return :undecided(@species_ids) }
   [id] = @species_ids else panic("a check constraint gives a firm sighting one species")
   :firm(id)
+}
+
+pub type Status = firm | undecided
+pub Status is Json
+
+pub fn Identified.status(self) -> Status {
+  if @is_firm { :firm } else { :undecided }
 }
 
 pub data Sighting is Row {
@@ -44,18 +51,47 @@ pub fn all() -> sql.Rows<Sighting> {
     """
 }
 
-pub fn identify_as(edit tx: Tx, turn: Turn, ids: [Int], identification: Identification) {
+pub data New is Row {
+  survey_id: Int,
+  written_name: Text,
+  depth_m: Depth,
+  colonies: Colonies,
+  identified: Identified,
+}
+
+// Adds all of one survey's sightings.
+pub fn add(edit tx: Tx, turn: Turn, survey_id: Int, new: [New]) {
+  _ = tx.insert_all(access.sightings_to_write(turn), new)
+  tx.execute("""
+    insert into {access.history_to_write(turn)} (sighting_id, version, is_firm, species_ids)
+    select id, version, is_firm, species_ids from {access.sightings()} where survey_id = {survey_id}
+    """)
+}
+
+// Why a sighting's identification changed.
+pub data Cause { revision_id: Int? = none }
+
+// This is the only change that's ever made to a sighting.
+pub fn identify_as(
+  edit tx: Tx,
+  turn: Turn,
+  ids: [Int],
+  identification: Identification,
+  cause: Cause,
+) {
   new = Identified.of(identification)
   tx.must_change("""
     update {access.sightings_to_write(turn)}
     set version = version + 1, is_firm = {new.is_firm}, species_ids = {new.species_ids}::bigint[]
     where id = any({ids})
     """)
+  tx.execute("""
+    insert into {access.history_to_write(turn)}
+      (sighting_id, version, is_firm, species_ids, revision_id)
+    select id, version, is_firm, species_ids, {cause.revision_id}
+    from {access.sightings()} where id = any({ids})
+    """)
 }
-
-type Status = firm | undecided
-
-data Named { id: Int, name: Text }
 
 // `fits` says whether its ranges cover the sighting's region and depth.
 data Candidate { id: Int, name: Text, fits: Bool }
@@ -90,13 +126,13 @@ fn Sighting.view(self, known: species.ById) -> View {
     depth_m: @place.depth_m,
     colonies: @colonies,
     version: @version,
-    status: if @identified.is_firm { :firm } else { :undecided },
+    status: @identified.status(),
     species: none,
     candidates: [],
   }
 
   match @identified.identification() {
-    :firm(id) => view.species = Named { id, name: known.at(id).name }
+    :firm(id) => view.species = known.named(id)
     :undecided(ids) => for id in ids {
       candidate = known.at(id)
       fits = ranges.fits(candidate.ranges, @place)

@@ -53,6 +53,10 @@ pub fn ById.at(self, id: Int) -> read Species {
   @species.get(id) else panic("a species is never deleted")
 }
 
+pub data Named is Json { id: Int, name: Text }
+
+pub fn ById.named(self, id: Int) -> Named { Named { id, name: @at(id).name } }
+
 pub fn find_all(edit tx: Tx, ids: [Int]) -> ById {
   wanted = Set.of(ids).keys()
   rows = tx.all<SpeciesRow>("select * from {access.species()} where id = any({wanted})")

@@ -44,14 +44,6 @@ data NewSighting is Json { name: Name, depth_m: Depth, colonies: Colonies }
 type NewSightings = List<NewSighting> where it.size <= 1000
 data NewSurvey is Json { site_id: Int, surveyed_on: Date, sightings: NewSightings }
 
-data SightingRow is Row {
-  survey_id: Int,
-  written_name: Text,
-  depth_m: Depth,
-  colonies: Colonies,
-  identified: Identified,
-}
-
 // `today` is in UTC, so it may already be tomorrow on the reef. Postgres has no year 0.
 fn is_possible_day(day: Date, today: Date) -> Bool {
   day.year >= 1 and time.days_between(today, day) <= 1
@@ -76,14 +68,14 @@ fn log_survey(diver: SignedIn<Text>, edit tx: Tx, new: NewSurvey) -> Created<Add
 
   meant =
     species.meanings(edit tx, new.sightings.map(seen => names.key(seen.name)), new.surveyed_on)
-  var rows = List<SightingRow>()
+  var rows = List<sightings.New>()
   for index, seen in new.sightings {
     species_id = meant.get(names.key(seen.name)) else fail api.refused(
       "sightings[{index}].name",
       "that name isn't on the species list",
       code: "unknown_species",
     )
-    rows.push(SightingRow {
+    rows.push(sightings.New {
       survey_id,
       written_name: seen.name,
       depth_m: seen.depth_m,
@@ -92,7 +84,7 @@ fn log_survey(diver: SignedIn<Text>, edit tx: Tx, new: NewSurvey) -> Created<Add
     })
   }
 
-  _ = tx.insert_all(access.sightings_to_write(turn), rows)
+  sightings.add(edit tx, turn, survey_id, rows)
   reassign.catch_up(edit tx, turn, survey_id)
   Created(Added { id: survey_id })
 }

@@ -1,0 +1,34 @@
+// Shows a sighting with every identification that it has had, and why.
+import error
+import format
+import json { Json }
+import sql { Row }
+import server/db { Tx }
+import server/http { SignedIn }
+import server/verbs { Verbs }
+import ./access
+import ./sightings { Identified, Sighting, Status }
+import ./species { Named }
+
+pub fn add_routes(edit router: http.Router<Text>) { router.query("GET /sightings/:id", show) }
+
+// The first version, which is the diver's, has no revision.
+data Origin is Json, Row { version: Int, made_at: Moment, revision_id: Int? }
+data EntryRow is Row { origin: Origin, identified: Identified }
+data Entry is Json { origin: format.Flat<Origin>, status: Status, possible_species: List<Named> }
+data WithHistory is Json { sighting: format.Flat<sightings.View>, history: List<Entry> }
+
+fn show(_: SignedIn<Text>, edit tx: Tx, id: Int) -> WithHistory {
+  sighting = error.found(tx.find<Sighting>(sightings.all(), id))
+  rows = tx.all<EntryRow>("""
+    select * from {access.history()} where sighting_id = {id} order by version
+    """)
+  known = species.find_all(edit tx, rows.flat_map(entry => entry.identified.species_ids))
+  history = rows.map(entry => Entry {
+    origin: format.Flat(entry.origin),
+    status: entry.identified.status(),
+    possible_species: entry.identified.species_ids.map(species_id => known.named(species_id)),
+  })
+
+  WithHistory { sighting: format.Flat(sightings.views(edit tx, [sighting])[0]), history }
+}
