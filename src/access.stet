@@ -19,9 +19,11 @@ pub type Role = diver | reviewer | taxonomist | admin
 pub Role is Json
 pub Role is Row
 
+const reviewer_rank = 1
 const taxonomist_rank = 2
-expect taxonomist_rank == Int(Role.taxonomist)
+expect reviewer_rank == Int(Role.reviewer) and taxonomist_rank == Int(Role.taxonomist)
 
+pub type Reviewer = verbs.HasRole<Text, reviewer_rank>
 pub type Taxonomist = verbs.HasRole<Text, taxonomist_rank>
 
 // The first migration adds this account, which is an admin.

@@ -142,5 +142,16 @@ pub Migrations is db.Schema {
     ),
     db_rules.on_update("history_is_final", "identification", "false"),
     db_rules.on_delete("history_is_kept", "identification", "false"),
+    db.step(
+      "add_reviews",
+      """
+        alter table identification
+          add reviewer_id bigint references account,
+          add note text,
+          add constraint change_has_one_cause
+            check (num_nonnulls(revision_id, reviewer_id) = least(version - 1, 1));
+        create index undecided_sighting on sighting (id) where not is_firm
+        """,
+    ),
   ]
 }

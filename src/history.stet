@@ -7,15 +7,22 @@ import server/db { Tx }
 import server/http { SignedIn }
 import server/verbs { Verbs }
 import ./access
-import ./sightings { Identified, Sighting, Status }
+import ./sightings { Cause, Identified, Sighting, Status }
 import ./species { Named }
 
 pub fn add_routes(edit router: http.Router<Text>) { router.query("GET /sightings/:id", show) }
 
-// The first version, which is the diver's, has no revision.
-data Origin is Json, Row { version: Int, made_at: Moment, revision_id: Int? }
-data EntryRow is Row { origin: Origin, identified: Identified }
-data Entry is Json { origin: format.Flat<Origin>, status: Status, possible_species: List<Named> }
+data EntryRow is Row { version: Int, made_at: Moment, identified: Identified, cause: Cause }
+
+// The first version, which is the diver's, has an empty cause.
+data Entry is Json {
+  version: Int,
+  made_at: Moment,
+  status: Status,
+  possible_species: List<Named>,
+  cause: format.Flat<Cause>,
+}
+
 data WithHistory is Json { sighting: format.Flat<sightings.View>, history: List<Entry> }
 
 fn show(_: SignedIn<Text>, edit tx: Tx, id: Int) -> WithHistory {
@@ -25,9 +32,11 @@ fn show(_: SignedIn<Text>, edit tx: Tx, id: Int) -> WithHistory {
     """)
   known = species.find_all(edit tx, rows.flat_map(entry => entry.identified.species_ids))
   history = rows.map(entry => Entry {
-    origin: format.Flat(entry.origin),
+    version: entry.version,
+    made_at: entry.made_at,
     status: entry.identified.status(),
     possible_species: entry.identified.species_ids.map(species_id => known.named(species_id)),
+    cause: format.Flat(entry.cause),
   })
 
   WithHistory { sighting: format.Flat(sightings.views(edit tx, [sighting])[0]), history }

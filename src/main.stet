@@ -14,6 +14,7 @@ import ./accounts
 import ./database
 import ./history
 import ./places
+import ./reviews
 import ./revisions
 import ./species
 import ./surveys
@@ -24,6 +25,7 @@ fn add_routes(edit router: http.Router<Text>) {
   species.add_routes(edit router)
   surveys.add_routes(edit router)
   revisions.add_routes(edit router)
+  reviews.add_routes(edit router)
   history.add_routes(edit router)
   router.health("/healthz", () => true)
 }

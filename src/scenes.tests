@@ -121,3 +121,12 @@ pub fn Reef.split_ficta(self) -> Reply {
     ),
   )
 }
+
+pub fn decision(species_id: Int, version: Int, overrule: Bool = false) -> Text {
+  json.object()
+    .put("species_id", species_id)
+    .put("version", version)
+    .put("overrule", overrule)
+    .put("note", "From the photo")
+    .finish()
+}

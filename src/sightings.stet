@@ -68,8 +68,12 @@ pub fn add(edit tx: Tx, turn: Turn, survey_id: Int, new: [New]) {
     """)
 }
 
-// Why a sighting's identification changed.
-pub data Cause { revision_id: Int? = none }
+// Why a sighting's identification changed: a revision, or else a reviewer with their note.
+pub data Cause is Json, Row {
+  revision_id: Int? = none,
+  reviewer_id: Int? = none,
+  note: Text? = none,
+}
 
 // This is the only change that's ever made to a sighting.
 pub fn identify_as(
@@ -87,8 +91,8 @@ pub fn identify_as(
     """)
   tx.execute("""
     insert into {access.history_to_write(turn)}
-      (sighting_id, version, is_firm, species_ids, revision_id)
-    select id, version, is_firm, species_ids, {cause.revision_id}
+      (sighting_id, version, is_firm, species_ids, revision_id, reviewer_id, note)
+    select id, version, is_firm, species_ids, {cause.revision_id}, {cause.reviewer_id}, {cause.note}
     from {access.sightings()} where id = any({ids})
     """)
 }

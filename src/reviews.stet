@@ -1,0 +1,68 @@
+// Reviewers decide the sightings that a revision couldn't.
+import error
+import json { Json }
+import server/db { Page, Tx }
+import server/http
+import server/verbs { Verbs }
+import ./access { Reviewer }
+import ./api { Paging }
+import ./sightings { Cause, Sighting }
+import ./species
+
+pub fn add_routes(edit router: http.Router<Text>) {
+  router.query("GET /reviews", list_undecided)
+  router.change("POST /sightings/:id/decision", decide)
+}
+
+data Filter is http.Query { site_id: Int? = none }
+
+fn list_undecided(
+  _: Reviewer,
+  edit tx: Tx,
+  filter: Filter,
+  paging: Paging,
+) -> Page<sightings.View> {
+  var rows = sightings.all().where("not is_firm")
+  if filter.site_id is some(site_id) { rows = rows.where("site_id = {site_id}") }
+  page = tx.page<Sighting>(rows, "id", paging.page())
+  Page { items: sightings.views(edit tx, page.items), next: page.next }
+}
+
+type Note = Text where 1 <= it.char_count() <= 2000
+
+// `version` is the one that the reviewer looked at. `overrule` lets them choose a species that
+// isn't a candidate, or correct a firm identification.
+data Decision is Json { species_id: Int, version: Int, note: Note, overrule: Bool = false }
+
+type Refusal = stale | not_a_candidate
+
+fn Decision.refusal(self, sighting: Sighting) -> Refusal? {
+  claim (result is none)
+    == (@version == sighting.version
+      and (@overrule or sighting.identified.species_ids.has(@species_id)))
+
+  if @version != sighting.version { return :stale }
+  if @overrule or sighting.identified.species_ids.has(@species_id) { return none }
+  :not_a_candidate
+}
+
+fn Refusal.as_error(self) -> error.Error {
+  match self {
+    :stale => error.conflict("the sighting has changed since that version", code: "stale")
+    :not_a_candidate => api.refused(
+      "species_id",
+      "that species isn't a candidate, so choosing it needs overrule",
+      code: "not_a_candidate",
+    )
+  }
+}
+
+fn decide(reviewer: Reviewer, edit tx: Tx, id: Int, decision: Decision) {
+  turn = access.take_turn(edit tx)
+  sighting = error.found(tx.find<Sighting>(sightings.all(), id))
+  if decision.refusal(sighting) is some(refusal) { fail refusal.as_error() }
+  species.check_current(edit tx, decision.species_id, "species_id")
+
+  cause = Cause { reviewer_id: access.account_id(reviewer.caller), note: decision.note }
+  sightings.identify_as(edit tx, turn, [id], :firm(decision.species_id), cause)
+}
