@@ -16,6 +16,7 @@ import ./history
 import ./places
 import ./reviews
 import ./revisions
+import ./site_lists
 import ./species
 import ./surveys
 
@@ -27,6 +28,7 @@ fn add_routes(edit router: http.Router<Text>) {
   revisions.add_routes(edit router)
   reviews.add_routes(edit router)
   history.add_routes(edit router)
+  site_lists.add_routes(edit router)
   router.health("/healthz", () => true)
 }
 

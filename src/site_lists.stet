@@ -1,0 +1,66 @@
+// The species that have been seen at a site, with firm identifications apart from undecided ones.
+import error
+import format
+import json { Json }
+import sql { Row }
+import time { Date }
+import server/db { Tx }
+import server/http { SignedIn }
+import server/verbs { Verbs }
+import ./places { Site }
+import ./sightings { Identified }
+import ./species { Named }
+import ./access
+
+pub fn add_routes(edit router: http.Router<Text>) { router.query("GET /sites/:id/species", show) }
+
+data Totals is Json, Row { sightings: Int, colonies: Int, last_seen_on: Date }
+
+// All of a site's sightings that have one identification.
+data Group is Row { identified: Identified, totals: Totals }
+
+data Firm is Json { species: Named, totals: format.Flat<Totals> }
+
+// These colonies are one of the candidates, and aren't counted under any of them.
+data Undecided is Json { candidates: List<Named>, totals: format.Flat<Totals> }
+
+data SiteList is Json { site: Site, colonies: Int, firm: List<Firm>, undecided: List<Undecided> }
+
+fn show(_: SignedIn<Text>, edit tx: Tx, id: Int) -> SiteList {
+  site = error.found(places.find_site(edit tx, id))
+  groups = tx.all<Group>("""
+    select is_firm, species_ids, count(*) as sightings, sum(sighting.colonies)::bigint as colonies,
+      max(surveyed_on) as last_seen_on
+    from {access.sightings()} join {access.surveys()} on survey.id = sighting.survey_id
+    where site_id = {id} group by is_firm, species_ids
+    order by colonies desc, species_ids
+    """)
+  known = species.find_all(edit tx, groups.flat_map(group => group.identified.species_ids))
+  SiteList.of(site, groups, known)
+}
+
+spec fn colonies_in(groups: [Group], is_firm: Bool) -> Int {
+  groups.sum(group => if group.identified.is_firm == is_firm { group.totals.colonies } else { 0 })
+}
+
+fn SiteList.of(site: Site, groups: [Group], known: species.ById) -> SiteList {
+  spec firm_colonies = result.firm.sum(line => line.totals.value.colonies)
+  spec undecided_colonies = result.undecided.sum(line => line.totals.value.colonies)
+  claim firm_colonies == colonies_in(groups, is_firm: true)
+  claim undecided_colonies == colonies_in(groups, is_firm: false)
+  claim result.colonies == firm_colonies + undecided_colonies
+
+  var list = SiteList { site, colonies: 0, firm: [], undecided: [] }
+  for group in groups {
+    list.colonies += group.totals.colonies
+    totals = format.Flat(group.totals)
+    match group.identified.identification() {
+      :firm(id) => list.firm.push(Firm { species: known.named(id), totals })
+      :undecided(ids) => {
+        list.undecided.push(Undecided { candidates: ids.map(id => known.named(id)), totals })
+      }
+    }
+  }
+
+  list
+}
