@@ -11,6 +11,7 @@ import server/db { Db, Tx }
 import server/http
 import ./access { Role }
 import ./accounts
+import ./checklists
 import ./database
 import ./history
 import ./places
@@ -29,6 +30,7 @@ fn add_routes(edit router: http.Router<Text>) {
   reviews.add_routes(edit router)
   history.add_routes(edit router)
   site_lists.add_routes(edit router)
+  checklists.add_routes(edit router)
   router.health("/healthz", () => true)
 }
 
