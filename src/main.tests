@@ -1,5 +1,8 @@
+import json
+import server/access_test { Customer }
+import server/request_search
 import server/scenarios { anonymous }
-import ./scenes { admin, hire, with_server }
+import ./scenes { admin, hire, seen, species_body, with_server }
 
 with scenarios
 with Keys, KeyChecks = scenes.test_keys()
@@ -12,4 +15,44 @@ test "only an admin hands out tokens, and a new token ends the last one" {
     expect admin().post("/accounts/2/token", "").status() == 201
     expect tam.post("/regions", `{"name":"North"}`).status() == 401
   })
+}
+
+// Takes a sighting through a lump, a split and a review, and leaves another for a reviewer.
+fn set_up_team(name: Str) -> Customer {
+  (tam, rae) = (hire("{name} tam", "taxonomist"), hire("{name} rae", "reviewer"))
+  dee = hire("{name} dee", "diver")
+  region = tam.post("/regions", json.object().put("name", name).finish()).int_at("id")
+  site = tam.post("/sites", scenes.site_body(name, region)).int_at("id")
+  here = [scenes.range(region, 0, 9)]
+  species_id = tam.post("/species", species_body(name, here)).int_at("id")
+  _ = dee.post("/surveys", scenes.survey_body(site, [seen(name, 5, 2), seen(name, 6, 1)]))
+  successors = [species_body("{name} alta", here), species_body("{name} ima", here)]
+  other_id = tam.post("/species", species_body("{name} falsa", here)).int_at("id")
+  lump = scenes.revision_body("lump", [species_id, other_id], [species_body(name, here)])
+  lumped_id = tam.post("/revisions", lump).int_at("successor_ids.0")
+  _ = tam.post("/revisions", scenes.revision_body("split", [lumped_id], successors))
+  queue = rae.get("/reviews?site_id={site}")
+  decision = scenes.decision(queue.int_at("items.0.candidates.0.id"), version: 3)
+  expect rae.post("/sightings/{queue.int_at("items.0.id")}/decision", decision).status() == 204
+  Customer {
+    people: [tam, rae, dee],
+    refused: [
+      (rae, "POST /* except /surveys /sightings/:id/decision"),
+      (dee, "POST /* except /surveys"),
+      (dee, "GET /reviews"),
+    ],
+  }
+}
+
+// This finds each route by itself, including any that are added later.
+test "each role is refused what isn't its job" {
+  set_time_limit(5m)
+  access_test.run(with_server, set_up_team, [:shared("/*"), :untested("/accounts/*")])
+}
+
+test "no request breaks one of the database's rules, panics or gets a 500" (
+  seed: request_search.Seed,
+) {
+  set_time_limit(5m)
+  request_search.run(with_server, seed, set_up_team, except: ["/accounts/*"], requests: 300)
 }
