@@ -1,0 +1,125 @@
+#!/usr/bin/env python3
+"""Runs two real copies of the server on one database, and sends the largest requests allowed.
+
+The argument is how many full surveys of one species to log before it's split.
+"""
+import json
+import os
+import subprocess
+import sys
+import time
+import urllib.error
+import urllib.request
+from concurrent.futures import ThreadPoolExecutor
+
+SURVEYS = int(sys.argv[1]) if len(sys.argv) > 1 else 20
+TOKEN = "the-admin-token-for-this-script"
+PORTS = [int(os.environ["PORT"]) + n for n in range(2)]
+
+
+def call(path, body=None, copy=0, tries=1):
+    request = urllib.request.Request(
+        f"http://127.0.0.1:{PORTS[copy]}{path}",
+        None if body is None else json.dumps(body, separators=(",", ":")).encode(),
+        {"authorization": f"Bearer {TOKEN}", "content-type": "application/json"},
+    )
+    try:
+        with urllib.request.urlopen(request, timeout=660) as reply:
+            return json.load(reply)
+    except urllib.error.HTTPError as refusal:
+        if refusal.code == 503 and tries > 1:
+            return call(path, body, copy, tries - 1)
+        sys.exit(f"{path}: {refusal.code} {refusal.read().decode()}")
+
+
+def timed(what, path, body=None):
+    start = time.monotonic()
+    reply = call(path, body)
+    print(f"{time.monotonic() - start:6.2f} s  {what}", flush=True)
+    return reply
+
+
+def wait_until_up(copy):
+    for _ in range(600):
+        try:
+            return urllib.request.urlopen(f"http://127.0.0.1:{PORTS[copy]}/healthz").close()
+        except OSError:
+            time.sleep(0.1)
+    sys.exit("the server didn't start")
+
+
+def species(name, region, *depths):
+    ranges = [{"region_id": region, "min_depth_m": a, "max_depth_m": b} for a, b in depths]
+    return {"name": name, "ranges": ranges}
+
+
+def revision(kind, retired, successors):
+    return {"kind": kind, "reference": "x" * 2000, "retired_ids": retired, "successors": successors}
+
+
+def full_survey(site, names):
+    """Has a sighting of three colonies at every 10 cm from 0 to 99.9 m."""
+    seen = [{"name": names[n % len(names)], "depth_m": n / 10, "colonies": 3} for n in range(1000)]
+    return {"site_id": site, "surveyed_on": "2020-01-01", "sightings": seen}
+
+
+def split_a_common_species(region):
+    site = call("/sites", {"name": "Wall", "region_id": region})["id"]
+    ficta = call("/species", species("ficta", region, (0, 100)))["id"]
+    survey = full_survey(site, ["ficta"])
+    for n in range(SURVEYS):
+        call("/surveys", survey, copy=n % 2)
+
+    successors = [species("alta", region, (0, 39.9)), species("ima", region, (30, 100))]
+    with ThreadPoolExecutor(4) as divers:
+        # A survey that has waited 30 s for a long split gets 503. The totals below show that it
+        # then saved nothing.
+        racing = [divers.submit(call, "/surveys", survey, copy=1, tries=20) for _ in range(8)]
+        timed(f"split {SURVEYS * 1000:,} sightings", "/revisions", revision("split", [ficta], successors))
+        for logged in racing:
+            logged.result()
+
+    surveys = SURVEYS + len(racing)
+    listed = timed("the site's list", f"/sites/{site}/species")
+    firm = {line["species"]["name"]: line["colonies"] for line in listed["firm"]}
+    assert firm == {"alta": 900 * surveys, "ima": 1800 * surveys}, firm
+    assert [line["colonies"] for line in listed["undecided"]] == [300 * surveys]
+    assert len(timed("a page of reviews", f"/reviews?site_id={site}")["items"]) == 100
+
+
+def revise_at_the_limits(region):
+    site = call("/sites", {"name": "Lagoon", "region_id": region})["id"]
+    name = "m" * 200
+    parent = call("/species", species(name, region, *[(0, 100)] * 1000))["id"]
+    survey = timed("a full survey", "/surveys", full_survey(site, [name]))["id"]
+
+    # None of these fits, so every sighting has all 100 as candidates.
+    successors = [species(f"{n:0200}", region, *[(200, 300)] * 170) for n in range(100)]
+    split = timed("a split into 100", "/revisions", revision("split", [parent], successors))
+    assert split["undecided"] == 1000
+    shown = timed("the survey, with 100,000 candidates", f"/surveys/{survey}")
+    assert all(len(seen["candidates"]) == 100 for seen in shown["sightings"])
+    assert len(timed("the checklist", f"/regions/{region}/checklist")["species"]) == 102
+
+    lump = revision("lump", split["successor_ids"], [species("lata", region, (0, 100))])
+    assert timed("a lump of 100", "/revisions", lump)["reassigned"] == 1000
+    late = timed("a late survey", "/surveys", full_survey(site, [name]))["id"]
+    for shown in (call(f"/surveys/{survey}"), call(f"/surveys/{late}")):
+        assert sum(seen["colonies"] for seen in shown["sightings"]) == shown["colonies"] == 3000
+        assert {(s["written_name"], s["species"]["name"]) for s in shown["sightings"]} == {(name, "lata")}
+
+
+servers = [
+    subprocess.Popen([os.environ["PROGRAM"]], env={**os.environ, "PORT": str(port), "ADMIN_TOKEN": TOKEN})
+    for port in PORTS
+]
+try:
+    for copy in range(len(PORTS)):
+        wait_until_up(copy)
+    north = call("/regions", {"name": "North"})["id"]
+    split_a_common_species(north)
+    revise_at_the_limits(north)
+finally:
+    for server in servers:
+        server.terminate()
+        server.wait()
