@@ -27,7 +27,10 @@ fn set_up_team(name: Str) -> Customer {
   species_id = tam.post("/species", species_body(name, here)).int_at("id")
   _ = dee.post("/surveys", scenes.survey_body(site, [seen(name, 5, 2), seen(name, 6, 1)]))
   successors = [species_body("{name} alta", here), species_body("{name} ima", here)]
-  other_id = tam.post("/species", species_body("{name} falsa", here)).int_at("id")
+  falsa = species_body("{name} falsa", here)
+  falsa_id = tam.post("/species", falsa).int_at("id")
+  redescription = scenes.revision_body("redescription", [falsa_id], [falsa])
+  other_id = tam.post("/revisions", redescription).int_at("successor_ids.0")
   lump = scenes.revision_body("lump", [species_id, other_id], [species_body(name, here)])
   lumped_id = tam.post("/revisions", lump).int_at("successor_ids.0")
   _ = tam.post("/revisions", scenes.revision_body("split", [lumped_id], successors))
