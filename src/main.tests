@@ -2,6 +2,7 @@ import json
 import server/access_test { Customer }
 import server/request_search
 import server/scenarios { anonymous }
+import server/test_db
 import ./scenes { admin, hire, seen, species_body, with_server }
 
 with scenarios
@@ -39,6 +40,14 @@ fn set_up_team(name: Str) -> Customer {
   expect rae.post("/sightings/{queue.int_at("items.0.id")}/decision", decision).status() == 204
   Customer {
     people: [tam, rae, dee],
+    staff: [admin()],
+    staff_only: ["/accounts/*"],
+    never_changes: [
+      ([tam, rae, dee], "select account::text from account order by id"),
+      ([rae, dee], "select * from species order by id"),
+      ([rae, dee], "select * from species_range order by 1, 2, 3, 4"),
+      ([dee], "select * from identification where reviewer_id is not null order by 1, 2"),
+    ],
     refused: [
       (rae, "POST /* except /surveys /sightings/:id/decision"),
       (dee, "POST /* except /surveys"),
@@ -50,7 +59,7 @@ fn set_up_team(name: Str) -> Customer {
 // This finds each route by itself, including any that are added later.
 test "each role is refused what isn't its job" {
   set_time_limit(5m)
-  access_test.run(with_server, set_up_team, [:shared("/*"), :untested("/accounts/*")])
+  access_test.run(with_server, set_up_team, [:shared("/*")], read_rows: test_db.rows)
 }
 
 test "no request breaks one of the database's rules, panics or gets a 500" (

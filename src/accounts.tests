@@ -1,0 +1,64 @@
+import json
+import keys
+import server/scenarios { anonymous, as_user }
+import server/test_db
+import ./scenes { admin, hire, with_server }
+
+with scenarios
+with Keys, keys.KeyChecks = scenes.test_keys()
+
+fn account_body(role: Role) -> Text { json.object().put("name", "mal").put("role", role).finish() }
+
+test "nobody below an admin adds an account, or takes anyone's token" {
+  with_server(() => {
+    refused = [
+      (hire("dee", "diver"), 403),
+      (hire("rae", "reviewer"), 403),
+      (hire("tam", "taxonomist"), 403),
+      (anonymous(), 401),
+      (as_user("mal").with_header("authorization", "Bearer a token that nobody issued"), 401),
+    ]
+    before = test_db.rows("select account::text from account order by id")
+    for (caller, status) in refused {
+      for role in Role.all {
+        expect caller.post("/accounts", account_body(role)).status() == status
+      }
+
+      for id in 1..=4 {
+        expect caller.post("/accounts/{id}/token", "").status() == status
+      }
+    }
+
+    expect test_db.rows("select account::text from account order by id") == before
+  })
+}
+
+test "an account can do its own role's job and those below it, and no more" {
+  with_server(() => {
+    for (role, statuses) in [
+      ("diver", [200, 403, 403, 403]),
+      ("reviewer", [200, 200, 403, 403]),
+      ("taxonomist", [200, 200, 201, 403]),
+      ("admin", [200, 200, 201, 201]),
+    ] {
+      hired = hire(role, role)
+      replies = [
+        hired.get("/surveys"),
+        hired.get("/reviews"),
+        hired.post("/regions", json.object().put("name", role).finish()),
+        hired.post("/accounts", account_body(:diver)),
+      ]
+      expect replies.map(reply => reply.status()) == statuses
+    }
+  })
+}
+
+test "an account needs a known role, and a token needs an account" {
+  with_server(() => {
+    for body in [`{"name":"mal"}`, `{"name":"mal","role":"owner"}`, `{"name":"","role":"diver"}`] {
+      expect admin().post("/accounts", body).status() == 400
+    }
+
+    expect admin().post("/accounts/2/token", "").status() == 404
+  })
+}
