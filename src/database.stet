@@ -153,5 +153,66 @@ pub Migrations is db.Schema {
         create index undecided_sighting on sighting (id) where not is_firm
         """,
     ),
+
+    // Like a survey, a species and a revision record how many parts they have, so that none can be
+    // added later. An older build doesn't write these counts.
+    db.step(
+      "count_ranges",
+      """
+        alter table species add range_count bigint constraint species_has_a_range check (range_count > 0);
+        update species
+        set range_count = (select count(*) from species_range where species_id = species.id);
+        alter table species alter range_count set not null
+        """,
+    ).block_rollback(),
+    db.step(
+      "count_revised_species",
+      """
+        alter table revision add retired_count bigint, add successor_count bigint;
+        update revision set
+          retired_count = (select count(*) from species where retired_by = revision.id),
+          successor_count = (select count(*) from species where introduced_by = revision.id);
+        alter table revision
+          alter retired_count set not null,
+          alter successor_count set not null,
+          add constraint revision_has_its_shape check (
+            (kind, least(retired_count, 2), least(successor_count, 2))
+              in (('split', 1, 2), ('lump', 2, 1), ('redescription', 1, 1)))
+        """,
+    ).block_rollback(),
+    db_rules.always(
+      "species_is_whole",
+      "species",
+      "range_count = (select count(*) from species_range where species_id = species.id)",
+    ),
+    db_rules.always(
+      "revision_is_whole",
+      "revision",
+      """
+        retired_count = (select count(*) from species where retired_by = revision.id)
+          and successor_count = (select count(*) from species where introduced_by = revision.id)
+        """,
+    ),
+
+    // A reassignment is judged by its site's region, its revision and the successors' ranges, so
+    // none of those may change. Foreign keys stop a species or a revision from being deleted.
+    db_rules.on_update("site_keeps_its_region", "site", "new.region_id = old.region_id"),
+    db_rules.on_update("revision_is_final", "revision", "false"),
+    db_rules.on_update("range_is_final", "species_range", "false"),
+    db_rules.on_delete("range_is_kept", "species_range", "false"),
+    db_rules.on_update(
+      "species_is_only_ever_retired",
+      "species",
+      """
+        old.retired_by is null and new.name = old.name and new.name_key = old.name_key
+          and new.introduced_by is not distinct from old.introduced_by
+          and new.range_count = old.range_count
+        """,
+    ),
+    db_rules.on_insert(
+      "revision_is_a_taxonomists",
+      "revision",
+      "(select role from account where id = new.taxonomist_id) in ('taxonomist', 'admin')",
+    ),
   ]
 }

@@ -77,8 +77,10 @@ fn revise(taxonomist: Taxonomist, edit tx: Tx, new: NewRevision) -> Created<Revi
 
   turn = access.take_turn(edit tx)
   id = row.required(tx.execute_one<Int>("""
-    insert into {access.revisions_to_write(taxonomist, turn)} (kind, reference, taxonomist_id)
-    values ({new.kind}, {new.reference}, {access.account_id(taxonomist.caller)})
+    insert into {access.revisions_to_write(taxonomist, turn)}
+      (kind, reference, taxonomist_id, retired_count, successor_count)
+    values ({new.kind}, {new.reference}, {access.account_id(taxonomist.caller)},
+      {new.retired_ids.size}, {new.successors.size})
     returning id
     """))
 

@@ -1,0 +1,115 @@
+// Each rule has to refuse a bad write that no route would send, and to be the rule that refuses it.
+import keys
+import sql { Statement }
+import server/db { Schema }
+import server/scenarios
+import server/test_db
+import ./main
+import ./scenes { Reef, admin, broken_rule, hire, with_server }
+
+with scenarios
+with Keys, keys.KeyChecks = scenes.test_keys()
+
+fn add_revision(id: Int, kind: Str, retired: Int, successors: Int, by: Int = 1) -> Statement {
+  """
+    insert into revision (id, kind, reference, taxonomist_id, retired_count, successor_count)
+    values ({id}, {kind}, 'A paper', {by}, {retired}, {successors})
+    """
+}
+
+fn retire(id: Int, revision_id: Int) -> Statement {
+  "update species set retired_by = {revision_id} where id = {id}"
+}
+
+fn add_species(id: Int, introduced_by: Int?, range_count: Int = 1) -> Statement {
+  """
+    insert into species (id, name, name_key, introduced_by, range_count)
+    values ({id}, 'nova', 'nova', {introduced_by}, {range_count})
+    """
+}
+
+fn add_range(species_id: Int) -> Statement {
+  "insert into species_range values ({species_id}, 1, 0, 30)"
+}
+
+test "nothing that a reassignment was judged by can be rewritten" {
+  with_server(() => {
+    _ = Reef.set_up().split_ficta()
+    expect broken_rule(["update site set region_id = 2 where id = 1"]) == "site_keeps_its_region"
+    expect broken_rule(["update revision set reference = 'Another'"]) == "revision_is_final"
+    expect broken_rule(["update species_range set max_depth_m = 99"]) == "range_is_final"
+    expect broken_rule([add_range(3)]) == "species_is_whole"
+    expect broken_rule(["delete from species_range where species_id = 3", add_range(3)])
+      == "range_is_kept"
+
+    // These would give the split another successor, or another species to retire.
+    expect broken_rule([add_species(6, introduced_by: 1), add_range(6)]) == "revision_is_whole"
+    expect broken_rule([retire(2, revision_id: 1)]) == "revision_is_whole"
+
+    expect broken_rule(["delete from species where id = 3"]) == "species_range_species_id_fkey"
+    expect broken_rule(["delete from revision"]) == "species_introduced_by_fkey"
+  })
+}
+
+test "a species changes only by being retired, and only once" {
+  with_server(() => {
+    _ = Reef.set_up().split_ficta()
+    rule = "species_is_only_ever_retired"
+    expect broken_rule(["update species set name = 'vera' where id = 3"]) == rule
+    expect broken_rule(["update species set name_key = 'vera' where id = 3"]) == rule
+    expect broken_rule(["update species set range_count = 2 where id = 3", add_range(3)]) == rule
+
+    // These trade one species for another, so the split's counts stay right.
+    expect broken_rule(["update species set retired_by = null where id = 1", retire(2, 1)]) == rule
+    expect broken_rule([
+      "update species set introduced_by = null where id = 3",
+      "update species set introduced_by = 1 where id = 2",
+    ]) == rule
+  })
+}
+
+test "a revision is saved whole, and by a taxonomist" {
+  with_server(() => {
+    _ = Reef.set_up()
+    _ = (hire("rae", "reviewer"), hire("tam", "taxonomist"))
+    one_for_one = [retire(1, revision_id: 1), add_species(3, introduced_by: 1), add_range(3)]
+    for kind in ["split", "lump", "rumor"] {
+      expect broken_rule([add_revision(1, kind, 1, 1)] + one_for_one) == "revision_has_its_shape"
+    }
+
+    expect broken_rule([add_revision(1, "split", 1, 2)] + one_for_one) == "revision_is_whole"
+    expect broken_rule([add_species(3, none, range_count: 0)]) == "species_has_a_range"
+    expect broken_rule([add_revision(1, "redescription", 1, 1, by: 2)] + one_for_one)
+      == "revision_is_a_taxonomists"
+    expect broken_rule([add_revision(1, "redescription", 1, 1, by: 3)] + one_for_one) is none
+  })
+}
+
+// The first release's rows, after it split ficta (1) into alta (2) and ima (3). The block makes
+// them one transaction.
+const first_release_rows: Sql = """
+  do $$ begin
+  insert into region values (1, 'North', 'north');
+  insert into site values (1, 1, 'Wall', 'wall');
+  insert into revision (kind, reference, taxonomist_id) values ('split', 'A paper', 1);
+  insert into species (name, name_key, introduced_by, retired_by)
+  values ('ficta', 'ficta', null, 1), ('alta', 'alta', 1, null), ('ima', 'ima', 1, null);
+  insert into species_range values (1, 1, 0, 30), (2, 1, 0, 5), (2, 1, 8, 15), (3, 1, 10, 30);
+  insert into survey (site_id, diver_id, surveyed_on, colonies) values (1, 1, '2020-01-01', 3);
+  insert into sighting (survey_id, written_name, depth_m, colonies, version, is_firm, species_ids)
+  values (1, 'ficta', 12, 3, 2, false, array[2, 3]);
+  insert into identification (sighting_id, version, is_firm, species_ids, revision_id)
+  values (1, 1, true, array[1], null), (1, 2, false, array[2, 3], 1);
+  end $$
+  """
+const first_release_steps = 17
+
+test "the first release's database is brought under the later rules" {
+  steps = Migrations.steps[..first_release_steps]
+  test_db.run(main.main, steps, inserts: [first_release_rows], () => {
+    expect broken_rule([add_range(2)]) == "species_is_whole"
+    lata = scenes.species_body("lata", [scenes.range(1, 0, 30)])
+    expect admin().post("/revisions", scenes.revision_body("lump", [2, 3], [lata])).status() == 201
+    expect scenes.identified(1) == ["lata"]
+  })
+}
