@@ -2,6 +2,7 @@
 import server/db
 import server/db_rules
 import server/idempotency_sql
+import ./sighting_rules
 
 pub type Migrations {}
 
@@ -214,5 +215,10 @@ pub Migrations is db.Schema {
       "revision",
       "(select role from account where id = new.taxonomist_id) in ('taxonomist', 'admin')",
     ),
+
+    db.step("create_break_rule", sighting_rules.create_break_rule),
+    db.step("create_check_sightings", sighting_rules.create_check_sightings),
+    db.step("create_sighting_triggers", sighting_rules.create_triggers),
+    db.step("check_stored_sightings", "select check_sightings(array(select id from sighting))"),
   ]
 }

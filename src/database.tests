@@ -1,36 +1,15 @@
 // Each rule has to refuse a bad write that no route would send, and to be the rule that refuses it.
 import keys
-import sql { Statement }
+import sql
 import server/db { Schema }
 import server/scenarios
 import server/test_db
 import ./main
-import ./scenes { Reef, admin, broken_rule, hire, with_server }
+import ./statements { add_range, add_revision, add_species, broken_rule, retire }
+import ./scenes { Reef, admin, hire, with_server }
 
 with scenarios
 with Keys, keys.KeyChecks = scenes.test_keys()
-
-fn add_revision(id: Int, kind: Str, retired: Int, successors: Int, by: Int = 1) -> Statement {
-  """
-    insert into revision (id, kind, reference, taxonomist_id, retired_count, successor_count)
-    values ({id}, {kind}, 'A paper', {by}, {retired}, {successors})
-    """
-}
-
-fn retire(id: Int, revision_id: Int) -> Statement {
-  "update species set retired_by = {revision_id} where id = {id}"
-}
-
-fn add_species(id: Int, introduced_by: Int?, range_count: Int = 1) -> Statement {
-  """
-    insert into species (id, name, name_key, introduced_by, range_count)
-    values ({id}, 'nova', 'nova', {introduced_by}, {range_count})
-    """
-}
-
-fn add_range(species_id: Int) -> Statement {
-  "insert into species_range values ({species_id}, 1, 0, 30)"
-}
 
 test "nothing that a reassignment was judged by can be rewritten" {
   with_server(() => {

@@ -1,8 +1,8 @@
 import keys
-import server/db
 import server/scenarios
 import server/test_db
 import ./scenes { Reef, admin, log, seen, with_server }
+import ./statements { broken_rule }
 
 with scenarios
 with Keys, keys.KeyChecks = scenes.test_keys()
@@ -30,10 +30,9 @@ test "a sighting's history is the same whether its survey came before or after t
 test "the database refuses to rewrite history" {
   with_server(() => {
     _ = log(Reef.set_up().north_site, [seen("ficta", 12, 1)])
-    with db.Pool = db.new_pool(), db.Db = test_db.of_scene() {
-      expect db.execute("update identification set is_firm = false") fails _
-      expect db.execute("delete from identification") fails _
-      expect db.one<Int>("select count(*) from identification where is_firm") == 1
-    }
+    expect broken_rule(["update identification set made_at = '2020-01-01'"]) == "history_is_final"
+    expect broken_rule(["update identification set is_firm = false"]) == "history_is_final"
+    expect broken_rule(["delete from identification"]) == "history_is_kept"
+    expect test_db.rows("select count(*) from identification where is_firm")[0][0] == "1"
   })
 }

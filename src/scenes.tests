@@ -1,9 +1,7 @@
 // Helpers for the tests that run the real server beside an empty database, on a simulated network
 // and clock. The clock starts on 2027-03-01.
-import error
 import json { Json }
 import keys { FakeKeys }
-import sql
 import server/db { Schema }
 import server/scenarios { Reply, TestClient, as_user }
 import server/test_db
@@ -131,20 +129,4 @@ pub fn decision(species_id: Int, version: Int, overrule: Bool = false) -> Text {
     .put("overrule", overrule)
     .put("note", "From the photo")
     .finish()
-}
-
-// Sends these statements in one transaction, as a faulty route or another program might. Returns
-// the name of the rule that refuses them, or none if they're saved.
-pub fn broken_rule(statements: [sql.Statement]) -> Text? {
-  with db.Pool = db.new_pool(), db.Db = test_db.of_scene() {
-    db.transaction(tx => {
-      for statement in statements { tx.execute(statement) }
-    }) catch error.Error(refusal) {
-      if refusal.cause is :constraint(name) | :foreign_key(name) { return name }
-      reason: Text = "{refusal}"
-      return reason.strip_prefix("it broke the rule ") else fail refusal
-    }
-  }
-
-  none
 }

@@ -1,8 +1,7 @@
 import keys
-import server/db
 import server/scenarios
-import server/test_db
 import ./scenes { admin, hire, log, range, seen, survey_body, with_server }
+import ./statements { broken_rule }
 
 with scenarios
 with Keys, keys.KeyChecks = scenes.test_keys()
@@ -70,18 +69,17 @@ test "the database refuses to change what a diver recorded" {
   with_server(() => {
     _ = log(set_up(), [seen("Acropora ficta", 3, 5), seen("Acropora ficta", 4, 2)])
     before = admin().get("/surveys/1").body
-    with db.Pool = db.new_pool(), db.Db = test_db.of_scene() {
-      expect db.execute("update sighting set written_name = 'Porites falsa'") fails _
-      expect db.execute("update sighting set colonies = 7 - colonies") fails _
-      expect db.execute("update sighting set depth_m = 9") fails _
-      expect db.execute("delete from sighting") fails _
-      expect db.execute("update survey set surveyed_on = '2020-01-01'") fails _
-      expect db.execute("""
-        insert into sighting (survey_id, written_name, depth_m, colonies, is_firm, species_ids)
-        values (1, 'Acropora ficta', 3, 1, true, array[1])
-        """) fails _
-      expect db.execute("update sighting set version = version") == 2
-    }
+    rule = "divers_record_is_final"
+    expect broken_rule(["update sighting set written_name = 'Porites falsa'"]) == rule
+    expect broken_rule(["update sighting set colonies = 7 - colonies"]) == rule
+    expect broken_rule(["update sighting set depth_m = 9"]) == rule
+    expect broken_rule(["delete from sighting"]) == "identification_sighting_id_fkey"
+    expect broken_rule(["update survey set surveyed_on = '2020-01-01'"]) == "survey_is_final"
+    expect broken_rule([
+      "insert into sighting values (3, 1, 'Acropora ficta', 3, 1, 1, true, array[1])",
+      "insert into identification values (3, 1, true, array[1])",
+    ]) == "colonies_add_up"
+    expect broken_rule(["update sighting set version = version"]) is none
 
     expect admin().get("/surveys/1").body == before
   })

@@ -1,0 +1,98 @@
+import keys
+import sql { Statement }
+import server/scenarios
+import server/test_db
+import ./scenes { Reef, identified, log, seen, with_server }
+import ./statements { add_range, add_revision, add_species, broken_rule, retire }
+
+with scenarios
+with Keys, keys.KeyChecks = scenes.test_keys()
+
+// Leaves sighting 1 undecided between alta (3) and ima (4), and sighting 2 as alta, at version 2.
+fn set_up() {
+  reef = Reef.set_up()
+  _ = log(reef.north_site, [seen("ficta", 12, 6), seen("ficta", 5, 1)])
+  _ = reef.split_ficta()
+}
+
+fn set_sighting(id: Int, version: Int, is_firm: Bool, species_ids: [Int]) -> Statement {
+  """
+    update sighting
+    set version = {version}, is_firm = {is_firm}, species_ids = {species_ids}::bigint[]
+    where id = {id}
+    """
+}
+
+fn add_decision(id: Int, version: Int, species_id: Int) -> Statement {
+  """
+    insert into identification (sighting_id, version, is_firm, species_ids, reviewer_id)
+    values ({id}, {version}, true, array[{species_id}::bigint], 1)
+    """
+}
+
+fn decide(id: Int, version: Int, species_id: Int) -> List<Statement> {
+  [set_sighting(id, version, true, [species_id]), add_decision(id, version, species_id)]
+}
+
+// Logs survey 9, whose one sighting is also number 9. The last statement begins its history.
+fn log_directly(species_id: Int, site_id: Int = 1, depth_m: Int = 5) -> List<Statement> {
+  [
+    "insert into survey values (9, {site_id}, 1, '2020-01-01', 1)",
+    "insert into sighting values (9, 9, 'a', {depth_m}, 1, 1, true, array[{species_id}::bigint])",
+    "insert into identification values (9, 1, true, array[{species_id}::bigint])",
+  ]
+}
+
+// Replaces a species with number 6, and leaves its sightings as they are.
+fn redescribe(species_id: Int) -> List<Statement> {
+  [add_revision(2, "redescription", 1, 1), retire(species_id, 2), add_species(6, 2), add_range(6)]
+}
+
+test "a sighting is always what the last entry of its history says" {
+  with_server(() => {
+    set_up()
+    rule = "sighting_is_its_last_entry"
+    expect broken_rule([set_sighting(2, 2, true, [4])]) == rule
+    expect broken_rule([set_sighting(2, 2, false, [3])]) == rule
+    expect broken_rule([set_sighting(2, 3, true, [3])]) == rule
+    expect broken_rule([add_decision(1, 3, 4)]) == rule
+    expect broken_rule([set_sighting(1, 3, true, [3]), add_decision(1, 3, 4)]) == rule
+    expect broken_rule(log_directly(2)[..2]) == rule
+
+    // This would take a decision back to an entry that's real, but no longer the last.
+    expect broken_rule(decide(1, 3, 4)) is none
+    expect broken_rule([set_sighting(1, 2, false, [3, 4])]) == rule
+    expect identified(1) == ["ima", "alta"]
+  })
+}
+
+test "no sighting rests under a retired species, or has one as a candidate" {
+  with_server(() => {
+    set_up()
+    rule = "sighting_has_current_species"
+    expect broken_rule(log_directly(1)) == rule
+    expect broken_rule(log_directly(99)) == rule
+    expect broken_rule(decide(1, 3, 1)) == rule
+    expect broken_rule(redescribe(4)) == rule
+    expect broken_rule(redescribe(3) + decide(1, 3, 4)) == rule
+    expect broken_rule(redescribe(3) + decide(1, 3, 4) + decide(2, 3, 6)) is none
+    expect broken_rule(log_directly(2)) is none
+    expect test_db.rows("select id from unchecked_write").is_empty()
+  })
+}
+
+// Otherwise a survey and a revision could each pass its checks before the other had committed.
+test "a writer that skips its turn is made to take it" {
+  with_server(() => {
+    set_up()
+
+    // A row's xmax is the last transaction that locked it.
+    has_turn: List<Statement> = [
+      "select break_rule('has_turn') from turn where xmax = pg_current_xact_id()::xid",
+    ]
+    expect broken_rule([add_revision(2, "redescription", 1, 1)] + has_turn) == "revision_is_whole"
+    expect broken_rule(redescribe(2) + has_turn) == "has_turn"
+    expect broken_rule(log_directly(2)[..2] + has_turn) == "has_turn"
+    expect broken_rule([set_sighting(1, 3, true, [4])] + has_turn) == "has_turn"
+  })
+}

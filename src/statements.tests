@@ -1,0 +1,43 @@
+// Helpers for the tests that write to a scene's database directly, to try its rules.
+import error
+import sql { Statement }
+import server/db
+import server/test_db
+
+// Sends these statements in one transaction, as a faulty route or another program might. Returns
+// the name of the rule that refuses them, or none if they're saved.
+pub fn broken_rule(statements: [Statement]) -> Text? {
+  with db.Pool = db.new_pool(), db.Db = test_db.of_scene() {
+    db.transaction(tx => {
+      for statement in statements { _ = tx.execute_and_count(statement) }
+    }) catch error.Error(refusal) {
+      if refusal.cause is :constraint(name) | :foreign_key(name) { return name }
+      reason: Text = "{refusal}"
+      return reason.strip_prefix("it broke the rule ") else fail refusal
+    }
+  }
+
+  none
+}
+
+pub fn add_revision(id: Int, kind: Str, retired: Int, successors: Int, by: Int = 1) -> Statement {
+  """
+    insert into revision (id, kind, reference, taxonomist_id, retired_count, successor_count)
+    values ({id}, {kind}, 'A paper', {by}, {retired}, {successors})
+    """
+}
+
+pub fn retire(id: Int, revision_id: Int) -> Statement {
+  "update species set retired_by = {revision_id} where id = {id}"
+}
+
+pub fn add_species(id: Int, introduced_by: Int?, range_count: Int = 1) -> Statement {
+  """
+    insert into species (id, name, name_key, introduced_by, range_count)
+    values ({id}, 'nova', 'nova', {introduced_by}, {range_count})
+    """
+}
+
+pub fn add_range(species_id: Int) -> Statement {
+  "insert into species_range values ({species_id}, 1, 0, 30)"
+}
