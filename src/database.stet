@@ -216,9 +216,30 @@ pub Migrations is db.Schema {
       "(select role from account where id = new.taxonomist_id) in ('taxonomist', 'admin')",
     ),
 
+    db.step(
+      "index_range_by_place",
+      """
+        create index range_by_place on species_range (species_id, region_id, min_depth_m, max_depth_m);
+        drop index range_by_species
+        """,
+    ),
     db.step("create_break_rule", sighting_rules.create_break_rule),
     db.step("create_check_sightings", sighting_rules.create_check_sightings),
+    db.step("create_reidentified", sighting_rules.create_reidentified),
+    db.step("create_check_entries", sighting_rules.create_check_entries),
     db.step("create_sighting_triggers", sighting_rules.create_triggers),
     db.step("check_stored_sightings", "select check_sightings(array(select id from sighting))"),
+    db.step(
+      "check_stored_entries",
+      """
+        select check_entries(array_agg(sighting_id), array_agg(version))
+        from identification where version > 1
+        """,
+    ),
+    db_rules.on_insert(
+      "only_a_revision_leaves_doubt",
+      "identification",
+      "new.is_firm or new.revision_id is not null",
+    ),
   ]
 }

@@ -17,32 +17,104 @@ pub const create_break_rule: Sql = """
 // What has to be true of each sighting at the commit. A late survey's aren't current until then.
 pub const create_check_sightings: Sql = """
   create function check_sightings(ids bigint[]) returns void language plpgsql
-  set search_path from current set enable_seqscan = off set jit = off
-  set plan_cache_mode = force_generic_plan as $$ begin
-    if exists (
-      select from sighting where id = any(ids) and (
-        (version, is_firm, species_ids) = (
-          select version, is_firm, species_ids from identification
-          where sighting_id = sighting.id order by version desc limit 1)
-      ) is not true
-    ) then
-      perform break_rule('sighting_is_its_last_entry');
-    end if;
+  set search_path from current set jit = off set enable_seqscan = off set enable_sort = off
+  set plan_cache_mode = force_generic_plan as $$
+  declare
+    state record;
+  begin
+    for state in
+      select distinct species_ids, (version, is_firm, species_ids) = (
+        select version, is_firm, species_ids from identification
+        where sighting_id = sighting.id order by version desc limit 1) as is_last_entry
+      from sighting where id = any(ids)
+    loop
+      if state.is_last_entry is not true then
+        perform break_rule('sighting_is_its_last_entry');
+      elsif cardinality(state.species_ids)
+        <> (select count(*) from species where id = any(state.species_ids) and retired_by is null)
+      then
+        perform break_rule('sighting_has_current_species');
+      end if;
+    end loop;
+  end $$
+  """
 
-    if exists (
-      select from (select distinct species_ids from sighting where id = any(ids)) as possible
-      where cardinality(species_ids)
-        <> (select count(*) from species where id = any(species_ids) and retired_by is null)
-    ) then
-      perform break_rule('sighting_has_current_species');
+// What a revision has to make of a sighting, going by the saved rows alone. This is written apart
+// from identify.stet, so that a slip in either, or in loading its inputs, stops the commit.
+pub const create_reidentified: Sql = """
+  create function reidentified(
+    revised_by bigint, was bigint[], region bigint, depth numeric,
+    out is_firm boolean, out species_ids bigint[]
+  ) language plpgsql stable
+  set enable_seqscan = off set plan_cache_mode = force_generic_plan as $$
+  declare
+    untouched bigint[] := array(
+      select id from species where id = any(was) and retired_by is distinct from revised_by
+      order by id);
+    offered bigint[] := array(
+      select id from species where introduced_by = revised_by and (
+        select true from species_range
+        where species_id = species.id and region_id = region
+          and depth between min_depth_m and max_depth_m limit 1)
+      order by id);
+  begin
+    is_firm := cardinality(untouched) = 0 and cardinality(offered) = 1;
+    if cardinality(offered) = 0 then
+      offered := array(select id from species where introduced_by = revised_by order by id);
     end if;
+    species_ids := untouched || offered;
+  end $$
+  """
+
+// What has to be true of each entry of a history after its first. Those that are alike are checked
+// once. `execute` plans the join for the number that there are, which may be one or a million.
+pub const create_check_entries: Sql = """
+  create function check_entries(ids bigint[], versions bigint[]) returns void language plpgsql
+  set search_path from current set jit = off set enable_seqscan = on as $$
+  declare
+    change record;
+  begin
+    for change in execute '
+      select distinct entry.revision_id, entry.reviewer_id, entry.is_firm, entry.species_ids,
+        previous.species_ids as was, site.region_id, sighting.depth_m
+      from unnest($1, $2) as noted (id, version)
+      join identification entry on entry.sighting_id = noted.id and entry.version = noted.version
+      left join identification previous
+        on previous.sighting_id = noted.id and previous.version = noted.version - 1
+      join sighting on sighting.id = noted.id
+      join survey on survey.id = sighting.survey_id
+      join site on site.id = survey.site_id' using ids, versions
+    loop
+      if change.was is null then
+        perform break_rule('history_has_no_gap');
+      elsif change.reviewer_id is not null then
+        if (select role from account where id = change.reviewer_id)
+          not in ('reviewer', 'taxonomist', 'admin')
+        then
+          perform break_rule('decision_is_a_reviewers');
+        end if;
+      elsif change.revision_id
+        is distinct from (select min(retired_by) from species where id = any(change.was))
+      then
+        perform break_rule('revisions_apply_in_order');
+      elsif (change.is_firm, change.species_ids)
+        is distinct from reidentified(change.revision_id, change.was, change.region_id, change.depth_m)
+      then
+        perform break_rule('reassignment_follows_the_ranges');
+      end if;
+    end loop;
   end $$
   """
 
 // A transaction's rows in unchecked_write are gone by its commit, so no other ever sees them. The
 // triggers take the turn themselves, so that even a writer that forgot it can't race a revision.
 pub const create_triggers: Sql = """
-  create unlogged table unchecked_write (id bigserial primary key, sighting_ids bigint[] not null);
+  create unlogged table unchecked_write (
+    id bigserial primary key,
+    sighting_ids bigint[] not null,
+    entry_versions bigint[]);
+  alter table unchecked_write
+    alter sighting_ids set storage external, alter entry_versions set storage external;
 
   create function note_write() returns trigger language plpgsql
   set search_path from current set enable_seqscan = off set jit = off as $$ begin
@@ -51,7 +123,8 @@ pub const create_triggers: Sql = """
       when 'sighting' then
         insert into unchecked_write (sighting_ids) select array(select id from written);
       when 'identification' then
-        insert into unchecked_write (sighting_ids) select array(select sighting_id from written);
+        insert into unchecked_write (sighting_ids, entry_versions)
+        select array_agg(sighting_id), array_agg(version) from written having count(*) > 0;
       when 'species' then
         insert into unchecked_write (sighting_ids)
         select array(select id from sighting where species_ids && array(select id from written));
@@ -62,7 +135,10 @@ pub const create_triggers: Sql = """
   create function check_writes() returns trigger language plpgsql
   set search_path from current set enable_seqscan = off set jit = off as $$ begin
     if exists (select from unchecked_write where id = new.id) then
-      perform check_sightings(array(select distinct unnest(sighting_ids) from unchecked_write));
+      perform check_sightings(array(select unnest(sighting_ids) from unchecked_write));
+      perform check_entries(array_agg(entry.id), array_agg(entry.version))
+      from unchecked_write, unnest(sighting_ids, entry_versions) as entry (id, version)
+      where entry_versions is not null and entry.version > 1 having count(*) > 0;
       delete from unchecked_write;
     end if;
     return null;

@@ -2,7 +2,8 @@ import keys
 import sql { Statement }
 import server/scenarios
 import server/test_db
-import ./scenes { Reef, identified, log, seen, with_server }
+import ./identify { Identification }
+import ./scenes { Reef, admin, hire, identified, log, seen, with_server }
 import ./statements { add_range, add_revision, add_species, broken_rule, retire }
 
 with scenarios
@@ -23,15 +24,26 @@ fn set_sighting(id: Int, version: Int, is_firm: Bool, species_ids: [Int]) -> Sta
     """
 }
 
-fn add_decision(id: Int, version: Int, species_id: Int) -> Statement {
+fn add_decision(id: Int, version: Int, species_id: Int, by: Int = 1) -> Statement {
   """
     insert into identification (sighting_id, version, is_firm, species_ids, reviewer_id)
-    values ({id}, {version}, true, array[{species_id}::bigint], 1)
+    values ({id}, {version}, true, array[{species_id}::bigint], {by})
     """
 }
 
-fn decide(id: Int, version: Int, species_id: Int) -> List<Statement> {
-  [set_sighting(id, version, true, [species_id]), add_decision(id, version, species_id)]
+fn decide(id: Int, version: Int, species_id: Int, by: Int = 1) -> List<Statement> {
+  [set_sighting(id, version, true, [species_id]), add_decision(id, version, species_id, by)]
+}
+
+fn reassign(id: Int, version: Int, revision_id: Int, outcome: Identification) -> List<Statement> {
+  (is_firm, species_ids) = (outcome is :firm(_), outcome.possible_species())
+  [
+    set_sighting(id, version, is_firm, species_ids),
+    """
+      insert into identification (sighting_id, version, is_firm, species_ids, revision_id)
+      values ({id}, {version}, {is_firm}, {species_ids}::bigint[], {revision_id})
+      """,
+  ]
 }
 
 // Logs survey 9, whose one sighting is also number 9. The last statement begins its history.
@@ -94,5 +106,88 @@ test "a writer that skips its turn is made to take it" {
     expect broken_rule(redescribe(2) + has_turn) == "has_turn"
     expect broken_rule(log_directly(2)[..2] + has_turn) == "has_turn"
     expect broken_rule([set_sighting(1, 3, true, [4])] + has_turn) == "has_turn"
+  })
+}
+
+test "of all that a split could make of a sighting, the database accepts only the right one" {
+  with_server(() => {
+    set_up()
+    outcomes: List<Identification> = [
+      :firm(2),
+      :firm(3),
+      :firm(4),
+      :firm(5),
+      :undecided([3]),
+      :undecided([3, 4]),
+      :undecided([4, 3]),
+      :undecided([3, 4, 5]),
+    ]
+    cases: List<(Int, Int, Identification)> = [
+      (1, 0, :firm(3)),
+      (1, 10, :undecided([3, 4])),
+      (1, 15, :undecided([3, 4])),
+      (1, 16, :firm(4)),
+      (1, 31, :undecided([3, 4, 5])),
+      (2, 12, :firm(5)),
+    ]
+
+    // This undoes a transaction that has passed its checks, so that each starts from the same rows.
+    undo: List<Statement> = ["set constraints all immediate", "select break_rule('passed')"]
+    for (site_id, depth_m, right) in cases {
+      for outcome in outcomes {
+        expect broken_rule(log_directly(1, site_id, depth_m) + reassign(9, 2, 1, outcome) + undo)
+          == if outcome == right { "passed" } else { "reassignment_follows_the_ranges" }
+      }
+    }
+  })
+}
+
+test "a revision can't settle a sighting that may still be another species" {
+  with_server(() => {
+    set_up()
+    rule = "reassignment_follows_the_ranges"
+    expect broken_rule(redescribe(4) + reassign(1, 3, 2, :firm(6))) == rule
+    expect broken_rule(redescribe(4) + reassign(1, 3, 2, :undecided([6]))) == rule
+    expect broken_rule(redescribe(4) + reassign(1, 3, 2, :undecided([3, 6]))) is none
+  })
+}
+
+test "a revision changes only its own species' sightings, and in its turn" {
+  with_server(() => {
+    set_up()
+    rule = "revisions_apply_in_order"
+    expect broken_rule(reassign(1, 3, 1, :firm(3))) == rule
+    expect broken_rule(redescribe(2) + reassign(2, 3, 2, :undecided([3, 6]))) == rule
+
+    for (id, name) in [(3, "lata"), (4, "vera")] {
+      body = scenes.revision_body(
+        "redescription",
+        [id],
+        [scenes.species_body(name, [scenes.range(1, 0, 30)])],
+      )
+      expect admin().post("/revisions", body).status() == 201
+    }
+
+    late = log_directly(1, depth_m: 12) + reassign(9, 2, 1, :undecided([3, 4]))
+    expect broken_rule(
+      late + reassign(9, 3, 3, :undecided([3, 7])) + reassign(9, 4, 2, :undecided([7, 6]))
+    ) == rule
+    expect broken_rule(
+      late + reassign(9, 3, 2, :undecided([4, 6])) + reassign(9, 4, 3, :undecided([6, 7]))
+    ) is none
+  })
+}
+
+test "a decision is a reviewer's, is firm, and follows the entry before it" {
+  with_server(() => {
+    set_up()
+    _ = (hire("dee", "diver"), hire("rae", "reviewer"))
+    expect broken_rule(decide(1, 3, 4, by: 2)) == "decision_is_a_reviewers"
+    expect broken_rule(decide(1, 4, 4, by: 3)) == "history_has_no_gap"
+    expect broken_rule([
+      set_sighting(2, 3, false, [3]),
+      "insert into identification values (2, 3, false, array[3], now(), null, 3)",
+    ]) == "only_a_revision_leaves_doubt"
+    expect broken_rule(decide(1, 3, 4, by: 3)) is none
   })
 }
