@@ -43,12 +43,33 @@ spec fn colonies_in(groups: [Group], is_firm: Bool) -> Int {
   groups.sum(group => if group.identified.is_firm == is_firm { group.totals.colonies } else { 0 })
 }
 
+spec fn shows(named: [Named], ids: [Int], known: species.ById) -> Bool {
+  named.size == ids.size and every i in 0..ids.size {
+    named[i].id == ids[i] and known.has_name(ids[i], named[i].name)
+  }
+}
+
 fn SiteList.of(site: Site, groups: [Group], known: species.ById) -> SiteList {
   spec firm_colonies = result.firm.sum(line => line.totals.value.colonies)
   spec undecided_colonies = result.undecided.sum(line => line.totals.value.colonies)
   claim firm_colonies == colonies_in(groups, is_firm: true)
   claim undecided_colonies == colonies_in(groups, is_firm: false)
   claim result.colonies == firm_colonies + undecided_colonies
+
+  // Each group has one line, on its own side of the list, with its own species and totals.
+  spec firm = groups.filter(group => group.identified.is_firm)
+  spec undecided = groups.filter(group => not group.identified.is_firm)
+  claim result.site == site
+  claim result.firm.size == firm.size and result.undecided.size == undecided.size
+  claim every i, line in result.firm {
+    shows([line.species], firm[i].identified.species_ids, known)
+      and line.totals.value == firm[i].totals
+  }
+
+  claim every i, line in result.undecided {
+    shows(line.candidates, undecided[i].identified.species_ids, known)
+      and line.totals.value == undecided[i].totals
+  }
 
   var list = SiteList { site, colonies: 0, firm: [], undecided: [] }
   for group in groups {

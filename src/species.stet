@@ -48,6 +48,7 @@ fn with_ranges(edit tx: Tx, rows: [SpeciesRow]) -> List<Species> {
 
 // The species that some stored rows refer to.
 pub type ById { species: Map<Int, Species> }
+  claim every id, species in @species { species.id == id }
 
 pub fn ById.at(self, id: Int) -> read Species {
   @species.get(id) else panic("a species is never deleted")
@@ -55,7 +56,15 @@ pub fn ById.at(self, id: Int) -> read Species {
 
 pub data Named is Json { id: Int, name: Text }
 
-pub fn ById.named(self, id: Int) -> Named { Named { id, name: @at(id).name } }
+pub spec fn ById.has_name(self, id: Int, name: Text) -> Bool {
+  @species.get(id) is some(species) and species.id == id and species.name == name
+}
+
+pub fn ById.named(self, id: Int) -> Named {
+  claim result.id == id and @has_name(id, result.name)
+
+  Named { id, name: @at(id).name }
+}
 
 pub fn find_all(edit tx: Tx, ids: [Int]) -> ById {
   wanted = Set.of(ids).keys()
