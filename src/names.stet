@@ -19,10 +19,22 @@ fn Bearer.had_name_before(self, day: Date) -> Bool {
   @since is none or @since is some(since) and since < day
 }
 
+spec fn is_older(bearer: Bearer, day: Date) -> Bool {
+  not (bearer.since is some(since) and day <= since)
+}
+
 // Returns the species that a diver meant by a name on `day`, given its bearers from first to last.
 // On a revision's own day that's still the older one, since the dive may have come first. A survey
 // from before the name was coined gets its first bearer.
 pub fn meaning(bearers: [Bearer], day: Date) -> Int? {
+  claim (result is none) == bearers.is_empty()
+  claim every i, bearer in bearers {
+    if (i == 0 or is_older(bearer, day))
+        and not any later in bearers[i + 1..] { is_older(later, day) } {
+      result == bearer.species_id
+    }
+  }
+
   first = try bearers.first()
   (bearers.last_where(bearer => bearer.had_name_before(day)) else first).species_id
 }

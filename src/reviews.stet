@@ -40,6 +40,7 @@ fn Decision.refusal(self, sighting: Sighting) -> Refusal? {
   claim (result is none)
     == (@version == sighting.version
       and (@overrule or sighting.identified.species_ids.has(@species_id)))
+  claim (result == :stale) == (@version != sighting.version)
 
   if @version != sighting.version { return :stale }
   if @overrule or sighting.identified.species_ids.has(@species_id) { return none }
@@ -58,6 +59,18 @@ fn Refusal.as_error(self) -> error.Error {
 }
 
 fn decide(reviewer: Reviewer, edit tx: Tx, id: Int, decision: Decision) {
+  // The reviewer's own choice is saved, on that sighting alone, and only if they saw the version
+  // that it has during this turn.
+  claim before Tx.find(_, _, _) { access.take_turn returned _ }
+  claim before sightings.identify_as(_, _, ids, identification, _) {
+    ids == [id]
+      and identification == :firm(decision.species_id)
+      and any Tx.find<Sighting>(_, _, _) returned some(seen) {
+        seen.version == decision.version
+          and (decision.overrule or seen.identified.species_ids.has(decision.species_id))
+      }
+  }
+
   turn = access.take_turn(edit tx)
   sighting = error.found(tx.find<Sighting>(sightings.all(), id))
   if decision.refusal(sighting) is some(refusal) { fail refusal.as_error() }

@@ -122,6 +122,26 @@ pub fn views(edit tx: Tx, sightings: [Sighting]) -> List<View> {
 }
 
 fn Sighting.view(self, known: species.ById) -> View {
+  claim result.id == @id and result.version == @version
+  claim result.written_name == @written_name and result.colonies == @colonies
+  claim result.depth_m == @place.depth_m
+
+  // An undecided sighting is never shown as a species, even if it has only one candidate.
+  spec ids = @identified.species_ids
+  claim (result.status == :firm) == @identified.is_firm
+  claim if @identified.is_firm {
+    result.candidates.is_empty()
+      and result.species is some(named)
+      and ids == [named.id]
+      and known.has_name(named.id, named.name)
+  } else {
+    result.species is none
+      and result.candidates.size == ids.size
+      and every i, shown in result.candidates {
+        shown.id == ids[i] and known.has_name(shown.id, shown.name)
+      }
+  }
+
   var view = View {
     id: @id,
     survey_id: @survey_id,
@@ -137,7 +157,7 @@ fn Sighting.view(self, known: species.ById) -> View {
 
   match @identified.identification() {
     :firm(id) => view.species = known.named(id)
-    :undecided(ids) => for id in ids {
+    :undecided(candidates) => for id in candidates {
       candidate = known.at(id)
       fits = ranges.fits(candidate.ranges, @place)
       view.candidates.push(Candidate { id, name: candidate.name, fits })

@@ -50,6 +50,25 @@ fn is_possible_day(day: Date, today: Date) -> Bool {
 }
 
 fn log_survey(diver: SignedIn<Text>, edit tx: Tx, new: NewSurvey) -> Created<Added> {
+  // What's sent to be saved is just what the diver wrote.
+  claim before sightings.add(_, _, _, rows) {
+    rows.size == new.sightings.size and every i, seen in new.sightings {
+      rows[i].written_name == seen.name
+        and rows[i].depth_m == seen.depth_m
+        and rows[i].colonies == seen.colonies
+    }
+  }
+
+  // No revision can come between reading the names and saving them, and none that came before is
+  // skipped.
+  claim before species.meanings(_, _, day) {
+    day == new.surveyed_on and access.take_turn returned _
+  }
+
+  claim after sightings.add(_, _, added, _) returned _ {
+    reassign.catch_up(survey_id: added) called
+  }
+
   site = places.find_site(edit tx, new.site_id)
     else fail api.refused("site_id", "there's no such site", code: "unknown_site")
 
