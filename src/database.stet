@@ -155,6 +155,30 @@ pub Migrations is db.Schema {
         """,
     ),
 
+    // The first release's keys kept spaces that aren't ASCII. If two names now clash, the one
+    // that's plain or older gets the key.
+    db.step(
+      "respace_name_keys",
+      """
+        create function respaced(key text) returns text language sql as $$
+          select regexp_replace(key,
+            '[ \\t-\\r\\u0085\\u00a0\\u1680\\u2000-\\u200a\\u2028\\u2029\\u202f\\u205f\\u3000]+', ' ', 'g') $$;
+        update region set name_key = respaced(name_key)
+        where name_key <> respaced(name_key) and id in (
+          select distinct on (respaced(name_key)) id from region
+          order by respaced(name_key), name_key <> respaced(name_key), id);
+        update site set name_key = respaced(name_key)
+        where name_key <> respaced(name_key) and id in (
+          select distinct on (region_id, respaced(name_key)) id from site
+          order by region_id, respaced(name_key), name_key <> respaced(name_key), id);
+        update species set name_key = respaced(name_key)
+        where name_key <> respaced(name_key) and (retired_by is not null or id in (
+          select distinct on (respaced(name_key)) id from species where retired_by is null
+          order by respaced(name_key), name_key <> respaced(name_key), id));
+        drop function respaced
+        """,
+    ).block_rollback(),
+
     // Like a survey, a species and a revision record how many parts they have, so that none can be
     // added later. An older build doesn't write these counts.
     db.step(

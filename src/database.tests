@@ -92,3 +92,23 @@ test "the first release's database is brought under the later rules" {
     expect scenes.identified(1) == ["lata"]
   })
 }
+
+// Species 2 and 3 have the same name but for a no-break space, and so do regions 1 and 2.
+const rows_with_odd_spaces: Sql = """
+  insert into region (name, name_key)
+  values ('N', 'north' || chr(160) || 'bank'), ('N', 'north' || chr(8201) || 'bank');
+  insert into site (region_id, name, name_key) values (1, 'W', 'the ' || chr(12288) || 'wall');
+  insert into species (name, name_key)
+  values ('one', 'a.' || chr(160) || 'ficta'), ('two', 'a.' || chr(160) || 'ima'), ('three', 'a. ima');
+  insert into species_range select id, 1, 0, 30 from species
+  """
+
+test "names that the first release stored with other kinds of space are still found" {
+  steps = Migrations.steps[..first_release_steps]
+  test_db.run(main.main, steps, inserts: [rows_with_odd_spaces], () => {
+    slate = ["A. ficta", "A.\u{a0}ficta", "A.\u{a0}ima"].map(name => scenes.seen(name, 5, 1))
+    expect scenes.identified(scenes.log(1, slate)) == ["one", "one", "three"]
+    expect admin().post("/regions", `{"name":"North Bank"}`).status() == 409
+    expect admin().post("/sites", scenes.site_body("The Wall", 1)).status() == 409
+  })
+}

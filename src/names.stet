@@ -6,10 +6,12 @@ import unicode
 pub type Name = Text
   where it.char_count() <= 200 and not unicode.trim(it).is_empty(), "must have 1 to 200 characters"
 
-// Two names are the same if their keys are, which ignores case and extra spaces.
-pub fn key(name: Str) -> Text { unicode.name_key(name).words().list().join(" ") }
+// Two names are the same if their keys are, which ignores case, and the number and kind of spaces.
+// Keys are stored, so a change here needs a migration.
+pub fn key(name: Str) -> Text { unicode.words(unicode.name_key(name)).join(" ") }
 
 expect key("  Acropora   FICTA ") == key("Acropora ficta")
+expect key("Acropora\u{a0}ficta") == key("Acropora ficta")
 expect key("Acropora ficta") != key("Acroporaficta")
 
 // A species that has or had some name. `since` is the day of the revision that introduced it.

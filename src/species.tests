@@ -19,6 +19,9 @@ test "a taxonomist adds a species, and anyone signed in reads it" {
     expect dee.get("/species").int_at("items.size") == 2
     expect dee.get("/species?name=porites%20FALSA").int_at("items.0.id") == 2
     expect admin().post("/species", body).text_at("code") == "name_taken"
+
+    pasted = species_body("Acropora\u{a0}ficta", [range(north, 0, 5)])
+    expect admin().post("/species", pasted).text_at("code") == "name_taken"
   })
 }
 
