@@ -3,6 +3,9 @@
 // They aren't steps of server/db_rules, which works a row at a time, and made a large split over
 // four times as slow. Here each statement notes the rows that it wrote, and the commit checks them
 // all together. These are migrations, so once one has run, change it by adding another.
+//
+// Postgres has no statistics for what a transaction has just written, so the functions steer its
+// planner. After a change to those settings, time test/largest.py with 1000 surveys.
 
 import sql
 
@@ -46,7 +49,7 @@ pub const create_reidentified: Sql = """
     revised_by bigint, was bigint[], region bigint, depth numeric,
     out is_firm boolean, out species_ids bigint[]
   ) language plpgsql stable
-  set enable_seqscan = off set plan_cache_mode = force_generic_plan as $$
+  set enable_seqscan = off set enable_sort = on set plan_cache_mode = force_generic_plan as $$
   declare
     untouched bigint[] := array(
       select id from species where id = any(was) and retired_by is distinct from revised_by
@@ -70,7 +73,8 @@ pub const create_reidentified: Sql = """
 // once. `execute` plans the join for the number that there are, which may be one or a million.
 pub const create_check_entries: Sql = """
   create function check_entries(ids bigint[], versions bigint[]) returns void language plpgsql
-  set search_path from current set jit = off set enable_seqscan = on as $$
+  set search_path from current set jit = off set enable_seqscan = on set enable_sort = off
+  set work_mem = '64MB' as $$
   declare
     change record;
   begin
