@@ -9,6 +9,8 @@ A reef survey database that lumps and splits species names. Divers log sightings
 
 That serves http://127.0.0.1:8080 on a development database. `stet release` writes a build to out/, which needs `ADMIN_TOKEN` and `DATABASE_URL`, and also reads `HOST`, `PORT` and `HOSTS`. Several copies can share a database.
 
+To upgrade from the first release, stop its copies first. It can't add species or revisions to the new tables, and won't start on them. The first start checks the stored sightings against the rules below, which took 30 seconds for a million, and stops if one breaks them.
+
 With the same `ADMIN_TOKEN` and an empty database, this logs a survey and splits its species:
 
 ```sh
@@ -54,12 +56,21 @@ The roles are diver, reviewer, taxonomist and admin, and each may do all that th
 Filters are optional. A list has up to 100 `items`, and its `next` goes in `?after=` for more. Send an `idempotency-key` header to make a write safe to retry. A refusal is `{"error": …}`, often with a `code` and the `field` at fault. NOTES.md has the smaller rules and the limits.
 
 ## How sure it is
-**Proved,** of the functions that decide these things:
+**Proved,** of the functions that decide these things. No proof sees what a SQL statement does, or the JSON that's read and sent.
 - A revision makes a sighting firm just when exactly one successor fits its region and depth and no other candidate remains, and then as that successor. It leaves other species' sightings alone.
 - It never rules out a successor that fits or a candidate that it didn't retire, and offers nothing but those candidates and its own successors. If no successor fits, it keeps them all.
-- A decision is refused as stale or off the list just when its version is old, or it names a species that wasn't possible without overruling.
-- Given a site's totals for each identification, its list's firm lines add up to the firm colonies, its undecided lines to the undecided ones, and the two to the whole.
+- Logging a survey passes on each name, depth and count exactly as it was given. It takes the lock that revisions take before it looks names up, and then starts the survey through the revisions that it missed.
+- Given the species that have had a name, in order, the name means the last one that had it before the survey's day, or else the first.
+- A decision is refused as stale just when its version isn't the sighting's, and otherwise as off the list just when it names a species that wasn't possible without overruling. The route reads the sighting under that same lock, and passes on only the reviewer's choice, when neither refusal applies.
+- A sighting is shown with its written name, depth and count. A firm one has its own species, and an undecided one has its own candidates and no species.
+- Given a site's totals for each identification, its list has one line for each, on the right side, with that identification's species, their names and its totals. The two sides add up to the whole.
 
-**Checked by the database at every commit:** a sighting's written name, depth and count never change, and nor does its history. Nothing of a survey is deleted, and its sightings add up to the total that was logged.
+**Checked by the database at every commit,** whichever route or program writes. None of this is proved. A write that breaks a rule saves nothing, and tests send such writes directly.
+- A sighting's written name, depth and count never change, and nor does its history. Nothing of a survey is deleted, and its sightings add up to the total that was logged.
+- A sighting is what the last entry of its history says, and that history has no gaps.
+- No sighting is left under a retired species, or with one as a candidate.
+- Each reassignment, and each list of candidates, is what the saved ranges, region and depth give. The database works that out for itself. A sighting goes through revisions in their order.
+- A revision, a species' name and ranges, and a site's region can't be rewritten or added to. A species is retired at most once.
+- A revision is recorded under a taxonomist or an admin, and a decision under a reviewer or above.
 
-**Only tested:** all of the SQL, including finding the sightings that a revision affects, saving the results and adding up a site's totals. So are what a name means on a given day, late surveys, checklists, roles, retries, races and crashes. The server is compared with a plain model on generated histories, and test/largest.py races two real copies and sends requests at the limits. By hand, a split of a million sightings took 45 seconds.
+**Only tested:** that the caller is who they say and has the route's role, that a valid request is accepted, and which spellings are the same name. So is the SQL that finds a name's species, adds up a site's totals and fills the checklists and the review queue, and so are a candidate's `fits`, a revision's counts, retries, races and crashes. The server is compared with a plain model on generated histories, with late surveys, kept names, overrulings and stale versions. test/largest.py races two real copies and sends requests at the limits. By hand, a split of a million sightings took 65 seconds, about 20 of them in the database's checks.
