@@ -73,4 +73,4 @@ Filters are optional. A list has up to 100 `items`, and its `next` goes in `?aft
 - A revision, a species' name and ranges, and a site's region can't be rewritten or added to. A species is retired at most once.
 - A revision is recorded under a taxonomist or an admin, and a decision under a reviewer or above.
 
-**Only tested:** that the caller is who they say and has the route's role, that a valid request is accepted, and which spellings are the same name. So is the SQL that finds a name's species, adds up a site's totals and fills the checklists and the review queue, and so are a candidate's `fits`, a revision's counts, retries, races and crashes. The server is compared with a plain model on generated histories, with late surveys, kept names, overrulings and stale versions. test/largest.py races two real copies and sends requests at the limits. By hand, a split of a million sightings took 65 seconds, about 20 of them in the database's checks.
+**Only tested:** that the caller is who they say and has the route's role, that a valid request is accepted, and which spellings are the same name. So is the SQL that finds a name's species for a sighting's first entry, adds up a site's totals and fills the checklists and the review queue, and so are a candidate's `fits`, a revision's counts, retries, races and crashes. The server is compared with a plain model on generated histories, with late surveys, kept names, overrulings and stale versions. test/largest.py races two real copies and sends requests at the limits. By hand, a split of a million sightings took 65 seconds, about 20 of them in the database's checks.

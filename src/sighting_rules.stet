@@ -112,6 +112,7 @@ pub const create_check_entries: Sql = """
 
 // A transaction's rows in unchecked_write are gone by its commit, so no other ever sees them. The
 // triggers take the turn themselves, so that even a writer that forgot it can't race a revision.
+// Updating its row stops a writer at repeatable read, whose checks wouldn't see this commit.
 pub const create_triggers: Sql = """
   create unlogged table unchecked_write (
     id bigserial primary key,
@@ -144,6 +145,7 @@ pub const create_triggers: Sql = """
       from unchecked_write, unnest(sighting_ids, entry_versions) as entry (id, version)
       where entry_versions is not null and entry.version > 1 having count(*) > 0;
       delete from unchecked_write;
+      update turn set id = id;
     end if;
     return null;
   end $$;

@@ -191,3 +191,12 @@ test "a decision is a reviewer's, is firm, and follows the entry before it" {
     expect broken_rule(decide(1, 3, 4, by: 3)) is none
   })
 }
+
+test "a commit marks the turn, so that a writer with an older snapshot can't take it" {
+  with_server(() => {
+    set_up()
+    before = test_db.rows("select xmin::text from turn")
+    expect broken_rule(redescribe(2)) is none
+    expect test_db.rows("select xmin::text from turn") != before
+  })
+}
