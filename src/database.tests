@@ -112,3 +112,30 @@ test "names that the first release stored with other kinds of space are still fo
     expect admin().post("/sites", scenes.site_body("The Wall", 1)).status() == 409
   })
 }
+
+// The first release took each pasted name for a new one. The second ima was then retired, and so
+// was the first ficta. Only the second alta is a successor that kept its name.
+const rows_with_look_alikes: Sql = """
+  do $$ begin
+  insert into region values (1, 'North', 'north');
+  insert into site values (1, 1, 'Wall', 'wall');
+  insert into revision (kind, reference, taxonomist_id)
+  select 'redescription', 'A paper', 1 from generate_series(1, 3);
+  insert into species (name, name_key, introduced_by, retired_by)
+  select name, name, introduced_by, retired_by from (values
+    ('a. ima', null, null), ('a.' || chr(160) || 'ima', null, 1), ('vera', 1, null),
+    ('a. ficta', null, 2), ('a.' || chr(160) || 'ficta', null, null), ('lata', 2, null),
+    ('a. alta', null, 3), ('a.' || chr(160) || 'alta', 3, null)
+  ) as listed (name, introduced_by, retired_by);
+  insert into species_range select id, 1, 0, 30 from species;
+  end $$
+  """
+
+test "a look-alike doesn't take a name over just because one of the two is retired" {
+  steps = Migrations.steps[..first_release_steps]
+  test_db.run(main.main, steps, inserts: [rows_with_look_alikes], () => {
+    slate = ["A. ima", "A. ficta", "A. alta"].map(name => scenes.seen(name, 5, 1))
+    expect scenes.identified(scenes.log(1, slate)) == ["a. ima", "lata", "a.\u{a0}alta"]
+    expect admin().get("/species?name=a.%20alta").int_at("items.size") == 2
+  })
+}
