@@ -265,5 +265,17 @@ pub Migrations is db.Schema {
       "identification",
       "new.is_firm or new.revision_id is not null",
     ),
+
+    // names.meaning relies on this: a name only passes on once its last bearer has been retired.
+    db_rules.always(
+      "name_has_one_bearer_at_a_time",
+      "species",
+      """
+        not exists (
+          select 1 from species earlier
+          where earlier.name_key = species.name_key and earlier.id < species.id
+            and not coalesce(earlier.retired_by <= species.introduced_by, false))
+        """,
+    ),
   ]
 }

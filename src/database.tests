@@ -64,6 +64,25 @@ test "a revision is saved whole, and by a taxonomist" {
   })
 }
 
+test "a name passes on only by a revision, once its last bearer is retired" {
+  with_server(() => {
+    _ = Reef.set_up()
+    expect broken_rule([add_species(3, introduced_by: none), add_range(3)]) is none
+    renamed: List<sql.Statement> = [
+      add_revision(1, "redescription", 1, 1),
+      retire(3, revision_id: 1),
+      "insert into species values (4, 'vera', 'vera', 1, null, 1)",
+      add_range(4),
+    ]
+    expect broken_rule(renamed) is none
+    expect broken_rule([add_species(5, introduced_by: none), add_range(5)])
+      == "name_has_one_bearer_at_a_time"
+
+    brought_back = [retire(4, revision_id: 2), add_species(5, introduced_by: 2), add_range(5)]
+    expect broken_rule([add_revision(2, "redescription", 1, 1)] + brought_back) is none
+  })
+}
+
 // The first release's rows, after it split ficta (1) into alta (2) and ima (3). The block makes
 // them one transaction.
 const first_release_rows: Sql = """
