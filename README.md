@@ -70,7 +70,7 @@ Filters are optional. A list has up to 100 `items`, and its `next` goes in `?aft
 - A sighting is what the last entry of its history says, and that history has no gaps.
 - No sighting is left under a retired species, or with one as a candidate.
 - Each reassignment, and each list of candidates, is what the saved ranges, region and depth give. The database works that out for itself. A sighting goes through revisions in their order.
-- A revision, a species' name and ranges, and a site's region can't be rewritten or added to. A species is retired at most once.
+- A revision, a species' name and ranges, and a site's region can't be rewritten or added to. A species is retired at most once, and its name passes to no other before then.
 - A revision is recorded under a taxonomist or an admin, and a decision under a reviewer or above.
 
 **Only tested:** that the caller is who they say and has the route's role, that a valid request is accepted, and which spellings are the same name. So is the SQL that finds a name's species for a sighting's first entry, adds up a site's totals and fills the checklists and the review queue, and so are a candidate's `fits`, a revision's counts, retries, races and crashes. The server is compared with a plain model on generated histories, with late surveys, kept names, overrulings and stale versions. test/largest.py races two real copies and sends requests at the limits. By hand, a split of a million sightings took 65 seconds, about 20 of them in the database's checks.
