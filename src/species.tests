@@ -25,6 +25,21 @@ test "a taxonomist adds a species, and anyone signed in reads it" {
   })
 }
 
+test "a name that's pasted with an invisible character is the same name" {
+  with_server(() => {
+    reef = scenes.Reef.set_up()
+    here = [range(reef.north, 0, 5)]
+    for pasted in ["fic\u{ad}ta", "\u{feff}ficta", "ficta\u{200e}"] {
+      expect admin().post("/species", species_body(pasted, here)).status() == 409
+      id = scenes.log(reef.north_site, [scenes.seen(pasted, 5, 1)])
+      expect scenes.identified(id) == ["ficta"]
+      expect admin().get("/surveys/{id}").text_at("sightings.0.written_name") == pasted
+    }
+
+    expect admin().post("/species", species_body("\u{200b}", here)).status() == 400
+  })
+}
+
 test "a species needs ranges that make sense" {
   with_server(() => {
     _ = scenes.add_region("North")
