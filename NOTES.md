@@ -18,14 +18,14 @@
 
 ## Other rules
 - A range includes both of its depths, so a sighting where two successors' ranges meet is undecided. Depths are in meters, to one decimal place.
-- Names match whatever their case or spacing, so a no-break space counts as a space. A survey with a name that no species ever had is refused whole.
+- Names match whatever their case or spacing, so a no-break space counts as a space. Invisible characters, such as a soft hyphen, are ignored, and a name needs a visible one. A survey with a name that no species ever had is refused whole.
 - A name that's still current is firm as the diver gave it, even outside the species' ranges. Ranges only decide revisions and checklists.
 - A survey with retired names goes through each revision since, in order. One dated before a name was coined gets the first species of that name.
 - A survey may be dated up to tomorrow (UTC), and may have no sightings.
 - A later revision replaces an undecided sighting's retired candidates. It settles the sighting only if it retires all of them, and exactly one successor fits.
 - A reviewer's decision lasts until its species is retired. The sighting is then treated like any other.
 - Every successor is a new species with a new id. To lump one species into another, retire both and give the successor the name that stays.
-- No two current species share a name. Only a revision can bring back a retired one. If the first release stored two that differ only in a kind of space, the name means the plainly spaced one, or else the older, and the other is found by its id.
+- No two current species share a name. Only a revision can bring back a retired one. If an earlier release stored two at once that differ only in a kind of space or an invisible character, the name means the plainly written one, or else the one that it already meant, or else the older. The other is found by its id.
 - Regions and sites can't be edited, and nor can an account's role.
 - Surveys, decisions and new species wait while a revision runs. After 30 seconds they get 503 and save nothing. If 16 are waiting on one server, its reads wait too. A revision has 10 minutes.
 - A request has at most 1 MiB. A name has 200 characters, and a note or a reference 2,000. A survey has 1,000 sightings, each of 1 to 1,000,000 colonies at 0 to 11,000 m. A species has 1 to 1,000 ranges, and a revision up to 100 species on each side.

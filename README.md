@@ -9,7 +9,7 @@ A reef survey database that lumps and splits species names. Divers log sightings
 
 That serves http://127.0.0.1:8080 on a development database. `stet release` writes a build to out/, which needs `ADMIN_TOKEN` and `DATABASE_URL`, and also reads `HOST`, `PORT` and `HOSTS`. Several copies can share a database.
 
-To upgrade from the first release, stop its copies first. It can't add species or revisions to the new tables, and won't start on them. The first start checks the stored sightings against the rules below, which took 30 seconds for a million, and stops if one breaks them.
+To upgrade, stop the old copies first. They match names differently, and won't start on the new tables. Coming from the first release, the first start checks the stored sightings against the rules below, which took 30 seconds for a million, and stops if one breaks them.
 
 With the same `ADMIN_TOKEN` and an empty database, this logs a survey and splits its species:
 

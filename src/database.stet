@@ -2,6 +2,7 @@
 import server/db
 import server/db_rules
 import server/idempotency_sql
+import ./rekeying
 import ./sighting_rules
 
 pub type Migrations {}
@@ -266,34 +267,7 @@ pub Migrations is db.Schema {
       "new.is_firm or new.revision_id is not null",
     ),
 
-    // Look-alikes can share a key only if one was retired before the other was introduced. Of two
-    // that weren't, the plainly written or else the older one keeps it. The other is given a key
-    // with two spaces in a row, which no name has.
-    db.step(
-      "rekey_names",
-      """
-        create temporary table wanted_key on commit drop as
-        select id, name_key as key,
-          name ~ '[\\u0085\\u00a0\\u1680\\u2000-\\u200a\\u2028\\u2029\\u202f\\u205f\\u3000]' as is_odd
-        from species;
-        alter table species disable trigger user;
-        update species set name_key = name_key || '  ' || id;
-        do $$
-        declare
-          wanted record;
-        begin
-          for wanted in select * from wanted_key order by is_odd, id loop
-            update species set name_key = wanted.key
-            where id = wanted.id and not exists (
-              select from species other
-              where other.name_key = wanted.key
-                and (other.retired_by <= species.introduced_by
-                  or species.retired_by <= other.introduced_by) is not true);
-          end loop;
-        end $$;
-        alter table species enable trigger user
-        """,
-    ),
+    db.step("rekey_names", rekeying.rekey_names).block_rollback(),
 
     // names.meaning relies on this: a name only passes on once its last bearer has been retired.
     db_rules.always(

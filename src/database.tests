@@ -5,6 +5,7 @@ import server/db { Schema }
 import server/scenarios
 import server/test_db
 import ./main
+import ./names
 import ./statements { add_range, add_revision, add_species, broken_rule, retire }
 import ./scenes { Reef, admin, hire, with_server }
 
@@ -156,5 +157,46 @@ test "a look-alike doesn't take a name over just because one of the two is retir
     slate = ["A. ima", "A. ficta", "A. alta"].map(name => scenes.seen(name, 5, 1))
     expect scenes.identified(scenes.log(1, slate)) == ["a. ima", "lata", "a.\u{a0}alta"]
     expect admin().get("/species?name=a.%20alta").int_at("items.size") == 2
+  })
+}
+
+// Species 2 and 3 look the same, and so do regions 1 and 2.
+const rows_with_invisible_characters: Sql = """
+  insert into region (name, name_key) values ('N', 'no' || chr(173) || 'rth'), ('N', 'north');
+  insert into site (region_id, name, name_key) values (1, 'W', chr(65279) || ' wall');
+  insert into species (name, name_key)
+  select name, name from unnest(array[
+    've' || chr(8203) || chr(769) || 'ra', 'i' || chr(173) || 'ma', 'ima', chr(8203)]) as name;
+  insert into species_range select id, 1, 0, 30 from species
+  """
+
+test "names that were stored with invisible characters are still found" {
+  steps = Migrations.steps[..first_release_steps]
+  test_db.run(main.main, steps, inserts: [rows_with_invisible_characters], () => {
+    slate = ["Véra", "Ima", "I\u{ad}ma"].map(name => scenes.seen(name, 5, 1))
+    survey = admin().get("/surveys/{scenes.log(1, slate)}")
+    expect List.filled_by(3, i => survey.int_at("sightings.{i}.species.id")) == [1, 3, 3]
+    expect admin().get("/species").int_at("items.size") == 4
+    expect admin().post("/sites", scenes.site_body("Wall", 1)).status() == 409
+  })
+}
+
+// Each region's key has the character whose code is its id. No other plane has an invisible one.
+const a_region_for_each_character: Sql = """
+  insert into region select code, 'N', code || chr(code) || 'x'
+  from (select generate_series(1, 55295) union all select generate_series(57344, 131071)
+    union all select generate_series(917504, 921700)) as codes (code)
+  """
+
+test "the migration drops just the characters that a key does" {
+  set_time_limit(2m)
+  steps = Migrations.steps[..first_release_steps]
+  test_db.run(main.main, steps, inserts: [a_region_for_each_character], () => {
+    var dropped = List<List<Text?>>()
+    for code in u32(1)..=0x10ffff {
+      if Char.of(code) is some(c) and names.key("1{c}x") == "1x" { dropped.push(["{code}"]) }
+    }
+
+    expect test_db.rows("select id from region where name_key = id || 'x' order by id") == dropped
   })
 }
