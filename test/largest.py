@@ -109,6 +109,27 @@ def revise_at_the_limits(region):
         assert {(s["written_name"], s["species"]["name"]) for s in shown["sightings"]} == {(name, "lata")}
 
 
+def log_surveys_that_missed_many_revisions(region):
+    site = call("/sites", {"name": "Archive", "region_id": region})["id"]
+
+    def add_and_rename(name, times):
+        latest = call("/species", species(name, region, (0, 100)))["id"]
+        for n in range(1, times + 1):
+            renaming = revision("redescription", [latest], [species(f"{name} {n}", region, (0, 100))])
+            [latest] = call("/revisions", renaming)["successor_ids"]
+
+    names = [f"old{n}" for n in range(1000)]
+    for name in names:
+        add_and_rename(name, 2)
+    add_and_rename("oldest", 50)
+
+    for written, times in [(names, 2), (["oldest"], 50)]:
+        what = f"a survey that missed {len(written) * times} revisions"
+        late = timed(what, "/surveys", full_survey(site, written))["id"]
+        for seen in call(f"/surveys/{late}")["sightings"]:
+            assert (seen["species"]["name"], seen["version"]) == (f"{seen['written_name']} {times}", times + 1)
+
+
 servers = [
     subprocess.Popen([os.environ["PROGRAM"]], env={**os.environ, "PORT": str(port), "ADMIN_TOKEN": TOKEN})
     for port in PORTS
@@ -119,6 +140,7 @@ try:
     north = call("/regions", {"name": "North"})["id"]
     split_a_common_species(north)
     revise_at_the_limits(north)
+    log_surveys_that_missed_many_revisions(north)
 finally:
     for server in servers:
         server.terminate()
