@@ -11,4 +11,5 @@ limits src/main.stet
   // A sighting is written along with its history, and changed only by a revision or a reviewer.
   only src/sightings may use src/access.sightings_to_write, src/access.history_to_write
   only src/reassign, src/reviews may use src/sightings.identify_as
+  only src/reassign may use src/sightings.replay
   nobody may use db.unchecked

@@ -280,5 +280,15 @@ pub Migrations is db.Schema {
             and not coalesce(earlier.retired_by <= species.introduced_by, false))
         """,
     ),
+
+    // Given a sorted index, Postgres looks for the first revision that retired one of a few species
+    // by walking through all of the retired ones.
+    db.step(
+      "hash_species_by_retirement",
+      """
+        drop index species_by_retirement;
+        create index species_by_retirement on species using hash (retired_by)
+        """,
+    ),
   ]
 }

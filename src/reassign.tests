@@ -1,4 +1,5 @@
 import keys
+import sql
 import tasks
 import server/db { Schema }
 import server/scenarios { day, kill, start, wait }
@@ -67,7 +68,7 @@ test "a split that's cut short is saved whole or not at all" {
   })
 }
 
-// Revision n replaces species n with species n + 1.
+// Revision n replaces species n with species n + 1. Six tables get 2,000 rows each.
 const a_long_past: Sql = """
   do $$ begin
   insert into region values (1, 'North', 'north');
@@ -77,6 +78,9 @@ const a_long_past: Sql = """
   insert into species (name, name_key, introduced_by, retired_by, range_count)
   select n, n, nullif(n - 1, 0), nullif(n, 2001), 1 from generate_series(1, 2001) as n;
   insert into species_range select id, 1, 0, 30 from species;
+  insert into survey select n, 1, 1, '2026-01-01', 1 from generate_series(101, 2100) as n;
+  insert into sighting select id, id, 'a', 5, 1, 1, true, array[2001] from survey;
+  insert into identification select id, 1, true, species_ids from sighting;
   end $$
   """
 
@@ -87,7 +91,9 @@ fn add_late_survey(edit tx: Tx) {
     insert into sighting
     select n, 1, 'a', n, 1, 1, true, array[2001 - n] from generate_series(1, 20) as n
     """)
-  tx.execute("insert into identification select id, 1, true, species_ids from sighting")
+  tx.execute(
+    "insert into identification select id, 1, true, species_ids from sighting where survey_id = 1"
+  )
 }
 
 fn rows_touched(edit tx: Tx) -> Int {
@@ -112,7 +118,8 @@ test "catching up costs in step with the entries that it adds, however long the 
         rows_touched(edit tx) - before
       })
 
-      expect touched < 30 * 210
+      // Postgres may choose to read a table of this size whole, but only once.
+      expect touched < 15 * 210 + 6 * 2000
     }
 
     expect identified(1) == List.filled(20, "2001")

@@ -10,7 +10,6 @@ import ./access { Taxonomist }
 import ./api { Paging }
 import ./reassign
 import ./species { NewSpecies }
-import ./sightings
 
 pub fn add_routes(edit router: http.Router<Text>) {
   router.read("GET /revisions", list_revisions)
@@ -91,6 +90,6 @@ fn revise(taxonomist: Taxonomist, edit tx: Tx, new: NewRevision) -> Created<Revi
     successor_ids.push(species.insert(edit tx, taxonomist, turn, successor, introduced_by: id))
   }
 
-  counts = reassign.apply(edit tx, turn, id, sightings.all())
+  counts = reassign.apply(edit tx, turn, id)
   Created(Revised { id, successor_ids, reassigned: counts.reassigned, undecided: counts.undecided })
 }

@@ -75,7 +75,7 @@ pub data Cause is Json, Row {
   note: Text? = none,
 }
 
-// This is the only change that's ever made to a sighting.
+// Apart from `replay`, this is the only change that's ever made to a sighting.
 pub fn identify_as(
   edit tx: Tx,
   turn: Turn,
@@ -94,6 +94,25 @@ pub fn identify_as(
       (sighting_id, version, is_firm, species_ids, revision_id, reviewer_id, note)
     select id, version, is_firm, species_ids, {cause.revision_id}, {cause.reviewer_id}, {cause.note}
     from {access.sightings()} where id = any({ids})
+    """)
+}
+
+pub data Reassignment is Row {
+  sighting_id: Int,
+  version: Int,
+  identified: Identified,
+  revision_id: Int,
+}
+
+// Adds these entries to the sightings' histories, and leaves each sighting as its last entry says.
+pub fn replay(edit tx: Tx, turn: Turn, entries: [Reassignment]) {
+  _ = tx.insert_all(access.history_to_write(turn), entries)
+  tx.must_change("""
+    update {access.sightings_to_write(turn)}
+    set (version, is_firm, species_ids) = (
+      select version, is_firm, species_ids from {access.history()}
+      where sighting_id = sighting.id order by version desc limit 1)
+    where id = any({Set.of(entries.map(entry => entry.sighting_id)).keys()})
     """)
 }
 

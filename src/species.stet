@@ -100,6 +100,13 @@ pub fn revision(edit tx: Tx, id: Int) -> Revision {
   Revision { retired, successors }
 }
 
+// Returns the revision that retired each of these species, and leaves out those that are current.
+pub fn retirements(edit tx: Tx, ids: [Int]) -> Map<Int, Int> {
+  wanted = Set.of(ids).keys()
+  rows = tx.all<SpeciesRow>("select * from {access.species()} where id = any({wanted})")
+  Map.of_pairs(rows.filter_map(species => (species.id, try species.retired_by)))
+}
+
 fn show_species(_: SignedIn<Text>, edit tx: Tx, id: Int) -> Species {
   error.found(find(edit tx, id))
 }

@@ -137,10 +137,10 @@ servers = [
 try:
     for copy in range(len(PORTS)):
         wait_until_up(copy)
+    log_surveys_that_missed_many_revisions(call("/regions", {"name": "South"})["id"])
     north = call("/regions", {"name": "North"})["id"]
     split_a_common_species(north)
     revise_at_the_limits(north)
-    log_surveys_that_missed_many_revisions(north)
 finally:
     for server in servers:
         server.terminate()
