@@ -135,6 +135,9 @@ pub data View {
 pub View is Json { writes_null = true }
 
 pub fn views(edit tx: Tx, sightings: [Sighting]) -> List<View> {
+  // Their species can have more ranges, the world over, than a request has memory for.
+  claim species.with_ranges never called
+
   ids = sightings.flat_map(sighting => sighting.identified.species_ids)
   known = species.find_all(edit tx, ids)
   sightings.map(sighting => sighting.view(known))

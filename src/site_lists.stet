@@ -27,6 +27,9 @@ data Undecided is Json { candidates: List<Named>, totals: format.Flat<Totals> }
 data SiteList is Json { site: Site, colonies: Int, firm: List<Firm>, undecided: List<Undecided> }
 
 fn show(_: SignedIn<Text>, edit tx: Tx, id: Int) -> SiteList {
+  // It shows no ranges, and a site's species can have more than a request has memory for.
+  claim access.ranges never called
+
   site = error.found(places.find_site(edit tx, id))
   groups = tx.all<Group>("""
     select is_firm, species_ids, count(*) as sightings, sum(sighting.colonies)::bigint as colonies,
