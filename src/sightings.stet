@@ -3,7 +3,7 @@ import json { Json }
 import sql { Row }
 import server/db { Tx }
 import ./identify { Identification }
-import ./ranges { Depth, Place }
+import ./ranges { Depth, Place, Range }
 import ./species { Named }
 import ./access { Turn }
 
@@ -140,10 +140,16 @@ pub fn views(edit tx: Tx, sightings: [Sighting]) -> List<View> {
 
   ids = sightings.flat_map(sighting => sighting.identified.species_ids)
   known = species.find_all(edit tx, ids)
-  sightings.map(sighting => sighting.view(known))
+  undecided = sightings.filter(sighting => not sighting.identified.is_firm)
+  candidates = undecided.flat_map(sighting => {
+    sighting.identified.species_ids.map(id => (id, sighting.place.region_id))
+  })
+
+  local_ranges = species.ranges_in(edit tx, candidates)
+  sightings.map(sighting => sighting.view(known, local_ranges))
 }
 
-fn Sighting.view(self, known: species.ById) -> View {
+fn Sighting.view(self, known: species.ById, local_ranges: Map<Int, List<Range>>) -> View {
   claim result.id == @id and result.version == @version
   claim result.written_name == @written_name and result.colonies == @colonies
   claim result.depth_m == @place.depth_m
@@ -180,9 +186,8 @@ fn Sighting.view(self, known: species.ById) -> View {
   match @identified.identification() {
     :firm(id) => view.species = known.named(id)
     :undecided(candidates) => for id in candidates {
-      candidate = known.at(id)
-      fits = ranges.fits(candidate.ranges, @place)
-      view.candidates.push(Candidate { id, name: candidate.name, fits })
+      fits = local_ranges.get(id) is some(nearby) and ranges.fits(nearby, @place)
+      view.candidates.push(Candidate { id, name: known.named(id).name, fits })
     }
   }
 

@@ -27,15 +27,29 @@ pub Species is Json { writes_null = true }
 data SpeciesRow is Row { id: Int, name: Text, introduced_by: Int?, retired_by: Int? }
 data RangeRow is Row { species_id: Int, range: Range }
 
+fn by_species(rows: [RangeRow]) -> Map<Int, List<Range>> {
+  var found = Map<Int, List<Range>>()
+  for each_row in rows {
+    found.get_or_insert(each_row.species_id, []).push(each_row.range)
+  }
+
+  found
+}
+
+// Each pair is a species and a region. A species with no range in its regions is left out.
+pub fn ranges_in(edit tx: Tx, pairs: [(Int, Int)]) -> Map<Int, List<Range>> {
+  wanted = Set.of(pairs).keys()
+  by_species(tx.all<RangeRow>("""
+    select * from {access.ranges()} where (species_id, region_id) in (
+      select * from unnest({wanted.map(pair => pair.0)}::bigint[], {wanted.map(pair => pair.1)}::bigint[]))
+    """))
+}
+
 fn with_ranges(edit tx: Tx, rows: [SpeciesRow]) -> List<Species> {
-  var ranges_by_species = Map<Int, List<Range>>()
-  found = tx.all<RangeRow>("""
+  ranges_by_species = by_species(tx.all<RangeRow>("""
     select * from {access.ranges()} where species_id = any({rows.map(each_row => each_row.id)})
     order by region_id, min_depth_m, max_depth_m
-    """)
-  for each_row in found {
-    ranges_by_species.get_or_insert(each_row.species_id, []).push(each_row.range)
-  }
+    """))
 
   rows.map(species => Species {
     id: species.id,
@@ -46,11 +60,11 @@ fn with_ranges(edit tx: Tx, rows: [SpeciesRow]) -> List<Species> {
   })
 }
 
-// The species that some stored rows refer to.
-pub type ById { species: Map<Int, Species> }
+// The species that some stored rows refer to, without their ranges.
+pub type ById { species: Map<Int, SpeciesRow> }
   claim every id, species in @species { species.id == id }
 
-pub fn ById.at(self, id: Int) -> read Species {
+fn ById.at(self, id: Int) -> read SpeciesRow {
   @species.get(id) else panic("a species is never deleted")
 }
 
@@ -69,10 +83,8 @@ pub fn ById.named(self, id: Int) -> Named {
 pub fn find_all(edit tx: Tx, ids: [Int]) -> ById {
   wanted = Set.of(ids).keys()
   rows = tx.all<SpeciesRow>("select * from {access.species()} where id = any({wanted})")
-  ById { species: Map.of(with_ranges(edit tx, rows), species => (species.id, species)) }
+  ById { species: Map.of(rows, species => (species.id, species)) }
 }
-
-pub fn find(edit tx: Tx, id: Int) -> Species? { find_all(edit tx, [id]).species.get(id) }
 
 data Keyed is Row { name_key: Text, bearer: Bearer }
 
@@ -102,13 +114,13 @@ pub fn revision(edit tx: Tx, id: Int) -> Revision {
 
 // Returns the revision that retired each of these species, and leaves out those that are current.
 pub fn retirements(edit tx: Tx, ids: [Int]) -> Map<Int, Int> {
-  wanted = Set.of(ids).keys()
-  rows = tx.all<SpeciesRow>("select * from {access.species()} where id = any({wanted})")
-  Map.of_pairs(rows.filter_map(species => (species.id, try species.retired_by)))
+  known = find_all(edit tx, ids)
+  Map.of_pairs(known.species.filter_map((id, species) => (id, try species.retired_by)))
 }
 
 fn show_species(_: SignedIn<Text>, edit tx: Tx, id: Int) -> Species {
-  error.found(find(edit tx, id))
+  found = error.found(tx.find<SpeciesRow>(access.species(), id))
+  with_ranges(edit tx, [found])[0]
 }
 
 data Filter is http.Query { name: Name? = none, is_current: Bool? = none }
