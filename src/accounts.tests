@@ -62,3 +62,10 @@ test "an account needs a known role, and a token needs an account" {
     expect admin().post("/accounts/2/token", "").status() == 404
   })
 }
+
+test "the first admin's token is the setting, so no route can replace it" {
+  with_server(() => {
+    refusal = admin().post("/accounts/1/token", "")
+    expect refusal.status() == 409 and refusal.text_at("code") == "token_is_a_setting"
+  })
+}
