@@ -290,5 +290,15 @@ pub Migrations is db.Schema {
         create index species_by_retirement on species using hash (retired_by)
         """,
     ),
+
+    // Account 1 signs in with ADMIN_TOKEN, so a stored token would be its second.
+    db.step(
+      "account_has_one_token",
+      """
+        update account set token_hash = null where id = 1;
+        alter table account
+          add constraint account_has_one_token check (id <> 1 or token_hash is null)
+        """,
+    ),
   ]
 }

@@ -200,3 +200,11 @@ test "the migration drops just the characters that a key does" {
     expect test_db.rows("select id from region where name_key = id || 'x' order by id") == dropped
   })
 }
+
+test "the first admin has no stored token, even if an earlier release gave it one" {
+  steps = Migrations.steps[..first_release_steps]
+  test_db.run(main.main, steps, inserts: ["update account set token_hash = 'old'"], () => {
+    expect test_db.rows("select id from account where token_hash is not null").is_empty()
+    expect broken_rule(["update account set token_hash = 'new'"]) == "account_has_one_token"
+  })
+}
