@@ -9,7 +9,7 @@ A reef survey database that lumps and splits species names. Divers log sightings
 
 That serves http://127.0.0.1:8080 on a development database. `stet release` writes a build to out/, which needs `ADMIN_TOKEN` and `DATABASE_URL`, and also reads `HOST`, `PORT` and `HOSTS`. Several copies can share a database.
 
-To upgrade, stop the old copies first. They match names differently, and won't start on the new tables. Coming from the first release, the first start checks the stored sightings against the rules below, which took 30 seconds for a million, and stops if one breaks them.
+To upgrade, stop the old copies first. They match names differently, and won't start on the new tables. A token that they handed out for account 1 stops working. Coming from the first release, the first start checks the stored sightings against the rules below, which took 30 seconds for a million, and stops if one breaks them.
 
 With the same `ADMIN_TOKEN` and an empty database, this logs a survey and splits its species:
 
@@ -41,7 +41,7 @@ The roles are diver, reviewer, taxonomist and admin, and each may do all that th
 | Route | Role | What it does |
 |-|-|-|
 | `POST /accounts` | admin | Adds an account with a `name` and a `role` |
-| `POST /accounts/:id/token` | admin | Returns a new token, which ends the last one |
+| `POST /accounts/:id/token` | admin | Returns a new token, which ends the last one. Account 1's only token is `ADMIN_TOKEN`, so change that setting instead |
 | `POST /regions`, `/sites`, `/species` | taxonomist | Adds one, as above, and returns its `id` |
 | `POST /revisions` | taxonomist | Records a `split` (one species into several), a `lump` (several into one) or a `redescription` (a new name or ranges for one). Returns how many sightings were `reassigned` and left `undecided` |
 | `GET /reviews?site_id=` | reviewer | The undecided sightings, with their candidates and whether each fits |
