@@ -1,6 +1,7 @@
 // Reviewers decide the sightings that a revision couldn't.
 import error
 import json { Json }
+import sql
 import server/db { Page, Tx }
 import server/http
 import server/verbs { Verbs }
@@ -65,8 +66,9 @@ fn decide(reviewer: Reviewer, edit tx: Tx, id: Int, decision: Decision) {
   claim before sightings.identify_as(_, _, ids, identification, _) {
     ids == [id]
       and identification == :firm(decision.species_id)
-      and any Tx.find<Sighting>(_, _, _) returned some(seen) {
-        seen.version == decision.version
+      and any Tx.find<Sighting, sql.Rows<Sighting>, Int>(_, _, wanted) returned some(seen) {
+        wanted == id
+          and seen.version == decision.version
           and (decision.overrule or seen.identified.species_ids.has(decision.species_id))
       }
   }
