@@ -3,7 +3,9 @@
 ## Open questions about the spec
 - **What if no successor fits?** The sighting goes to the reviewers with every successor as a candidate. That holds for a lump too, though it has only one.
 - **What if a successor keeps the old name?** It's a new species with the same name. A name on a survey means the species that had it when the survey's day began (UTC), so a diver who uses an old checklist after that day is taken to mean the new species.
-- **Can a survey or a revision be taken back?** No. A wrong identification is corrected by a reviewer, and a wrong revision by another one. Nothing corrects a mistyped count or depth, or a survey that was sent twice without an idempotency key.
+- **Should a kept name keep its old sense for longer?** Its new sense is firm and skips the ranges, so a wrong guess reaches no reviewer. East of Greenwich, a morning dive on the 8th can come before a split late on the 7th (UTC), and gets the new sense if it's logged after the split. A day or more of grace would send such dives through the ranges. A revision also dates from when it's entered, and not from its paper.
+- **Can a survey or a revision be taken back?** No. A wrong identification is corrected by a reviewer, and a wrong revision by another one. Nothing corrects a mistyped count or depth, or a survey that was sent twice without an idempotency key, or more than a day apart. Those colonies stay in the site's totals.
+- **May a long revision hold up reads?** It does now, once 14 writes are running or waiting on one server: a checklist then waited 28 seconds. The alternative is to refuse writes at once during a revision. A larger `SQL_POOL` raises the 14.
 - **Where does the made-up species list come from?** A taxonomist enters it. The database starts empty.
 
 ## Rules that must always hold
@@ -27,5 +29,6 @@
 - Every successor is a new species with a new id. To lump one species into another, retire both and give the successor the name that stays.
 - No two current species share a name. Only a revision can bring back a retired one. If an earlier release stored two at once that differ only in a kind of space or an invisible character, the name means the plainly written one, or else the one that it already meant, or else the older. The other is found by its id.
 - Regions and sites can't be edited, and nor can an account's role.
-- Surveys, decisions and new species wait while a revision runs. After 30 seconds they get 503 and save nothing. If 16 are waiting on one server, its reads wait too. A revision has 10 minutes.
+- Surveys, decisions and new species wait while a revision runs. After 30 seconds they get 503 and save nothing. A revision has 10 minutes.
+- A survey has 30 seconds, which is enough for 1,000 sightings that each missed about 200 revisions. If the time ends during its commit, the 503 says that it may have been saved.
 - A request has at most 1 MiB. A name has 200 characters, and a note or a reference 2,000. A survey has 1,000 sightings, each of 1 to 1,000,000 colonies at 0 to 11,000 m. A species has 1 to 1,000 ranges, and a revision up to 100 species on each side.

@@ -53,7 +53,7 @@ The roles are diver, reviewer, taxonomist and admin, and each may do all that th
 | `GET /regions/:id/checklist` | diver | The field checklist: current species, their depths and former names |
 | `GET /regions`, `/sites?region_id=`, `/species?name=&is_current=`, `/species/:id`, `/surveys?site_id=`, `/revisions` | diver | The rest of the records |
 
-Filters are optional. A list has up to 100 `items`, and its `next` goes in `?after=` for more. Send an `idempotency-key` header to make a write safe to retry. A refusal is `{"error": …}`, often with a `code` and the `field` at fault. NOTES.md has the smaller rules and the limits.
+Filters are optional. A list has up to 100 `items`, and its `next` goes in `?after=` for more. Send an `idempotency-key` header to make a write safe to retry for a day. A refusal is `{"error": …}`, often with a `code` and the `field` at fault. NOTES.md has the smaller rules and the limits.
 
 ## How sure it is
 **Proved,** of the functions that decide these things. No proof sees what a SQL statement does, or the JSON that's read and sent.
@@ -73,4 +73,4 @@ Filters are optional. A list has up to 100 `items`, and its `next` goes in `?aft
 - A revision, a species' name and ranges, and a site's region can't be rewritten or added to. A species is retired at most once, and its name passes to no other before then.
 - A revision is recorded under a taxonomist or an admin, and a decision under a reviewer or above.
 
-**Only tested:** that the caller is who they say and has the route's role, that a valid request is accepted, and which spellings are the same name. So is the SQL that finds a name's species for a sighting's first entry, adds up a site's totals and fills the checklists and the review queue, and so are a candidate's `fits`, a revision's counts, retries, races and crashes. The server is compared with a plain model on generated histories, with late surveys, kept names, overrulings and stale versions. test/largest.py races two real copies and sends requests at the limits. By hand, a split of a million sightings took 65 seconds, about 20 of them in the database's checks.
+**Only tested:** that the caller is who they say and has the route's role, that a valid request is accepted, and which spellings are the same name. So is the SQL that finds a name's species for a sighting's first entry, adds up a site's totals and fills the checklists and the review queue, and so are a candidate's `fits`, a revision's counts, retries, races and crashes. The server is compared with a plain model on generated histories, with late surveys, kept names, overrulings and stale versions. test/largest.py races two real copies and sends requests at the limits, and slow/widespread.py shows species with very many ranges. By hand, a split of a million sightings took 65 seconds, about 20 of them in the database's checks.
