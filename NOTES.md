@@ -30,5 +30,5 @@
 - No two current species share a name. Only a revision can bring back a retired one. If an earlier release stored two at once that differ only in a kind of space or an invisible character, the name means the plainly written one, or else the one that it already meant, or else the older. The other is found by its id.
 - Regions and sites can't be edited, and nor can an account's role.
 - Surveys, decisions and new species wait while a revision runs. After 30 seconds they get 503 and save nothing. A revision has 10 minutes.
-- A survey has 30 seconds, which is enough for 1,000 sightings that each missed about 200 revisions. If the time ends during its commit, the 503 says that it may have been saved.
+- A survey has 30 seconds. One whose 1,000 sightings each missed 100 revisions takes about half of that. If the time ends during its commit, the 503 says that it may have been saved.
 - A request has at most 1 MiB. A name has 200 characters, and a note or a reference 2,000. A survey has 1,000 sightings, each of 1 to 1,000,000 colonies at 0 to 11,000 m. A species has 1 to 1,000 ranges, and a revision up to 100 species on each side.
