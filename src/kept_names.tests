@@ -1,0 +1,161 @@
+// What a name means on a survey, around a revision that gives it to a successor. The reef has one
+// region and one site, and the clock starts at 09:00 UTC on 1 March.
+import keys
+import sql
+import server/db { Schema }
+import server/scenarios { day, move_clock }
+import server/test_db
+import ./database
+import ./main
+import ./scenes { admin, identified, range, revision_body, seen, species_body, with_server }
+
+with scenarios
+with Keys, keys.KeyChecks = scenes.test_keys()
+
+const ficta: Str = "Acropora ficta"
+const ima: Str = "Acropora ima"
+const una: Str = "Porites una"
+
+// These become species 1, 2 and so on, and live down to 30 m.
+fn set_up(names: [Str]) {
+  _ = scenes.add_site("Wall", scenes.add_region("North"))
+  for name in names { _ = scenes.add_species(name, [range(1, 0, 30)]) }
+}
+
+fn revise(kind: Str, retired_ids: [Int], successors: [Text]) {
+  expect admin().post("/revisions", revision_body(kind, retired_ids, successors)).status() == 201
+}
+
+// The new ficta is species 2, and ima is 3.
+fn split() {
+  revise(
+    "split",
+    [1],
+    [species_body(ficta, [range(1, 0, 15)]), species_body(ima, [range(1, 10, 30)])],
+  )
+}
+
+fn log_slate(dated: Str) -> Int {
+  scenes.log(1, [seen(ficta, 5, 3), seen(ficta, 12, 4), seen(ficta, 25, 7)], dated)
+}
+
+// Returns each sighting's history. An entry is a species' id if it's firm, or else as in "2|3?".
+fn histories(survey_id: Int) -> List<Text> {
+  test_db.rows("""
+    select string_agg(
+      array_to_string(entry.species_ids, '|') || case when entry.is_firm then '' else '?' end,
+      ', then ' order by entry.version)
+    from identification entry join sighting on sighting.id = sighting_id
+    where survey_id = {survey_id} group by sighting_id order by sighting_id
+    """)
+    .map(row => row[0] else panic("every sighting has a history"))
+}
+
+const through_the_ranges: List<Text> = ["1, then 2", "1, then 2|3?", "1, then 3"]
+const firm_as_the_new_ficta: List<Text> = ["2", "2", "2"]
+
+test "a survey dated the day after a split ends the same, whichever is entered first" {
+  with_server(() => {
+    set_up([ficta])
+    before = log_slate("2027-03-02")
+    split()
+    for id in [before, log_slate("2027-03-02")] {
+      expect identified(id) == [ficta, "{ficta}|{ima}?", ima]
+      expect histories(id) == through_the_ranges
+    }
+
+    listed = admin().get("/sites/1/species")
+    expect listed.int_at("firm.size") == 2 and listed.int_at("undecided.size") == 1
+    expect listed.int_at("firm.0.species.id") == 3 and listed.int_at("firm.0.colonies") == 14
+    expect listed.int_at("firm.1.species.id") == 2 and listed.int_at("firm.1.colonies") == 6
+    expect listed.int_at("undecided.0.colonies") == 8 and listed.int_at("colonies") == 28
+
+    queue = admin().get("/reviews")
+    expect queue.int_at("items.size") == 2
+    expect queue.int_at("items.0.id") == 2 and queue.int_at("items.1.id") == 5
+  })
+}
+
+test "a kept name has its new sense on a survey dated two days after the split" {
+  with_server(() => {
+    set_up([ficta])
+    split()
+    move_clock(day)
+    expect histories(log_slate("2027-03-03")) == firm_as_the_new_ficta
+  })
+}
+
+test "a name that no species had before can be used at once" {
+  with_server(() => {
+    set_up([ficta])
+    split()
+    expect histories(scenes.log(1, [seen(ima, 5, 1)], "2027-03-02")) == ["3"]
+  })
+}
+
+test "a name that a lump keeps has its earlier sense for a day" {
+  with_server(() => {
+    set_up([una, "Porites altera"])
+    revise("lump", [1, 2], [species_body(una, [range(1, 0, 20)])])
+    move_clock(day * 2)
+    expect histories(scenes.log(1, [seen(una, 25, 1)], "2027-03-02")) == ["1, then 3?"]
+    expect histories(scenes.log(1, [seen(una, 25, 1)], "2027-03-03")) == ["3"]
+  })
+}
+
+test "a name that's kept on two days running has each of its senses in turn" {
+  with_server(() => {
+    set_up([ficta])
+    split()
+    move_clock(day)
+    revise("redescription", [2], [species_body(ficta, [range(1, 0, 8)])])
+    move_clock(day * 2)
+    slate = [seen(ficta, 12, 1)]
+    expect histories(scenes.log(1, slate, "2027-03-02")) == ["1, then 2|3?, then 3|4?"]
+    expect histories(scenes.log(1, slate, "2027-03-03")) == ["2, then 4?"]
+    expect histories(scenes.log(1, slate, "2027-03-04")) == ["4"]
+  })
+}
+
+test "a retired name that's brought back has its earlier sense for a day" {
+  with_server(() => {
+    set_up([ficta, una])
+    revise("redescription", [1], [species_body(ima, [range(1, 0, 30)])])
+    move_clock(day * 5)
+    revise("redescription", [2], [species_body(ficta, [range(1, 0, 30)])])
+    move_clock(day)
+    expect histories(scenes.log(1, [seen(ficta, 5, 1)], "2027-03-07")) == ["1, then 3"]
+    expect histories(scenes.log(1, [seen(ficta, 5, 1)], "2027-03-08")) == ["4"]
+  })
+}
+
+// An earlier release stored the split, and then took the slate of 2 March in the new sense.
+const rows_in_the_new_sense: Sql = """
+  do $$ begin
+  insert into region values (1, 'North', 'north');
+  insert into site values (1, 1, 'Wall', 'wall');
+  insert into revision (kind, reference, taxonomist_id, retired_count, successor_count)
+  values ('split', 'A paper', 1, 1, 2);
+  insert into species (name, name_key, introduced_by, retired_by, range_count)
+  values ('Acropora ficta', 'acropora ficta', null, 1, 1),
+    ('Acropora ficta', 'acropora ficta', 1, null, 1), ('Acropora ima', 'acropora ima', 1, null, 1);
+  insert into species_range values (1, 1, 0, 30), (2, 1, 0, 15), (3, 1, 10, 30);
+  insert into survey (site_id, diver_id, surveyed_on, colonies) values (1, 1, '2027-03-02', 14);
+  insert into sighting (survey_id, written_name, depth_m, colonies, is_firm, species_ids)
+  select 1, 'Acropora ficta', depth_m, colonies, true, array[2]
+  from (values (5, 3), (12, 4), (25, 7)) as slate (depth_m, colonies);
+  insert into identification select id, 1, true, species_ids from sighting;
+  end $$
+  """
+
+// A step that's added later runs after those rows are in.
+const earlier_release_steps = 41
+
+test "sightings that were stored in the new sense stay as they are" {
+  steps = database.Migrations.steps[..earlier_release_steps]
+  test_db.run(main.main, steps, inserts: [rows_in_the_new_sense], () => {
+    expect histories(log_slate("2027-03-02")) == through_the_ranges
+    expect identified(1) == [ficta, ficta, ficta]
+    expect histories(1) == firm_as_the_new_ficta
+  })
+}
