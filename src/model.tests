@@ -91,9 +91,10 @@ fn Model.fits(self, id: Int, record: Record) -> Bool {
   })
 }
 
+// A name keeps its earlier sense up to and including the day after the revision that passes it on.
 fn Model.meaning(self, name: Str, day: Int) -> Int {
   bearers = @species.keys().filter(id => @name(id) == name)
-  older = bearers.filter(id => not (@origin(id) is some(change) and change.day >= day))
+  older = bearers.filter(id => not (@origin(id) is some(change) and day <= change.day + 1))
   older.last() else bearers[0]
 }
 
@@ -420,7 +421,7 @@ test "the server agrees with a plain model" (site: SiteId, depths: [Meters; 2], 
 // Drawn histories seldom get this far.
 test "the server agrees with the model when a name is kept, retired and brought back" {
   slate: Slate = [seen(0, 0, 2), seen(0, 2, 3), seen(1, 3, 4)]
-  late_surveys: List<Action> = List.filled_by(3, days_ago => :log(2, days_ago, slate))
+  late_surveys: List<Action> = List.filled_by(4, i => :log(2, i - 1, slate))
   first_days: List<Action> = [
     :split(0, :kept, habitat(1, 0, 2), habitat(1, 2, 3), none),
     :log(3, -1, slate),

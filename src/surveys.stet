@@ -9,7 +9,7 @@ import server/http { Created, SignedIn }
 import server/row
 import server/verbs { Verbs }
 import ./api { Added, Paging }
-import ./names { Name }
+import ./names { Bearer, Name }
 import ./ranges { Depth }
 import ./reassign
 import ./sightings { Colonies, Identified, Sighting }
@@ -47,6 +47,22 @@ data NewSurvey is Json { site_id: Int, surveyed_on: Date, sightings: NewSighting
 // `today` is in UTC, so it may already be tomorrow on the reef. Postgres has no year 0.
 fn is_possible_day(day: Date, today: Date) -> Bool {
   day.year >= 1 and time.days_between(today, day) <= 1
+}
+
+// If a survey could be logged `today`, no revision from then on changes what its names mean. So it
+// starts from the same species, whether it's entered before those revisions or after them.
+pub proof fn later_revisions_keep_a_surveys_meaning(
+  so_far: List<Bearer>,
+  to_come: List<Bearer>,
+  surveyed_on: Date,
+  today: Date,
+) {
+  require is_possible_day(surveyed_on, today) and not so_far.is_empty()
+  require every bearer in to_come {
+    bearer.since is some(since) and time.days_between(today, since) >= 0
+  }
+
+  claim names.meaning(so_far + to_come, surveyed_on) == names.meaning(so_far, surveyed_on)
 }
 
 fn log_survey(diver: SignedIn<Text>, edit tx: Tx, new: NewSurvey) -> Created<Added> {
