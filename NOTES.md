@@ -2,8 +2,6 @@
 
 ## Open questions about the spec
 - **What if no successor fits?** The sighting goes to the reviewers with every successor as a candidate. That holds for a lump too, though it has only one.
-- **What if a successor keeps the old name?** It's a new species with the same name. A name on a survey means the species that had it when the survey's day began (UTC), so a diver who uses an old checklist after that day is taken to mean the new species.
-- **Should a kept name keep its old sense for longer?** Its new sense is firm and skips the ranges, so a wrong guess reaches no reviewer. East of Greenwich, a morning dive on the 8th can come before a split late on the 7th (UTC), and gets the new sense if it's logged after the split. A day or more of grace would send such dives through the ranges. A revision also dates from when it's entered, and not from its paper.
 - **Can a survey or a revision be taken back?** No. A wrong identification is corrected by a reviewer, and a wrong revision by another one. Nothing corrects a mistyped count or depth, or a survey that was sent twice without an idempotency key, or more than a day apart. Those colonies stay in the site's totals.
 - **May a long revision hold up reads?** It does now, once 14 writes are running or waiting on one server: a checklist then waited 28 seconds. The alternative is to refuse writes at once during a revision. A larger `SQL_POOL` raises the 14.
 - **Where does the made-up species list come from?** A taxonomist enters it. The database starts empty.
@@ -17,6 +15,7 @@
 6. Only a taxonomist changes the species list, and only a reviewer or above decides a sighting. Nobody's decision is overwritten by someone who hadn't seen it.
 7. A sighting's history is complete, and ends with what it is now. Neither that history nor the ranges and revisions that it was judged by are ever rewritten.
 8. Only an admin adds an account or hands out a token.
+9. A survey that could have been logged before a revision ends with the same identifications, whichever of the two is entered first.
 
 ## Other rules
 - A range includes both of its depths, so a sighting where two successors' ranges meet is undecided. Depths are in meters, to one decimal place.

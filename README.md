@@ -2,6 +2,11 @@
 
 A reef survey database that lumps and splits species names. Divers log sightings, and a taxonomist records revisions. An old sighting is reassigned when exactly one successor fits its region and depth, and otherwise goes to the reviewers. What the diver wrote and counted never changes. It's an HTTP service on Postgres 14 or later.
 
+## When a successor keeps a name
+When a revision gives a successor a name that an earlier species had, the name keeps its earlier sense on surveys dated up to and including the day after the revision's day (UTC). Those sightings go through the ranges like any others. The new sense begins with surveys dated two days after the revision's, so on 3 March for a split that's entered on 1 March. This holds for splits, lumps and redescriptions, and for a retired name that's brought back. A name that no species had before can be used at once.
+
+A date can't say which checklist a diver carried. One who still uses an old checklist after that is taken to mean the new species, firmly and whatever the depth, and a reviewer can overrule it.
+
 ## Running it
 
     export ADMIN_TOKEN=$(openssl rand -hex 16)
@@ -9,7 +14,7 @@ A reef survey database that lumps and splits species names. Divers log sightings
 
 That serves http://127.0.0.1:8080 on a development database. `stet release` writes a build to out/, which needs `ADMIN_TOKEN` and `DATABASE_URL`, and also reads `HOST`, `PORT` and `HOSTS`. Several copies can share a database.
 
-To upgrade, stop the old copies first. They match names differently, and won't start on the new tables. A token that they handed out for account 1 stops working. Coming from the first release, the first start checks the stored sightings against the rules below, which took 30 seconds for a million, and stops if one breaks them.
+To upgrade, stop the old copies first. They match names differently, and won't start on the new tables. A token that they handed out for account 1 stops working. Stored sightings stay as they are, even where a kept name was given its new sense a day sooner than it would be now. Coming from the first release, the first start checks the stored sightings against the rules below, which took 30 seconds for a million, and stops if one breaks them.
 
 With the same `ADMIN_TOKEN` and an empty database, this logs a survey and splits its species:
 
@@ -60,7 +65,7 @@ Filters are optional. A list has up to 100 `items`, and its `next` goes in `?aft
 - A revision makes a sighting firm just when exactly one successor fits its region and depth and no other candidate remains, and then as that successor. It leaves other species' sightings alone.
 - It never rules out a successor that fits or a candidate that it didn't retire, and offers nothing but those candidates and its own successors. If no successor fits, it keeps them all.
 - Logging a survey passes on each name, depth and count exactly as it was given. It takes the lock that revisions take before it looks names up, and then starts the survey through the revisions that it missed.
-- Given the species that have had a name, in order, the name means the last one that had it before the survey's day, or else the first.
+- Given the species that have had a name, in order, the name means the last one that got it at least two days before the survey's day, or else the first. If a survey's date is allowed today, no revision dated today or later changes what its names mean.
 - A decision is refused as stale just when its version isn't the sighting's, and otherwise as off the list just when it names a species that wasn't possible without overruling. The route reads the sighting under that same lock, and passes on only the reviewer's choice, when neither refusal applies.
 - A sighting is shown with its written name, depth and count. A firm one has its own species, and an undecided one has its own candidates and no species.
 - Given a site's totals for each identification, its list has one line for each, on the right side, with that identification's species, their names and its totals. The two sides add up to the whole.

@@ -22,29 +22,29 @@ expect key("  Acropora   FICTA ") == key("Acropora ficta")
 expect key("Acropora\u{a0}ficta") == key("Acropora ficta")
 expect key("Acropora ficta") != key("Acroporaficta")
 
-// A species that has or had some name. `since` is the day of the revision that introduced it.
+// A species that has or had some name. `since` is the UTC day of the revision that introduced it.
 pub data Bearer is Row { species_id: Int, since: Date? }
 
-fn Bearer.had_name_before(self, day: Date) -> Bool {
-  @since is none or @since is some(since) and since < day
+fn Bearer.has_taken_over_by(self, day: Date) -> Bool {
+  @since is none or @since is some(since) and time.days_between(since, day) >= 2
 }
 
-spec fn is_older(bearer: Bearer, day: Date) -> Bool {
-  not (bearer.since is some(since) and day <= since)
+spec fn is_too_new(bearer: Bearer, day: Date) -> Bool {
+  bearer.since is some(since) and day.day_number() <= since.day_number() + 1
 }
 
 // Returns the species that a diver meant by a name on `day`, given its bearers from first to last.
-// On a revision's own day that's still the older one, since the dive may have come first. A survey
-// from before the name was coined gets its first bearer.
+// On a revision's own day and the next that's still the older one, since east of UTC even a dive on
+// the next may have come first. The first bearer has the name at once, and on any earlier survey.
 pub fn meaning(bearers: [Bearer], day: Date) -> Int? {
   claim (result is none) == bearers.is_empty()
   claim every i, bearer in bearers {
-    if (i == 0 or is_older(bearer, day))
-        and not any later in bearers[i + 1..] { is_older(later, day) } {
+    if (i == 0 or not is_too_new(bearer, day))
+        and every later in bearers[i + 1..] { is_too_new(later, day) } {
       result == bearer.species_id
     }
   }
 
   first = try bearers.first()
-  (bearers.last_where(bearer => bearer.had_name_before(day)) else first).species_id
+  (bearers.last_where(bearer => bearer.has_taken_over_by(day)) else first).species_id
 }

@@ -26,7 +26,7 @@ test "a late survey goes through every revision that it missed" {
   })
 }
 
-test "a name that a successor keeps has its narrow sense from the next day" {
+test "a name that a successor keeps has its narrow sense from two days later" {
   with_server(() => {
     reef = Reef.set_up()
     both = ["ficta", "ima"].map(name => species_body(name, [range(reef.north, 0, 30)]))
@@ -38,7 +38,8 @@ test "a name that a successor keeps has its narrow sense from the next day" {
     slate = [seen("ficta", 5, 1), seen("ima", 5, 1)]
     expect identified(log(reef.north_site, slate, "2027-02-28")) == ["ficta|ima?", "ima"]
     expect identified(log(reef.north_site, slate, "2027-03-01")) == ["ficta|ima?", "ima"]
-    expect identified(log(reef.north_site, slate, "2027-03-02")) == ["ficta", "ima"]
+    expect identified(log(reef.north_site, slate, "2027-03-02")) == ["ficta|ima?", "ima"]
+    expect identified(log(reef.north_site, slate, "2027-03-03")) == ["ficta", "ima"]
   })
 }
 

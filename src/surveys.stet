@@ -52,17 +52,17 @@ fn is_possible_day(day: Date, today: Date) -> Bool {
 // If a survey could be logged `today`, no revision from then on changes what its names mean. So it
 // starts from the same species, whether it's entered before those revisions or after them.
 pub proof fn later_revisions_keep_a_surveys_meaning(
-  so_far: List<Bearer>,
-  to_come: List<Bearer>,
+  bearers: [Bearer],
+  so_far: Int,
   surveyed_on: Date,
   today: Date,
 ) {
-  require is_possible_day(surveyed_on, today) and not so_far.is_empty()
-  require every bearer in to_come {
-    bearer.since is some(since) and time.days_between(today, since) >= 0
+  require is_possible_day(surveyed_on, today) and 1 <= so_far <= bearers.size
+  require every later in bearers[so_far..] {
+    later.since is some(since) and time.days_between(today, since) >= 0
   }
 
-  claim names.meaning(so_far + to_come, surveyed_on) == names.meaning(so_far, surveyed_on)
+  claim names.meaning(bearers, surveyed_on) == names.meaning(bearers[..so_far], surveyed_on)
 }
 
 fn log_survey(diver: SignedIn<Text>, edit tx: Tx, new: NewSurvey) -> Created<Added> {
