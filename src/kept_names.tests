@@ -2,6 +2,7 @@
 // region and one site, and the clock starts at 09:00 UTC on 1 March.
 import keys
 import sql
+import time
 import server/db { Schema }
 import server/scenarios { day, move_clock }
 import server/test_db
@@ -33,6 +34,10 @@ fn split() {
     [1],
     [species_body(ficta, [range(1, 0, 15)]), species_body(ima, [range(1, 10, 30)])],
   )
+}
+
+fn set_clock(to: Str) {
+  move_clock((time.parse(to) else panic("that's a time")) - Clock.now())
 }
 
 fn log_slate(dated: Str) -> Int {
@@ -90,6 +95,20 @@ test "a name that no species had before can be used at once" {
     set_up([ficta])
     split()
     expect histories(scenes.log(1, [seen(ima, 5, 1)], "2027-03-02")) == ["3"]
+  })
+}
+
+// In any other zone, one end of the day falls on another date. London is on UTC in March, but not
+// in July.
+test "a revision's day is its day in UTC, at whatever hour it was entered" {
+  (month, hour) = (each("2027-03", "2027-07"), each("00:00", "00:30", "23:30", "23:59"))
+  with_server(() => {
+    set_up([ficta])
+    set_clock("{month}-01T{hour}:00Z")
+    split()
+    set_clock("{month}-03T09:00:00Z")
+    expect histories(log_slate("{month}-02")) == through_the_ranges
+    expect histories(log_slate("{month}-03")) == firm_as_the_new_ficta
   })
 }
 
