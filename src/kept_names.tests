@@ -2,10 +2,12 @@
 // region and one site, and the clock starts at 09:00 UTC on 1 March.
 import keys
 import sql
+import tasks
 import time
 import server/db { Schema }
 import server/scenarios { day, move_clock }
 import server/test_db
+import ./access
 import ./database
 import ./main
 import ./scenes { admin, identified, range, revision_body, seen, species_body, with_server }
@@ -28,12 +30,13 @@ fn revise(kind: Str, retired_ids: [Int], successors: [Text]) {
 }
 
 // The new ficta is species 2, and ima is 3.
+fn split_body() -> Text {
+  successors = [species_body(ficta, [range(1, 0, 15)]), species_body(ima, [range(1, 10, 30)])]
+  revision_body("split", [1], successors)
+}
+
 fn split() {
-  revise(
-    "split",
-    [1],
-    [species_body(ficta, [range(1, 0, 15)]), species_body(ima, [range(1, 10, 30)])],
-  )
+  expect admin().post("/revisions", split_body()).status() == 201
 }
 
 fn set_clock(to: Str) {
@@ -145,6 +148,36 @@ test "a retired name that's brought back has its earlier sense for a day" {
     move_clock(day)
     expect histories(scenes.log(1, [seen(ficta, 5, 1)], "2027-03-07")) == ["1, then 3"]
     expect histories(scenes.log(1, [seen(ficta, 5, 1)], "2027-03-08")) == ["4"]
+  })
+}
+
+// Stands in for the writes that get their turn first.
+fn hold_the_turn(how_long: Duration) {
+  with db.Pool = db.new_pool(), db.Db = test_db.of_scene() {
+    db.transaction_no_retry(tx => {
+      _ = tx.execute_and_count("set local idle_in_transaction_session_timeout = 0")
+      _ = access.take_turn(edit tx)
+      _ = tasks.sleep(how_long)
+    })
+  }
+}
+
+// One of those could be a survey dated 3 March, which is allowed once it's past midnight. Without
+// the key, a scene's `now()` wouldn't be fixed until after the wait, though a real one is.
+test "a split that waits for its turn until after midnight dates from the new day" {
+  with_server(() => {
+    set_up([ficta])
+    set_clock("2027-03-01T23:59:59Z")
+    taxonomist = admin().with_header("idempotency-key", "the split")
+    _ = tasks.all(
+      () => hold_the_turn(2s),
+      () => {
+        _ = tasks.sleep(200ms)
+        expect taxonomist.post("/revisions", split_body()).status() == 201
+      },
+    )
+
+    expect histories(log_slate("2027-03-03")) == through_the_ranges
   })
 }
 
