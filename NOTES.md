@@ -22,6 +22,7 @@
 - Names match whatever their case or spacing, so a no-break space counts as a space. Invisible characters, such as a soft hyphen, are ignored, and a name needs a visible one. A survey with a name that no species ever had is refused whole.
 - A name that's still current is firm as the diver gave it, even outside the species' ranges. Ranges only decide revisions and checklists.
 - A survey with retired names goes through each revision since, in order. One dated before a name was coined gets the first species of that name.
+- A revision or an entry in a history has the time at which it was written, after any wait for other writes. So a revision that waits past midnight (UTC) belongs to the new day, which rule 9 needs.
 - A survey may be dated up to tomorrow (UTC), and may have no sightings.
 - A later revision replaces an undecided sighting's retired candidates. It settles the sighting only if it retires all of them, and exactly one successor fits.
 - A reviewer's decision lasts until its species is retired. The sighting is then treated like any other.

@@ -300,5 +300,15 @@ pub Migrations is db.Schema {
           add constraint account_has_one_token check (id <> 1 or token_hash is null)
         """,
     ),
+
+    // `now()` is when a transaction began, and one that began later may get its turn first. A
+    // revision's day decides what names mean, so it can't be earlier than a write that it follows.
+    db.step(
+      "date_writes_in_their_turn",
+      """
+        alter table revision alter made_at set default clock_timestamp();
+        alter table identification alter made_at set default clock_timestamp()
+        """,
+    ),
   ]
 }
