@@ -1,10 +1,7 @@
 # Notes
 
 ## Open questions about the spec
-- **What if no successor fits?** The sighting goes to the reviewers with every successor as a candidate. That holds for a lump too, though it has only one.
-- **Can a survey or a revision be taken back?** No. A wrong identification is corrected by a reviewer, and a wrong revision by another one. Nothing corrects a mistyped count or depth, or a survey that was sent twice without an idempotency key, or more than a day apart. Those colonies stay in the site's totals.
-- **May a long revision hold up reads?** It does now, once 14 writes are running or waiting on one server: a checklist then waited 28 seconds. The alternative is to refuse writes at once during a revision. A larger `SQL_POOL` raises the 14.
-- **Where does the made-up species list come from?** A taxonomist enters it. The database starts empty.
+None.
 
 ## Rules that must always hold
 1. The name that I wrote on my slate is kept, exactly as I wrote it.
@@ -18,17 +15,23 @@
 9. A survey that could have been logged before a revision ends with the same identifications, whichever of the two is entered first.
 
 ## Other rules
+- The species list starts empty, and a taxonomist enters it.
+- If no successor fits, the sighting goes to the reviewers with all of them as candidates. That holds for a lump too, though it has only one.
 - A range includes both of its depths, so a sighting where two successors' ranges meet is undecided. Depths are in meters, to one decimal place.
 - Names match whatever their case or spacing, so a no-break space counts as a space. Invisible characters, such as a soft hyphen, are ignored, and a name needs a visible one. A survey with a name that no species ever had is refused whole.
 - A name that's still current is firm as the diver gave it, even outside the species' ranges. Ranges only decide revisions and checklists.
 - A survey with retired names goes through each revision since, in order. One dated before a name was coined gets the first species of that name.
-- A revision or an entry in a history has the time at which it was written, after any wait for other writes. So a revision that waits past midnight (UTC) belongs to the new day, which rule 9 needs.
+- A revision dates from when it's entered, and not from its paper. That's after any wait for other writes, so one that waits past midnight (UTC) belongs to the new day, which rule 9 needs. Each entry of a history is dated as it's written, too.
 - A survey may be dated up to tomorrow (UTC), and may have no sightings.
 - A later revision replaces an undecided sighting's retired candidates. It settles the sighting only if it retires all of them, and exactly one successor fits.
 - A reviewer's decision lasts until its species is retired. The sighting is then treated like any other.
 - Every successor is a new species with a new id. To lump one species into another, retire both and give the successor the name that stays.
 - No two current species share a name. Only a revision can bring back a retired one. If an earlier release stored two at once that differ only in a kind of space or an invisible character, the name means the plainly written one, or else the one that it already meant, or else the older. The other is found by its id.
 - Regions and sites can't be edited, and nor can an account's role.
+
+### Limits
+- Nothing takes back a survey or a revision. A wrong identification is corrected by a reviewer, and a wrong revision by another one. Nothing corrects a mistyped count or depth, or a survey that was sent twice without an idempotency key, or more than a day apart. Those colonies stay in the site's totals.
 - Surveys, decisions and new species wait while a revision runs. After 30 seconds they get 503 and save nothing. A revision has 10 minutes.
-- A survey has 30 seconds. One whose 1,000 sightings each missed 100 revisions takes about half of that. If the time ends during its commit, the 503 says that it may have been saved.
+- Reads may wait too, when 14 writes on one server are running or waiting behind a long revision. A larger `SQL_POOL` raises the 14.
+- A survey has 30 seconds, however late it is. One whose 1,000 sightings each missed 100 revisions takes about half of that. If the time ends during its commit, the 503 says that it may have been saved.
 - A request has at most 1 MiB. A name has 200 characters, and a note or a reference 2,000. A survey has 1,000 sightings, each of 1 to 1,000,000 colonies at 0 to 11,000 m. A species has 1 to 1,000 ranges, and a revision up to 100 species on each side.
