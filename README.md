@@ -65,7 +65,7 @@ Filters are optional. A list has up to 100 `items`, and its `next` goes in `?aft
 - A revision makes a sighting firm just when exactly one successor fits its region and depth and no other candidate remains, and then as that successor. It leaves other species' sightings alone.
 - It never rules out a successor that fits or a candidate that it didn't retire, and offers nothing but those candidates and its own successors. If no successor fits, it keeps them all.
 - Logging a survey passes on each name, depth and count exactly as it was given. It takes the lock that revisions take before it looks names up, and then starts the survey through the revisions that it missed.
-- Given the species that have had a name, in order, the name means the last one that got it at least two days before the survey's day, or else the first. If a survey's date is allowed today, no revision dated today or later changes what its names mean.
+- Given the species that have had a name, in order, the name means the last one that got it at least two days before the survey's day, or else the first. If a survey's date is allowed today, no revision dated today or later changes which species a known name means on it.
 - A decision is refused as stale just when its version isn't the sighting's, and otherwise as off the list just when it names a species that wasn't possible without overruling. The route reads the sighting under that same lock, and passes on only the reviewer's choice, when neither refusal applies.
 - A sighting is shown with its written name, depth and count. A firm one has its own species, and an undecided one has its own candidates and no species.
 - Given a site's totals for each identification, its list has one line for each, on the right side, with that identification's species, their names and its totals. The two sides add up to the whole.
@@ -78,4 +78,4 @@ Filters are optional. A list has up to 100 `items`, and its `next` goes in `?aft
 - A revision, a species' name and ranges, and a site's region can't be rewritten or added to. A species is retired at most once, and its name passes to no other before then.
 - A revision is recorded under a taxonomist or an admin, and a decision under a reviewer or above.
 
-**Only tested:** that the caller is who they say and has the route's role, that a valid request is accepted, and which spellings are the same name. So is the SQL that finds a name's species for a sighting's first entry, adds up a site's totals and fills the checklists and the review queue, and so are a candidate's `fits`, a revision's counts, retries, races and crashes. The server is compared with a plain model on generated histories, with late surveys, kept names, overrulings and stale versions. test/largest.py races two real copies and sends requests at the limits, and slow/widespread.py shows species with very many ranges. By hand, a split of a million sightings took 65 seconds, about 20 of them in the database's checks.
+**Only tested:** that the caller is who they say and has the route's role, that a valid request is accepted, and which spellings are the same name. So is the SQL that finds a name's species for a sighting's first entry, adds up a site's totals and fills the checklists and the review queue, and so are a candidate's `fits`, a revision's counts, retries, races and crashes. That a revision gets its day in UTC, and only once earlier writes are done, is only tested, and so is that a survey ends the same whether it's entered before or after one. The server is compared with a plain model on generated histories, with late surveys, kept names, overrulings and stale versions. test/largest.py races two real copies and sends requests at the limits, test/races.py checks the dates of racing writes, and slow/widespread.py shows species with very many ranges. By hand, a split of a million sightings took 65 seconds, about 20 of them in the database's checks.
