@@ -19,8 +19,8 @@ None.
 - If no successor fits, the sighting goes to the reviewers with all of them as candidates. That holds for a lump too, though it has only one.
 - A range includes both of its depths, so a sighting where two successors' ranges meet is undecided. Depths are in meters, to one decimal place.
 - Names match whatever their case or spacing, so a no-break space counts as a space. Invisible characters, such as a soft hyphen, are ignored, and a name needs a visible one. A survey with a name that no species ever had is refused whole.
-- A name that's still current is firm as the diver gave it, even outside the species' ranges. Ranges only decide revisions and checklists.
-- A survey with retired names goes through each revision since, in order. One dated before a name was coined gets the first species of that name.
+- A name that means a current species on the survey's day is firm as the diver gave it, even outside the species' ranges. Ranges only decide revisions and checklists.
+- A survey with retired names, or with kept ones in their earlier sense (see README.md), goes through each revision since, in order. One dated before a name was coined gets the first species of that name.
 - A revision dates from when it's entered, and not from its paper. That's after any wait for other writes, so one that waits past midnight (UTC) belongs to the new day, which rule 9 needs. Each entry of a history is dated as it's written, too.
 - A survey may be dated up to tomorrow (UTC), and may have no sightings.
 - A later revision replaces an undecided sighting's retired candidates. It settles the sighting only if it retires all of them, and exactly one successor fits.
