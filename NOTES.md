@@ -6,13 +6,14 @@ None.
 ## Rules that must always hold
 1. The name that I wrote on my slate is kept, exactly as I wrote it.
 2. A sighting is reassigned automatically only when exactly one successor fits its region and depth.
-3. The number of colonies that I counted on a survey never changes with a renaming.
-4. A clear case is reassigned, and every other reaches the reviewers. No sighting is left under a retired species, even if its survey arrives during or after the revision.
+3. The number of colonies that I counted on a survey never changes with a renaming or a withdrawal.
+4. A clear case is reassigned, and every other reaches the reviewers. No sighting is left under a retired or withdrawn species, or with one as a candidate, whenever its survey arrives.
 5. A site's species list counts each colony once, and never shows an undecided one as firm.
 6. Only a taxonomist changes the species list, and only a reviewer or above decides a sighting. Nobody's decision is overwritten by someone who hadn't seen it.
-7. A sighting's history is complete, and ends with what it is now. Neither that history nor the ranges and revisions that it was judged by are ever rewritten.
+7. A sighting's history is complete, and ends with what it is now. Neither that history nor the ranges and revisions that it was judged by are ever rewritten. A withdrawn revision is still listed as it was entered.
 8. Only an admin adds an account or hands out a token.
-9. A survey that could have been logged before a revision ends with the same identifications, whichever of the two is entered first.
+9. A survey that could have been logged before a revision or a withdrawal ends with the same identifications, whichever of the two is entered first.
+10. Unless a diver or a reviewer chose one of its successors, a withdrawn revision leaves no mark on how any sighting is identified. Undoing a reassignment isn't one under rule 2, so a sighting can be firm again outside its species' ranges.
 
 ## Other rules
 - The species list starts empty, and a taxonomist enters it.
@@ -20,18 +21,24 @@ None.
 - A range includes both of its depths, so a sighting where two successors' ranges meet is undecided. Depths are in meters, to one decimal place.
 - Names match whatever their case or spacing, so a no-break space counts as a space. Invisible characters, such as a soft hyphen, are ignored, and a name needs a visible one. A survey with a name that no species ever had is refused whole.
 - A name that means a current species on the survey's day is firm as the diver gave it, even outside the species' ranges. Ranges only decide revisions and checklists.
-- A survey with retired names, or with kept ones in their earlier sense (see README.md), goes through each revision since, in order. One dated before a name was coined gets the first species of that name.
-- A revision dates from when it's entered, and not from its paper. That's after any wait for other writes, so one that waits past midnight (UTC) belongs to the new day, which rule 9 needs. Each entry of a history is dated as it's written, too.
+- A survey with retired or withdrawn names, or with kept ones in their earlier sense (see README.md), goes through each revision and withdrawal since, in order. Its history leaves out a withdrawn revision, and has the withdrawal only where the diver's name led to one of the successors. One dated before a name was coined gets the first species of that name.
+- A revision dates from when it's entered, and not from its paper. That's after any wait for other writes, so one that waits past midnight (UTC) belongs to the new day, which rule 9 needs. A withdrawal and each entry of a history are dated in the same way.
 - A survey may be dated up to tomorrow (UTC), and may have no sightings.
 - A later revision replaces an undecided sighting's retired candidates. It settles the sighting only if it retires all of them, and exactly one successor fits.
-- A reviewer's decision lasts until its species is retired. The sighting is then treated like any other.
+- A reviewer's decision lasts until its species is retired or withdrawn. The sighting is then treated like any other. Withdrawing the revision that retired the species brings the decision back, unless there has been another since.
+- A withdrawal is final. It's refused while a later revision stands that retired one of the successors, or gave a successor the name of a species that would be restored.
+- A withdrawal changes just the sightings that have one of the successors as their species or as a candidate. One that the revision moved there, with no decision since, ends as if it had never been entered. Any other is treated as in a revision from the successors to the restored species.
+- That second way also applies if a diver or a reviewer chose a later species, whose own withdrawal led back to these successors.
+- A withdrawn species has a null `retired_by`, is listed with `is_current=false`, and is refused with `retired_species`.
+- Candidates are listed in the order of their ids.
+- Revisions and withdrawals are numbered together, so the revisions' ids skip one at each withdrawal.
 - Every successor is a new species with a new id. To lump one species into another, retire both and give the successor the name that stays.
-- No two current species share a name. Only a revision can bring back a retired one. If an earlier release stored two at once that differ only in a kind of space or an invisible character, the name means the plainly written one, or else the one that it already meant, or else the older. The other is found by its id.
+- No two current species share a name. Only a revision can give a retired or withdrawn one to another species. If an earlier release stored two at once that differ only in a kind of space or an invisible character, the name means the plainly written one, or else the one that it already meant, or else the older. The other is found by its id.
 - Regions and sites can't be edited, and nor can an account's role.
 
 ### Limits
-- Nothing takes back a survey or a revision. A wrong identification is corrected by a reviewer, and a wrong revision by another one. Nothing corrects a mistyped count or depth, or a survey that was sent twice without an idempotency key, or more than a day apart. Those colonies stay in the site's totals.
-- Surveys, decisions and new species wait while a revision runs. After 30 seconds they get 503 and save nothing. A revision has 10 minutes.
+- Nothing takes back a survey. A wrong identification is corrected by a reviewer, and a wrong revision is withdrawn. Nothing corrects a mistyped count or depth, or a survey that was sent twice without an idempotency key, or more than a day apart. Those colonies stay in the site's totals.
+- Surveys, decisions and new species wait while a revision or a withdrawal runs. After 30 seconds they get 503 and save nothing. A revision or a withdrawal has 10 minutes.
 - Reads may wait too, when 14 writes on one server are running or waiting behind a long revision. A larger `SQL_POOL` raises the 14.
 - A survey has 30 seconds, however late it is. One whose 1,000 sightings each missed 100 revisions takes about half of that. If the time ends during its commit, the 503 says that it may have been saved.
-- A request has at most 1 MiB. A name has 200 characters, and a note or a reference 2,000. A survey has 1,000 sightings, each of 1 to 1,000,000 colonies at 0 to 11,000 m. A species has 1 to 1,000 ranges, and a revision up to 100 species on each side.
+- A request has at most 1 MiB. A name has 200 characters, and a note, a reference or a withdrawal's reason 2,000. A survey has 1,000 sightings, each of 1 to 1,000,000 colonies at 0 to 11,000 m. A species has 1 to 1,000 ranges, and a revision up to 100 species on each side.
