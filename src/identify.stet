@@ -1,10 +1,11 @@
-// What a lump or a split does to one sighting. Species are named by their ids, and nothing here
-// sees the diver's own name or count.
+// What a lump, a split or its withdrawal does to one sighting. Species are named by their ids, and
+// nothing here sees the diver's own name or count.
 must not panic
 
 import ./ranges { Place, Range }
 
-// An undecided sighting has the species that it may be, which are its candidates.
+// An undecided sighting has the species that it may be, which are its candidates. They're kept in
+// order, since a site's list has one line for each list of them.
 pub type Identification = firm(Int) | undecided(List<Int>)
 
 pub fn Identification.possible_species(self) -> List<Int> {
@@ -57,6 +58,8 @@ pub fn Revision.reidentify(self, before: Identification, place: Place) -> Identi
     }
   }
 
+  claim if is_affected { now.is_sorted() }
+
   possible = before.possible_species()
   if not possible.any(id => @retired.has(id)) { return before }
 
@@ -66,5 +69,27 @@ pub fn Revision.reidentify(self, before: Identification, place: Place) -> Identi
 
   // If none fits, the ranges or the sighting are wrong, so they rule nothing out.
   offered = if fitting.is_empty() { @successors } else { fitting }
-  :undecided(untouched + offered.map(successor => successor.id))
+  :undecided((untouched + offered.map(successor => successor.id)).sorted())
+}
+
+// A withdrawal is given as its revision's reversal, which retires the successors, and has the
+// restored species in their place.
+pub data Withdrawal { reversal: Revision }
+
+// `moved_from` is what the sighting was before the revision, if that moved it to its successors and
+// there has been no decision since. Other revisions may have changed its other candidates.
+pub fn Withdrawal.reidentify(
+  self,
+  current: Identification,
+  place: Place,
+  moved_from: Identification?,
+) -> Identification {
+  claim if moved_from is none { result == @reversal.reidentify(current, place) }
+
+  original = moved_from else return @reversal.reidentify(current, place)
+  others = current.possible_species().filter(id => not @reversal.retired.has(id))
+  if others.is_empty() { return original }
+
+  restored = original.possible_species().filter(id => @reversal.successors.any(it => it.id == id))
+  :undecided((others + restored).sorted())
 }

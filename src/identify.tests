@@ -58,3 +58,26 @@ test "other species are left alone" {
   expect split().reidentify(:firm(2), at(north, 5)) == :firm(2)
   expect split().reidentify(:undecided([2]), at(north, 5)) == :undecided([2])
 }
+
+// Takes back the lump, whose species lived as the split left them.
+fn unlump() -> Withdrawal {
+  Withdrawal { reversal: Revision { retired: [21], successors: split().successors[..2] } }
+}
+
+test "a withdrawal puts back a sighting that its revision moved, whatever the ranges say" {
+  original: Identification = each(:firm(11), :undecided([12]), :undecided([11, 12, 13]))
+  place = each(at(north, 5), at(north, 10), at(north, 20), at(south, 5))
+  expect unlump().reidentify(lump().reidentify(original, place), place, original) == original
+}
+
+test "a withdrawal keeps what other revisions made of the other candidates" {
+  expect unlump().reidentify(:undecided([21, 31]), at(north, 5), :undecided([12, 13]))
+    == :undecided([12, 31])
+}
+
+test "a sighting that was chosen as a successor goes by the restored species' ranges" {
+  expect unlump().reidentify(:firm(21), at(north, 5), none) == :firm(11)
+  expect unlump().reidentify(:firm(21), at(north, 10), none) == :undecided([11, 12])
+  expect unlump().reidentify(:firm(21), at(south, 5), none) == :undecided([11, 12])
+  expect unlump().reidentify(:undecided([13, 21]), at(north, 5), none) == :undecided([11, 13])
+}
