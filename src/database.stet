@@ -310,5 +310,84 @@ pub Migrations is db.Schema {
         alter table identification alter made_at set default clock_timestamp()
         """,
     ),
+
+    // A withdrawal takes its id from the revisions' sequence, so ids give the order of both. It
+    // records the species that it restores, since they no longer name the revision. An older build
+    // would take a withdrawn species for a current one.
+    db.step(
+      "create_withdrawal",
+      """
+        create table withdrawal (
+          id bigint primary key default nextval('revision_id_seq'),
+          revision_id bigint not null unique references revision,
+          restored_ids bigint[] not null,
+          reason text not null,
+          taxonomist_id bigint not null references account,
+          made_at timestamptz not null default clock_timestamp(),
+          unique (id, revision_id));
+        alter table species
+          add withdrawn_by bigint,
+          add constraint withdrawn_with_its_revision
+            foreign key (withdrawn_by, introduced_by) references withdrawal (id, revision_id),
+          add constraint withdrawn_while_current
+            check (withdrawn_by is null or (introduced_by is not null and retired_by is null));
+        drop index species_name_is_unique;
+        create unique index species_name_is_unique on species (name_key)
+          where retired_by is null and withdrawn_by is null
+        """,
+    ).block_rollback(),
+    db_rules.on_update("withdrawal_is_final", "withdrawal", "false"),
+    db_rules.on_insert(
+      "withdrawal_is_a_taxonomists",
+      "withdrawal",
+      "(select role from account where id = new.taxonomist_id) in ('taxonomist', 'admin')",
+    ),
+    db_rules.always(
+      "withdrawal_is_whole",
+      "withdrawal",
+      """
+        not exists (select 1 from species where retired_by = withdrawal.revision_id)
+          and not exists (
+            select 1 from species where introduced_by = withdrawal.revision_id and withdrawn_by is null)
+        """,
+    ),
+
+    // These three take the place of earlier rules, and differ only where there's a withdrawal.
+    db_rules.drop("revision_is_whole"),
+    db_rules.always(
+      "revision_stays_whole",
+      "revision",
+      """
+        retired_count = coalesce(
+            (select cardinality(restored_ids) from withdrawal where revision_id = revision.id),
+            (select count(*) from species where retired_by = revision.id))
+          and successor_count = (select count(*) from species where introduced_by = revision.id)
+        """,
+    ),
+    db_rules.drop("species_is_only_ever_retired"),
+    db_rules.on_update(
+      "species_only_ends_or_is_restored",
+      "species",
+      """
+        old.withdrawn_by is null and new.name = old.name and new.name_key = old.name_key
+          and new.introduced_by is not distinct from old.introduced_by
+          and new.range_count = old.range_count
+          and (old.retired_by is null or (new.retired_by is null and exists (
+            select 1 from withdrawal
+            where revision_id = old.retired_by and old.id = any(restored_ids))))
+        """,
+    ),
+    db_rules.drop("name_has_one_bearer_at_a_time"),
+    db_rules.always(
+      "name_has_one_standing_bearer",
+      "species",
+      """
+        withdrawn_by is not null or not exists (
+          select 1 from species earlier
+          where earlier.name_key = species.name_key and earlier.id < species.id
+            and not coalesce(earlier.retired_by <= species.introduced_by, false)
+            and not (earlier.withdrawn_by is not null and species.introduced_by is not null))
+        """,
+    ),
   ]
 }

@@ -6,7 +6,7 @@ import server/scenarios
 import server/test_db
 import ./main
 import ./names
-import ./statements { add_range, add_revision, add_species, broken_rule, retire }
+import ./statements { add_range, add_revision, add_species, broken_rule, retire, withdraw }
 import ./scenes { Reef, admin, hire, with_server }
 
 with scenarios
@@ -23,18 +23,18 @@ test "nothing that a reassignment was judged by can be rewritten" {
       == "range_is_kept"
 
     // These would give the split another successor, or another species to retire.
-    expect broken_rule([add_species(6, introduced_by: 1), add_range(6)]) == "revision_is_whole"
-    expect broken_rule([retire(2, revision_id: 1)]) == "revision_is_whole"
+    expect broken_rule([add_species(6, introduced_by: 1), add_range(6)]) == "revision_stays_whole"
+    expect broken_rule([retire(2, revision_id: 1)]) == "revision_stays_whole"
 
     expect broken_rule(["delete from species where id = 3"]) == "species_range_species_id_fkey"
     expect broken_rule(["delete from revision"]) == "species_introduced_by_fkey"
   })
 }
 
-test "a species changes only by being retired, and only once" {
+test "while revisions stand, a species changes only by being retired, and only once" {
   with_server(() => {
     _ = Reef.set_up().split_ficta()
-    rule = "species_is_only_ever_retired"
+    rule = "species_only_ends_or_is_restored"
     expect broken_rule(["update species set name = 'vera' where id = 3"]) == rule
     expect broken_rule(["update species set name_key = 'vera' where id = 3"]) == rule
     expect broken_rule(["update species set range_count = 2 where id = 3", add_range(3)]) == rule
@@ -57,7 +57,7 @@ test "a revision is saved whole, and by a taxonomist" {
       expect broken_rule([add_revision(1, kind, 1, 1)] + one_for_one) == "revision_has_its_shape"
     }
 
-    expect broken_rule([add_revision(1, "split", 1, 2)] + one_for_one) == "revision_is_whole"
+    expect broken_rule([add_revision(1, "split", 1, 2)] + one_for_one) == "revision_stays_whole"
     expect broken_rule([add_species(3, none, range_count: 0)]) == "species_has_a_range"
     expect broken_rule([add_revision(1, "redescription", 1, 1, by: 2)] + one_for_one)
       == "revision_is_a_taxonomists"
@@ -77,10 +77,64 @@ test "a name passes on only by a revision, once its last bearer is retired" {
     ]
     expect broken_rule(renamed) is none
     expect broken_rule([add_species(5, introduced_by: none), add_range(5)])
-      == "name_has_one_bearer_at_a_time"
+      == "name_has_one_standing_bearer"
 
     brought_back = [retire(4, revision_id: 2), add_species(5, introduced_by: 2), add_range(5)]
     expect broken_rule([add_revision(2, "redescription", 1, 1)] + brought_back) is none
+  })
+}
+
+test "a withdrawal is saved whole, by a taxonomist, and with just the species that were retired" {
+  with_server(() => {
+    _ = Reef.set_up().split_ficta()
+    _ = (hire("rae", "reviewer"), hire("tam", "taxonomist"))
+    whole = withdraw(2, 1, [1])
+    expect broken_rule([whole[0], whole[1]]) == "withdrawal_is_whole"
+    expect broken_rule([whole[0], whole[2]]) == "withdrawal_is_whole"
+    expect broken_rule([whole[1]]) == "withdrawn_with_its_revision"
+    expect broken_rule(whole + ["update species set withdrawn_by = 2 where id = 2"])
+      == "withdrawn_while_current"
+    expect broken_rule(withdraw(2, 1, [1, 2])) == "revision_stays_whole"
+    expect broken_rule(withdraw(2, 1, [2])) == "species_only_ends_or_is_restored"
+    expect broken_rule(withdraw(2, 1, [1], by: 2)) == "withdrawal_is_a_taxonomists"
+    expect broken_rule(withdraw(2, 1, [1], by: 3)) is none
+  })
+}
+
+test "a withdrawal is final" {
+  with_server(() => {
+    _ = Reef.set_up().split_ficta()
+    expect broken_rule(withdraw(2, 1, [1])) is none
+    expect broken_rule(withdraw(3, 1, [1])) == "withdrawal_revision_id_key"
+    expect broken_rule(["update withdrawal set reason = 'Another'"]) == "withdrawal_is_final"
+    expect broken_rule(["delete from withdrawal"]) == "withdrawn_with_its_revision"
+    expect broken_rule(["update species set withdrawn_by = null where id = 3"])
+      == "withdrawal_is_whole"
+    expect broken_rule([retire(1, revision_id: 1)]) == "withdrawal_is_whole"
+    expect broken_rule([add_revision(3, "redescription", 1, 1), retire(3, revision_id: 3)])
+      == "withdrawn_while_current"
+    expect broken_rule([
+      "insert into species values (6, 'ima', 'ima', null, null, 1)",
+      add_range(6),
+    ]) == "name_has_one_standing_bearer"
+  })
+}
+
+test "a revision can't be withdrawn from under one that depends on it" {
+  with_server(() => {
+    _ = Reef.set_up().split_ficta()
+
+    // Falsa takes the name ficta and passes it on, and then alta is retired.
+    for (id, name) in [(2, "ficta"), (6, "vera"), (3, "summa")] {
+      successor = scenes.species_body(name, [scenes.range(1, 0, 30)])
+      body = scenes.revision_body("redescription", [id], [successor])
+      expect admin().post("/revisions", body).status() == 201
+    }
+
+    expect broken_rule(withdraw(5, 1, [1])) == "withdrawn_while_current"
+    expect broken_rule(withdraw(5, 4, [3])) is none
+    expect broken_rule(withdraw(6, 1, [1])) == "name_has_one_standing_bearer"
+    expect broken_rule(withdraw(6, 3, [6]) + withdraw(7, 2, [2]) + withdraw(8, 1, [1])) is none
   })
 }
 

@@ -102,7 +102,8 @@ test "a writer that skips its turn is made to take it" {
     has_turn: List<Statement> = [
       "select break_rule('has_turn') from turn where xmax = pg_current_xact_id()::xid",
     ]
-    expect broken_rule([add_revision(2, "redescription", 1, 1)] + has_turn) == "revision_is_whole"
+    expect broken_rule([add_revision(2, "redescription", 1, 1)] + has_turn)
+      == "revision_stays_whole"
     expect broken_rule(redescribe(2) + has_turn) == "has_turn"
     expect broken_rule(log_directly(2)[..2] + has_turn) == "has_turn"
     expect broken_rule([set_sighting(1, 3, true, [4])] + has_turn) == "has_turn"

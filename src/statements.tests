@@ -11,7 +11,7 @@ pub fn broken_rule(statements: [Statement]) -> Text? {
     db.transaction(tx => {
       for statement in statements { _ = tx.execute_and_count(statement) }
     }) catch error.Error(refusal) {
-      if refusal.cause is :constraint(name) | :foreign_key(name) { return name }
+      if refusal.cause is :constraint(name) | :foreign_key(name) | :duplicate(name) { return name }
       reason: Text = "{refusal}"
       return reason.strip_prefix("it broke the rule ") else fail refusal
     }
@@ -40,4 +40,16 @@ pub fn add_species(id: Int, introduced_by: Int?, range_count: Int = 1) -> Statem
 
 pub fn add_range(species_id: Int) -> Statement {
   "insert into species_range values ({species_id}, 1, 0, 30)"
+}
+
+// Adds a withdrawal, then withdraws the revision's successors, and then restores its species.
+pub fn withdraw(id: Int, revision_id: Int, restored_ids: [Int], by: Int = 1) -> List<Statement> {
+  [
+    """
+      insert into withdrawal (id, revision_id, restored_ids, reason, taxonomist_id)
+      values ({id}, {revision_id}, {restored_ids}::bigint[], 'A slip', {by})
+      """,
+    "update species set withdrawn_by = {id} where introduced_by = {revision_id}",
+    "update species set retired_by = null where retired_by = {revision_id}",
+  ]
 }
