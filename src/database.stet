@@ -389,5 +389,25 @@ pub Migrations is db.Schema {
             and not (earlier.withdrawn_by is not null and species.introduced_by is not null))
         """,
     ),
+
+    db.step(
+      "add_withdrawn_entries",
+      """
+        alter table identification
+          add withdrawn_revision_id bigint references withdrawal (revision_id),
+          drop constraint change_has_one_cause,
+          add constraint change_has_one_cause check (
+            num_nonnulls(revision_id, withdrawn_revision_id, reviewer_id) = least(version - 1, 1))
+        """,
+    ),
+    db_rules.drop("only_a_revision_leaves_doubt"),
+    db_rules.on_insert(
+      "only_a_taxonomist_leaves_doubt",
+      "identification",
+      "new.is_firm or new.revision_id is not null or new.withdrawn_revision_id is not null",
+    ),
+    db.step("replace_check_sightings", sighting_rules.replace_check_sightings),
+    db.step("create_restored", sighting_rules.create_restored),
+    db.step("replace_check_entries", sighting_rules.replace_check_entries),
   ]
 }

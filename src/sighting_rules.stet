@@ -161,3 +161,122 @@ pub const create_triggers: Sql = """
   create trigger note_insert after insert on identification
     referencing new table as written execute function note_write()
   """
+
+// ## Withdrawals
+
+// As before, but a withdrawn species isn't current either.
+pub const replace_check_sightings: Sql = """
+  create or replace function check_sightings(ids bigint[]) returns void language plpgsql
+  set search_path from current set jit = off set enable_seqscan = off set enable_sort = off
+  set plan_cache_mode = force_generic_plan as $$
+  declare
+    state record;
+  begin
+    for state in
+      select distinct species_ids, (version, is_firm, species_ids) = (
+        select version, is_firm, species_ids from identification
+        where sighting_id = sighting.id order by version desc limit 1) as is_last_entry
+      from sighting where id = any(ids)
+    loop
+      if state.is_last_entry is not true then
+        perform break_rule('sighting_is_its_last_entry');
+      elsif cardinality(state.species_ids) <> (
+        select count(*) from species
+        where id = any(state.species_ids) and coalesce(retired_by, withdrawn_by) is null)
+      then
+        perform break_rule('sighting_has_current_species');
+      end if;
+    end loop;
+  end $$
+  """
+
+// What a withdrawal has to make of a sighting. `original` is what it was before the revision moved
+// it, or null if it got to the successors in another way.
+pub const create_restored: Sql = """
+  create function restored(
+    withdrawal_id bigint, was bigint[], original_is_firm boolean, original bigint[],
+    region bigint, depth numeric, out is_firm boolean, out species_ids bigint[]
+  ) language plpgsql stable
+  set enable_seqscan = off set enable_sort = on set plan_cache_mode = force_generic_plan as $$
+  declare
+    untouched bigint[] := array(
+      select id from species where id = any(was) and withdrawn_by is distinct from withdrawal_id);
+    brought_back bigint[] := (select restored_ids from withdrawal where id = withdrawal_id);
+    offered bigint[];
+  begin
+    if original is not null then
+      offered := array(select unnest(original) intersect select unnest(brought_back));
+      is_firm := original_is_firm;
+    else
+      offered := array(
+        select id from unnest(brought_back) as id where (
+          select true from species_range
+          where species_id = id and region_id = region
+            and depth between min_depth_m and max_depth_m limit 1));
+      is_firm := cardinality(untouched) = 0 and cardinality(offered) = 1;
+      if cardinality(offered) = 0 then
+        offered := brought_back;
+      end if;
+    end if;
+    species_ids := array(select unnest(untouched || offered) order by 1);
+  end $$
+  """
+
+// As before, but an entry may be a withdrawal's. Its `original` is the entry before the revision's,
+// unless there has been a decision since.
+pub const replace_check_entries: Sql = """
+  create or replace function check_entries(ids bigint[], versions bigint[]) returns void
+  language plpgsql
+  set search_path from current set jit = off set enable_seqscan = on set enable_sort = off
+  set work_mem = '64MB' as $$
+  declare
+    change record;
+  begin
+    for change in execute '
+      select distinct entry.revision_id, withdrawal.id as withdrawal_id, entry.reviewer_id,
+        entry.is_firm, entry.species_ids, previous.species_ids as was, site.region_id,
+        sighting.depth_m, original.is_firm as original_is_firm, original.species_ids as original
+      from unnest($1, $2) as noted (id, version)
+      join identification entry on entry.sighting_id = noted.id and entry.version = noted.version
+      left join identification previous
+        on previous.sighting_id = noted.id and previous.version = noted.version - 1
+      join sighting on sighting.id = noted.id
+      join survey on survey.id = sighting.survey_id
+      join site on site.id = survey.site_id
+      left join withdrawal on withdrawal.revision_id = entry.withdrawn_revision_id
+      left join lateral (
+        select is_firm, species_ids from identification
+        where withdrawal.id is not null and sighting_id = noted.id and version = (
+          select case when reviewer_id is null then version - 1 end from identification
+          where sighting_id = noted.id and version < noted.version
+            and (revision_id = withdrawal.revision_id or reviewer_id is not null)
+          order by version desc limit 1)
+        limit 1) original on true' using ids, versions
+    loop
+      if change.was is null then
+        perform break_rule('history_has_no_gap');
+      elsif change.reviewer_id is not null then
+        if (select role from account where id = change.reviewer_id)
+          not in ('reviewer', 'taxonomist', 'admin')
+        then
+          perform break_rule('decision_is_a_reviewers');
+        end if;
+      elsif coalesce(change.revision_id, change.withdrawal_id) is distinct from (
+        select min(coalesce(retired_by, withdrawn_by)) from species where id = any(change.was))
+      then
+        perform break_rule('revisions_apply_in_order');
+      elsif change.withdrawal_id is not null then
+        if (change.is_firm, change.species_ids) is distinct from restored(
+          change.withdrawal_id, change.was, change.original_is_firm, change.original,
+          change.region_id, change.depth_m)
+        then
+          perform break_rule('withdrawal_undoes_its_revision');
+        end if;
+      elsif (change.is_firm, change.species_ids)
+        is distinct from reidentified(change.revision_id, change.was, change.region_id, change.depth_m)
+      then
+        perform break_rule('reassignment_follows_the_ranges');
+      end if;
+    end loop;
+  end $$
+  """

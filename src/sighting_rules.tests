@@ -4,7 +4,7 @@ import server/scenarios
 import server/test_db
 import ./identify { Identification }
 import ./scenes { Reef, admin, hire, identified, log, seen, with_server }
-import ./statements { add_range, add_revision, add_species, broken_rule, retire }
+import ./statements { add_range, add_revision, add_species, broken_rule, retire, withdraw }
 
 with scenarios
 with Keys, keys.KeyChecks = scenes.test_keys()
@@ -44,6 +44,22 @@ fn reassign(id: Int, version: Int, revision_id: Int, outcome: Identification) ->
       values ({id}, {version}, {is_firm}, {species_ids}::bigint[], {revision_id})
       """,
   ]
+}
+
+fn restore(id: Int, version: Int, revision_id: Int, outcome: Identification) -> List<Statement> {
+  (is_firm, species_ids) = (outcome is :firm(_), outcome.possible_species())
+  [
+    set_sighting(id, version, is_firm, species_ids),
+    """
+      insert into identification (sighting_id, version, is_firm, species_ids, withdrawn_revision_id)
+      values ({id}, {version}, {is_firm}, {species_ids}::bigint[], {revision_id})
+      """,
+  ]
+}
+
+// This undoes a transaction that has passed its checks, so that each starts from the same rows.
+fn undo() -> List<Statement> {
+  ["set constraints all immediate", "select break_rule('passed')"]
 }
 
 // Logs survey 9, whose one sighting is also number 9. The last statement begins its history.
@@ -132,11 +148,9 @@ test "of all that a split could make of a sighting, the database accepts only th
       (2, 12, :firm(5)),
     ]
 
-    // This undoes a transaction that has passed its checks, so that each starts from the same rows.
-    undo: List<Statement> = ["set constraints all immediate", "select break_rule('passed')"]
     for (site_id, depth_m, right) in cases {
       for outcome in outcomes {
-        expect broken_rule(log_directly(1, site_id, depth_m) + reassign(9, 2, 1, outcome) + undo)
+        expect broken_rule(log_directly(1, site_id, depth_m) + reassign(9, 2, 1, outcome) + undo())
           == if outcome == right { "passed" } else { "reassignment_follows_the_ranges" }
       }
     }
@@ -188,7 +202,7 @@ test "a decision is a reviewer's, is firm, and follows the entry before it" {
     expect broken_rule([
       set_sighting(2, 3, false, [3]),
       "insert into identification values (2, 3, false, array[3], now(), null, 3)",
-    ]) == "only_a_revision_leaves_doubt"
+    ]) == "only_a_taxonomist_leaves_doubt"
     expect broken_rule(decide(1, 3, 4, by: 3)) is none
   })
 }
@@ -199,5 +213,60 @@ test "a commit marks the turn, so that a writer with an older snapshot can't tak
     before = test_db.rows("select xmin::text from turn")
     expect broken_rule(redescribe(2)) is none
     expect test_db.rows("select xmin::text from turn") != before
+  })
+}
+
+test "no sighting rests under a withdrawn species, or has one as a candidate" {
+  with_server(() => {
+    set_up()
+    rule = "sighting_has_current_species"
+    (first, second) = (restore(1, 3, 1, :firm(1)), restore(2, 3, 1, :firm(1)))
+    expect broken_rule(withdraw(2, 1, [1]) + first) == rule
+    expect broken_rule(withdraw(2, 1, [1]) + second) == rule
+    expect broken_rule(withdraw(2, 1, [1]) + first + second) is none
+    expect broken_rule(log_directly(3)) == rule
+    expect broken_rule(decide(1, 4, 4)) == rule
+
+    // Nor is the revision or its withdrawal of any further use.
+    expect broken_rule(restore(1, 4, 1, :firm(1))) == "revisions_apply_in_order"
+    expect broken_rule(reassign(1, 4, 1, :firm(2))) == "revisions_apply_in_order"
+  })
+}
+
+test "of all that a withdrawal could make of a sighting, the database accepts only the right one" {
+  with_server(() => {
+    reef = Reef.set_up()
+    _ = scenes.add_species("una", [scenes.range(reef.north, 10, 40)])
+    _ = log(reef.north_site, [seen("ficta", 35, 1)])
+    lump =
+      scenes.revision_body("lump", [1, 3], [scenes.species_body("lata", [scenes.range(1, 0, 50)])])
+    expect admin().post("/revisions", lump).int_at("reassigned") == 1
+
+    outcomes: List<Identification> = [
+      :firm(1),
+      :firm(2),
+      :firm(3),
+      :undecided([1]),
+      :undecided([1, 3]),
+      :undecided([3, 1]),
+    ]
+    withdrawn = withdraw(2, 1, [1, 3])
+    put_back = withdrawn + restore(1, 3, 1, :firm(1))
+
+    // The lump moved sighting 1. A reviewer then confirms that, or a diver logs number 9 as lata.
+    cases: List<(List<Statement>, Int, Int, Identification)> = [
+      (withdrawn, 1, 3, :firm(1)),
+      (decide(1, 3, 4) + withdrawn, 1, 4, :firm(3)),
+      (put_back + log_directly(4, depth_m: 5), 9, 2, :firm(1)),
+      (put_back + log_directly(4, depth_m: 10), 9, 2, :undecided([1, 3])),
+      (put_back + log_directly(4, depth_m: 45), 9, 2, :undecided([1, 3])),
+      (put_back + log_directly(4, site_id: 2, depth_m: 10), 9, 2, :firm(1)),
+    ]
+    for (before, id, version, right) in cases {
+      for outcome in outcomes {
+        expect broken_rule(before + restore(id, version, 1, outcome) + undo())
+          == if outcome == right { "passed" } else { "withdrawal_undoes_its_revision" }
+      }
+    }
   })
 }
