@@ -8,7 +8,8 @@ limits src/main.stet
   // One file says which rows a statement can reach. Plain SQL can reach any.
   only src/access may use server/tables
 
-  // A sighting is written along with its history, and changed only by a revision or a reviewer.
+  // A sighting is written along with its history, and changed only by a revision, its withdrawal or
+  // a reviewer.
   only src/sightings may use src/access.sightings_to_write, src/access.history_to_write
   only src/reassign, src/reviews may use src/sightings.identify_as
   only src/reassign may use src/sightings.replay

@@ -142,6 +142,15 @@ pub fn revisions_to_write(_: Taxonomist, _: Turn) -> sql.Writable<Revisions, sql
   Revisions.rows()
 }
 
+pub type Withdrawals {}
+Withdrawals is tables.Shared { name = "withdrawal" }
+
+pub fn withdrawals() -> sql.Rows<Withdrawals> { Withdrawals.rows().read_only() }
+
+pub fn withdrawals_to_write(_: Taxonomist, _: Turn) -> sql.Writable<Withdrawals, sql.Everyone> {
+  Withdrawals.rows()
+}
+
 pub type History {}
 History is tables.Shared { name = "identification" }
 

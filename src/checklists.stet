@@ -27,7 +27,7 @@ fn show(_: SignedIn<Text>, edit tx: Tx, id: Int) -> Checklist {
   rows = tx.all<RangeRow>("""
     select species.id, name, introduced_by, min_depth_m, max_depth_m
     from {access.species()} join {access.ranges()} on species_range.species_id = species.id
-    where region_id = {id} and retired_by is null
+    where region_id = {id} and retired_by is null and withdrawn_by is null
     order by name_key, min_depth_m, max_depth_m
     """)
   lineage = Lineage.load(edit tx)

@@ -20,6 +20,7 @@ import ./revisions
 import ./site_lists
 import ./species
 import ./surveys
+import ./withdrawals
 
 fn add_routes(edit router: http.Router<Text>) {
   accounts.add_routes(edit router)
@@ -27,6 +28,7 @@ fn add_routes(edit router: http.Router<Text>) {
   species.add_routes(edit router)
   surveys.add_routes(edit router)
   revisions.add_routes(edit router)
+  withdrawals.add_routes(edit router)
   reviews.add_routes(edit router)
   history.add_routes(edit router)
   site_lists.add_routes(edit router)

@@ -18,7 +18,8 @@ test "only an admin hands out tokens, and a new token ends the last one" {
   })
 }
 
-// Takes a sighting through a lump, a split and a review, and leaves another for a reviewer.
+// Takes a sighting through a lump, a split and a review, and leaves another for a reviewer. It also
+// withdraws a revision.
 fn set_up_team(name: Str) -> Customer {
   (tam, rae) = (hire("{name} tam", "taxonomist"), hire("{name} rae", "reviewer"))
   dee = hire("{name} dee", "diver")
@@ -31,6 +32,8 @@ fn set_up_team(name: Str) -> Customer {
   falsa = species_body("{name} falsa", here)
   falsa_id = tam.post("/species", falsa).int_at("id")
   redescription = scenes.revision_body("redescription", [falsa_id], [falsa])
+  mistake = tam.post("/revisions", redescription).int_at("id")
+  expect tam.post("/revisions/{mistake}/withdrawal", `{"reason":"A slip"}`).status() == 200
   other_id = tam.post("/revisions", redescription).int_at("successor_ids.0")
   lump = scenes.revision_body("lump", [species_id, other_id], [species_body(name, here)])
   lumped_id = tam.post("/revisions", lump).int_at("successor_ids.0")
@@ -46,6 +49,7 @@ fn set_up_team(name: Str) -> Customer {
       ([tam, rae, dee], "select account::text from account order by id"),
       ([rae, dee], "select * from species order by id"),
       ([rae, dee], "select * from species_range order by 1, 2, 3, 4"),
+      ([rae, dee], "select * from withdrawal order by id"),
       ([dee], "select * from identification where reviewer_id is not null order by 1, 2"),
     ],
     refused: [

@@ -1,12 +1,13 @@
-// Applies a revision to stored sightings. identify.stet decides what becomes of each.
+// Applies a revision or a withdrawal to stored sightings, as identify.stet decides.
+import sql { Row }
 import server/db { Tx }
 import server/row
 import ./access { Turn }
 import ./identify { Identification }
-import ./sightings { Identified, Sighting }
-import ./species
+import ./sightings { Cause, Identified, Sighting }
+import ./species { Ending }
 
-pub data Counts { reassigned: Int = 0, undecided: Int = 0 }
+pub data Counts { firm: Int = 0, undecided: Int = 0 }
 
 // A common species can have more sightings than a request has memory for.
 const batch_size = 2000
@@ -14,41 +15,98 @@ const batch_size = 2000
 // Gives a new identification to each sighting that may be a species which the revision retired.
 pub fn apply(edit tx: Tx, turn: Turn, revision_id: Int) -> Counts {
   revision = species.revision(edit tx, revision_id)
-  affected_ids = row.required(tx.one<List<Int>>("""
-    select array(
-      select id from {access.sightings()} where species_ids && {revision.retired}::bigint[] order by id)
-    """))
-
   var counts = Counts {}
-  for batch in affected_ids.chunks(batch_size) {
-    var ids_by_outcome = Map<Identification, List<Int>>()
-    for sighting in tx.all<Sighting>("select * from {sightings.all()} where id = any({batch})") {
-      outcome = revision.reidentify(sighting.identified.identification(), sighting.place)
-      ids_by_outcome.get_or_insert(outcome, []).push(sighting.id)
-    }
-
-    for outcome, ids in ids_by_outcome {
-      sightings.identify_as(edit tx, turn, ids, outcome, sightings.Cause { revision_id })
-      match outcome {
-        :firm(_) => counts.reassigned += ids.size
-        :undecided(_) => counts.undecided += ids.size
-      }
-    }
+  for batch in sightings_of(edit tx, revision.retired).chunks(batch_size) {
+    change_each(edit tx, turn, batch, Cause { revision_id }, edit counts, sighting => {
+      revision.reidentify(sighting.identified.identification(), sighting.place)
+    })
   }
 
   counts
 }
 
-// Takes a survey that was logged with retired names through the revisions that it missed, in their
-// order, so that it ends as it would have if it had been logged in time.
+// Does the same for each sighting that may be a successor of a revision that's just been withdrawn.
+pub fn take_back(edit tx: Tx, turn: Turn, revision_id: Int) -> Counts {
+  withdrawal = species.withdrawal(edit tx, revision_id)
+  cause = Cause { withdrawn_revision_id: revision_id }
+  var counts = Counts {}
+  for batch in sightings_of(edit tx, withdrawal.reversal.retired).chunks(batch_size) {
+    originals = moved_from(edit tx, batch, revision_id)
+    change_each(edit tx, turn, batch, cause, edit counts, sighting => {
+      withdrawal.reidentify(
+        sighting.identified.identification(),
+        sighting.place,
+        originals.get(sighting.id),
+      )
+    })
+  }
+
+  counts
+}
+
+fn sightings_of(edit tx: Tx, species_ids: [Int]) -> List<Int> {
+  row.required(tx.one<List<Int>>("""
+    select array(
+      select id from {access.sightings()} where species_ids && {species_ids}::bigint[] order by id)
+    """))
+}
+
+fn change_each(
+  edit tx: Tx,
+  turn: Turn,
+  batch: [Int],
+  cause: Cause,
+  edit counts: Counts,
+  outcome_for: fn(Sighting) -> Identification,
+) {
+  var ids_by_outcome = Map<Identification, List<Int>>()
+  for sighting in tx.all<Sighting>("select * from {sightings.all()} where id = any({batch})") {
+    ids_by_outcome.get_or_insert(outcome_for(sighting), []).push(sighting.id)
+  }
+
+  for outcome, ids in ids_by_outcome {
+    sightings.identify_as(edit tx, turn, ids, outcome, cause)
+    match outcome {
+      :firm(_) => counts.firm += ids.size
+      :undecided(_) => counts.undecided += ids.size
+    }
+  }
+}
+
+data Original is Row { sighting_id: Int, identified: Identified }
+
+// Returns what these sightings were just before the revision moved them. It leaves out those that
+// it never moved, and those that a reviewer has decided since.
+fn moved_from(edit tx: Tx, ids: [Int], revision_id: Int) -> Map<Int, Identification> {
+  rows = tx.all<Original>("""
+    select original.* from unnest({ids}::bigint[]) as wanted (id)
+    join lateral (
+      select version, revision_id from {access.history()}
+      where sighting_id = wanted.id and (revision_id = {revision_id} or reviewer_id is not null)
+      order by version desc limit 1) latest on latest.revision_id is not null
+    join lateral (
+      select sighting_id, is_firm, species_ids from {access.history()}
+      where sighting_id = wanted.id and version = latest.version - 1 limit 1) original on true
+    """)
+  Map.of(rows, original => (original.sighting_id, original.identified.identification()))
+}
+
+// Takes a survey that was logged with old names through the revisions and withdrawals that it
+// missed, in their order, so that it ends as it would have if it had been logged in time. A
+// withdrawn revision no longer retires anything, so it moves none of these sightings.
 pub fn catch_up(edit tx: Tx, turn: Turn, survey_id: Int) {
   var seen = tx.all<Sighting>("select * from {sightings.all()} where survey_id = {survey_id}")
-  var retired_by = species.retirements(edit tx, seen.flat_map(one => one.identified.species_ids))
+  var endings = species.endings(edit tx, seen.flat_map(one => one.identified.species_ids))
 
   // There may be hundreds of revisions, so nothing is saved until the last.
   var entries = List<sightings.Reassignment>()
-  while first_missed(seen, retired_by) is some(revision_id) {
-    revision = species.revision(edit tx, revision_id)
+  while first_missed(seen, endings) is some(missed) {
+    (revision, cause) = if missed.withdrawn_revision_id is some(id) {
+      (species.withdrawal(edit tx, id).reversal, Cause { withdrawn_revision_id: id })
+    } else {
+      (species.revision(edit tx, missed.id), Cause { revision_id: missed.id })
+    }
+
     for edit sighting in seen {
       before = sighting.identified.identification()
       outcome = revision.reidentify(before, sighting.place)
@@ -59,18 +117,19 @@ pub fn catch_up(edit tx: Tx, turn: Turn, survey_id: Int) {
         sighting_id: sighting.id,
         version: sighting.version,
         identified: sighting.identified,
-        revision_id,
+        cause,
       })
     }
 
-    for id, later in species.retirements(edit tx, revision.successors.map(new => new.id)) {
-      retired_by[id] = later
+    for id, later in species.endings(edit tx, revision.successors.map(new => new.id)) {
+      endings[id] = later
     }
   }
 
   if not entries.is_empty() { sightings.replay(edit tx, turn, entries) }
 }
 
-fn first_missed(seen: [Sighting], retired_by: Map<Int, Int>) -> Int? {
-  seen.flat_map(one => one.identified.species_ids.filter_map(id => retired_by.get(id))).min()
+fn first_missed(seen: [Sighting], endings: Map<Int, Ending>) -> Ending? {
+  missed = seen.flat_map(one => one.identified.species_ids.filter_map(id => endings.get(id)))
+  missed.min_by(ending => ending.id)
 }

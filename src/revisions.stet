@@ -1,5 +1,6 @@
 // A taxonomist lumps, splits and redescribes species. Each revision is one transaction, so nobody
 // sees the new species list without the reassigned sightings.
+import format
 import json { Json }
 import sql { Row }
 import server/db { Page, Tx }
@@ -11,9 +12,11 @@ import ./api { Paging }
 import ./reassign
 import ./species { NewSpecies }
 
+pub const time_limit = 10m
+
 pub fn add_routes(edit router: http.Router<Text>) {
-  router.read("GET /revisions", list_revisions)
-  router.with(http.Options { time_limit: 10m }, slow => slow.change("POST /revisions", revise))
+  router.query("GET /revisions", list_revisions)
+  router.with(http.Options { time_limit }, slow => slow.change("POST /revisions", revise))
 }
 
 // A redescription gives one species a new name, new ranges or both.
@@ -29,7 +32,7 @@ fn Kind.allows(self, retired_count: Int, successor_count: Int) -> Bool {
   }
 }
 
-data Listed is Json, Row {
+data Entered is Json, Row {
   id: Int,
   kind: Kind,
   reference: Text,
@@ -39,16 +42,34 @@ data Listed is Json, Row {
   successor_ids: List<Int>,
 }
 
-fn list_revisions(_: SignedIn<Text>, paging: Paging) -> Page<Listed> {
-  rows: sql.Rows<Listed> = """
+data Withdrawal is Json, Row { taxonomist_id: Int, made_at: Moment, reason: Text }
+data Listed { revision: format.Flat<Entered>, withdrawal: Withdrawal? }
+Listed is Json { writes_null = true }
+
+data WithdrawalRow is Row { revision_id: Int, withdrawal: Withdrawal }
+
+fn list_revisions(_: SignedIn<Text>, edit tx: Tx, paging: Paging) -> Page<Listed> {
+  rows: sql.Rows<Entered> = """
     select revision.*,
-      array(select id from {access.species()} where retired_by = revision.id order by id)
+      coalesce(
+        (select restored_ids from {access.withdrawals()} where revision_id = revision.id),
+        array(select id from {access.species()} where retired_by = revision.id order by id))
         as retired_ids,
       array(select id from {access.species()} where introduced_by = revision.id order by id)
         as successor_ids
     from {access.revisions()}
     """
-  db.page<Listed>(rows, "id", paging.page())
+  page = tx.page<Entered>(rows, "id", paging.page())
+  found = tx.all<WithdrawalRow>("""
+    select * from {access.withdrawals()} where revision_id = any({page.items.map(item => item.id)})
+    """)
+  withdrawals = Map.of(found, stored => (stored.revision_id, stored.withdrawal))
+  items = page.items.map(item => Listed {
+    revision: format.Flat(item),
+    withdrawal: withdrawals.get(item.id),
+  })
+
+  Page { items, next: page.next }
 }
 
 type Reference = Text where 1 <= it.char_count() <= 2000
@@ -91,5 +112,5 @@ fn revise(taxonomist: Taxonomist, edit tx: Tx, new: NewRevision) -> Created<Revi
   }
 
   counts = reassign.apply(edit tx, turn, id)
-  Created(Revised { id, successor_ids, reassigned: counts.reassigned, undecided: counts.undecided })
+  Created(Revised { id, successor_ids, reassigned: counts.firm, undecided: counts.undecided })
 }

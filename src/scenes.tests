@@ -73,6 +73,10 @@ pub fn revision_body(kind: Str, retired_ids: [Int], successors: [Text]) -> Text 
   "\{\"kind\":\"{kind}\",\"reference\":\"A paper\",\"retired_ids\":{retired},\"successors\":[{listed}]}"
 }
 
+pub fn withdraw(revision_id: Int, reason: Str = "A slip") -> Reply {
+  admin().post("/revisions/{revision_id}/withdrawal", json.object().put("reason", reason).finish())
+}
+
 // Returns what each of a survey's sightings is now, as "alta" if it's firm or else "alta|ima?".
 pub fn identified(survey_id: Int) -> List<Text> {
   survey = admin().get("/surveys/{survey_id}")

@@ -68,9 +68,11 @@ pub fn add(edit tx: Tx, turn: Turn, survey_id: Int, new: [New]) {
     """)
 }
 
-// Why a sighting's identification changed: a revision, or else a reviewer with their note.
+// Why a sighting's identification changed: a revision, the withdrawal of one, or else a reviewer
+// with their note.
 pub data Cause is Json, Row {
   revision_id: Int? = none,
+  withdrawn_revision_id: Int? = none,
   reviewer_id: Int? = none,
   note: Text? = none,
 }
@@ -91,8 +93,9 @@ pub fn identify_as(
     """)
   tx.execute("""
     insert into {access.history_to_write(turn)}
-      (sighting_id, version, is_firm, species_ids, revision_id, reviewer_id, note)
-    select id, version, is_firm, species_ids, {cause.revision_id}, {cause.reviewer_id}, {cause.note}
+      (sighting_id, version, is_firm, species_ids, revision_id, withdrawn_revision_id, reviewer_id, note)
+    select id, version, is_firm, species_ids, {cause.revision_id}, {cause.withdrawn_revision_id},
+      {cause.reviewer_id}, {cause.note}
     from {access.sightings()} where id = any({ids})
     """)
 }
@@ -101,7 +104,7 @@ pub data Reassignment is Row {
   sighting_id: Int,
   version: Int,
   identified: Identified,
-  revision_id: Int,
+  cause: Cause,
 }
 
 // Adds these entries to the sightings' histories, and leaves each sighting as its last entry says.

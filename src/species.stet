@@ -10,7 +10,7 @@ import server/row
 import server/verbs { Verbs }
 import ./access { Taxonomist, Turn }
 import ./api { Added, Paging }
-import ./identify { Revision, Successor }
+import ./identify { Revision, Successor, Withdrawal }
 import ./names { Bearer, Name }
 import ./ranges { Range }
 
@@ -20,11 +20,27 @@ pub fn add_routes(edit router: http.Router<Text>) {
   router.change("POST /species", add_species)
 }
 
-// `introduced_by` and `retired_by` are revisions. A species is current until it's retired.
-pub data Species { id: Int, name: Text, ranges: List<Range>, introduced_by: Int?, retired_by: Int? }
+// `introduced_by` and `retired_by` are revisions. A species is current unless it's retired, or was
+// withdrawn along with the revision that introduced it.
+pub data Species {
+  id: Int,
+  name: Text,
+  ranges: List<Range>,
+  introduced_by: Int?,
+  retired_by: Int?,
+  withdrawn: Bool,
+}
+
 pub Species is Json { writes_null = true }
 
-data SpeciesRow is Row { id: Int, name: Text, introduced_by: Int?, retired_by: Int? }
+data SpeciesRow is Row {
+  id: Int,
+  name: Text,
+  introduced_by: Int?,
+  retired_by: Int?,
+  withdrawn_by: Int?,
+}
+
 data RangeRow is Row { species_id: Int, range: Range }
 
 fn by_species(rows: [RangeRow]) -> Map<Int, List<Range>> {
@@ -57,6 +73,7 @@ fn with_ranges(edit tx: Tx, rows: [SpeciesRow]) -> List<Species> {
     ranges: ranges_by_species.get(species.id) else panic("every species has a range"),
     introduced_by: species.introduced_by,
     retired_by: species.retired_by,
+    withdrawn: species.withdrawn_by is not none,
   })
 }
 
@@ -89,7 +106,7 @@ pub fn find_all(edit tx: Tx, ids: [Int]) -> ById {
 data Keyed is Row { name_key: Text, bearer: Bearer }
 
 // Returns the species that each of these names' keys meant on `day`, which may since have been
-// retired. Unknown names are left out.
+// retired or withdrawn. Unknown names are left out.
 pub fn meanings(edit tx: Tx, keys: [Text], day: Date) -> Map<Text, Int> {
   rows = tx.all<Keyed>("""
     select name_key, species.id as species_id, (made_at at time zone 'UTC')::date as since
@@ -108,14 +125,35 @@ pub fn revision(edit tx: Tx, id: Int) -> Revision {
   retired = tx.all<Int>("select id from {access.species()} where retired_by = {id}")
   rows =
     tx.all<SpeciesRow>("select * from {access.species()} where introduced_by = {id} order by id")
-  successors = with_ranges(edit tx, rows).map(new => Successor { id: new.id, ranges: new.ranges })
-  Revision { retired, successors }
+  Revision { retired, successors: as_successors(edit tx, rows) }
 }
 
-// Returns the revision that retired each of these species, and leaves out those that are current.
-pub fn retirements(edit tx: Tx, ids: [Int]) -> Map<Int, Int> {
+pub fn withdrawal(edit tx: Tx, revision_id: Int) -> Withdrawal {
+  retired = tx.all<Int>("select id from {access.species()} where introduced_by = {revision_id}")
+  rows = tx.all<SpeciesRow>("""
+    select * from {access.species()} where id = any(
+      (select restored_ids from {access.withdrawals()} where revision_id = {revision_id})::bigint[])
+    """)
+  Withdrawal { reversal: Revision { retired, successors: as_successors(edit tx, rows) } }
+}
+
+fn as_successors(edit tx: Tx, rows: [SpeciesRow]) -> List<Successor> {
+  with_ranges(edit tx, rows).map(new => Successor { id: new.id, ranges: new.ranges })
+}
+
+// The revision that retired a species, or else the withdrawal of the one that introduced it. The
+// two kinds are numbered together, so `id` gives their order.
+pub data Ending { id: Int, withdrawn_revision_id: Int? = none }
+
+fn SpeciesRow.ending(self) -> Ending? {
+  if @withdrawn_by is some(id) { return Ending { id, withdrawn_revision_id: @introduced_by } }
+  Ending { id: try @retired_by }
+}
+
+// Returns what ended each of these species, and leaves out those that are current.
+pub fn endings(edit tx: Tx, ids: [Int]) -> Map<Int, Ending> {
   known = find_all(edit tx, ids)
-  Map.of_pairs(known.species.filter_map((id, species) => (id, try species.retired_by)))
+  Map.of_pairs(known.species.filter_map((id, species) => (id, try species.ending())))
 }
 
 fn show_species(_: SignedIn<Text>, edit tx: Tx, id: Int) -> Species {
@@ -129,7 +167,7 @@ fn list_species(_: SignedIn<Text>, edit tx: Tx, filter: Filter, paging: Paging) 
   var rows = access.species()
   if filter.name is some(name) { rows = rows.where("name_key = {names.key(name)}") }
   if filter.is_current is some(is_current) {
-    rows = rows.where("(retired_by is null) = {is_current}")
+    rows = rows.where("(retired_by is null and withdrawn_by is null) = {is_current}")
   }
 
   page = tx.page<SpeciesRow>(rows, "id", paging.page())
@@ -142,7 +180,7 @@ pub data NewSpecies is Json { name: Name, ranges: Ranges }
 fn add_species(taxonomist: Taxonomist, edit tx: Tx, new: NewSpecies) -> Created<Added> {
   turn = access.take_turn(edit tx)
 
-  // Old surveys may still use a retired name, so only a revision can bring it back.
+  // Old surveys may still use a retired or withdrawn name, so only a revision can bring it back.
   key = names.key(new.name)
   if tx.one<Int>("select id from {access.species()} where name_key = {key} limit 1") is not none {
     fail error.conflict("a species has or had that name", code: "name_taken")
@@ -183,6 +221,10 @@ pub fn check_current(edit tx: Tx, id: Int, field: Str) {
   if found.retired_by is not none {
     fail error.conflict("a revision has retired that species", code: "retired_species")
   }
+
+  if found.withdrawn_by is not none {
+    fail error.conflict("that species was withdrawn with its revision", code: "retired_species")
+  }
 }
 
 pub fn retire(edit tx: Tx, taxonomist: Taxonomist, turn: Turn, ids: [Int], revision_id: Int) {
@@ -195,5 +237,24 @@ pub fn retire(edit tx: Tx, taxonomist: Taxonomist, turn: Turn, ids: [Int], revis
   tx.must_change("""
     update {access.species_to_write(taxonomist, turn)} set retired_by = {revision_id}
     where id = any({ids})
+    """)
+}
+
+// Withdraws a revision's successors, and makes the species that it retired current again.
+pub fn restore(
+  edit tx: Tx,
+  taxonomist: Taxonomist,
+  turn: Turn,
+  revision_id: Int,
+  withdrawal_id: Int,
+) {
+  // The successors go first, since one may have a name that's needed again.
+  tx.must_change("""
+    update {access.species_to_write(taxonomist, turn)} set withdrawn_by = {withdrawal_id}
+    where introduced_by = {revision_id}
+    """)
+  tx.must_change("""
+    update {access.species_to_write(taxonomist, turn)} set retired_by = null
+    where retired_by = {revision_id}
     """)
 }

@@ -1,0 +1,211 @@
+// The reef has one region and one site, and the clock starts at 09:00 UTC on 1 March.
+import keys
+import server/scenarios { Reply }
+import ./ranges { Depth }
+import ./scenes { admin, hire, identified, range, revision_body, seen, species_body, with_server }
+
+with scenarios
+with Keys, keys.KeyChecks = scenes.test_keys()
+
+const ficta: Str = "Acropora ficta"
+const alta: Str = "Acropora alta"
+const ima: Str = "Acropora ima"
+const una: Str = "Porites una"
+const altera: Str = "Porites altera"
+
+// Ficta is species 1, una is 2 and altera is 3.
+fn set_up() {
+  _ = scenes.add_site("Wall", scenes.add_region("North"))
+  _ = scenes.add_species(ficta, [range(1, 0, 30)])
+  _ = scenes.add_species(una, [range(1, 0, 20)])
+  _ = scenes.add_species(altera, [range(1, 10, 30)])
+}
+
+fn log_slate() -> Int {
+  scenes.log(1, [seen(ficta, 5, 3), seen(ficta, 12, 4), seen(ficta, 25, 7)], "2019-06-14")
+}
+
+fn revise(kind: Str, retired_ids: [Int], successors: [Text]) -> Reply {
+  admin().post("/revisions", revision_body(kind, retired_ids, successors))
+}
+
+// If this is the first revision, alta is species 4 and ima is 5.
+fn split(ima_from: Depth = 10) -> Int {
+  successors = [species_body(alta, [range(1, 0, 15)]), species_body(ima, [range(1, ima_from, 30)])]
+  revise("split", [1], successors).int_at("id")
+}
+
+fn lump() -> Int {
+  revise("lump", [2, 3], [species_body(una, [range(1, 0, 30)])]).int_at("id")
+}
+
+fn redescribe(id: Int, name: Str, min_depth_m: Depth, max_depth_m: Depth) -> Reply {
+  revise("redescription", [id], [species_body(name, [range(1, min_depth_m, max_depth_m)])])
+}
+
+// Withdraws a revision, and returns how many sightings ended firm and how many undecided.
+fn take_back(revision_id: Int) -> (Int, Int) {
+  reply = scenes.withdraw(revision_id)
+  expect reply.status() == 200
+  (reply.int_at("firm"), reply.int_at("undecided"))
+}
+
+fn of_each_sighting(survey_id: Int, field: Str) -> List<Int> {
+  survey = admin().get("/surveys/{survey_id}")
+  List.filled_by(survey.int_at("sightings.size"), i => survey.int_at("sightings.{i}.{field}"))
+}
+
+fn bodies(paths: [Str]) -> List<Text> { paths.map(path => admin().get(path).body) }
+
+// Expects a 409 that changes nothing, and returns its message.
+fn refusal(revision_id: Int, code: Str) -> Text {
+  paths = ["/revisions", "/species", "/sites/1/species"]
+  before = bodies(paths)
+  reply = scenes.withdraw(revision_id)
+  expect reply.status() == 409 and reply.text_at("code") == code
+  expect bodies(paths) == before
+  reply.text_at("error")
+}
+
+test "a mistyped split is withdrawn, and entered afresh" {
+  with_server(() => {
+    set_up()
+    slate = log_slate()
+    paths = ["/sites/1/species", "/regions/1/checklist", "/species?is_current=true"]
+    before = bodies(paths)
+    mistyped = split(ima_from: 20)
+    expect scenes.withdraw(mistyped).body == `{"firm":3,"undecided":0}`
+    expect of_each_sighting(slate, "species.id") == [1, 1, 1]
+    expect of_each_sighting(slate, "version") == [3, 3, 3]
+    expect bodies(paths) == before
+    _ = refusal(mistyped, "already_withdrawn")
+
+    _ = split()
+    expect identified(slate) == [alta, "{alta}|{ima}?", ima]
+    listed = admin().get("/revisions")
+    expect listed.json_at("items.0.retired_ids") == "[1]"
+    expect listed.json_at("items.1.retired_ids") == "[1]"
+    expect listed.json_at("items.0.successor_ids") == "[4,5]"
+    expect listed.json_at("items.1.successor_ids") == "[6,7]"
+    expect listed.json_at("items.1.withdrawal") == "null"
+  })
+}
+
+test "a withdrawn lump gives each sighting its own species back, even outside its ranges" {
+  with_server(() => {
+    set_up()
+    id = scenes.log(1, [seen(una, 12, 2), seen(altera, 12, 5), seen(altera, 35, 1)], "2019-06-14")
+    lumped = lump()
+    expect identified(id) == [una, una, "{una}?"]
+    expect take_back(lumped) == (3, 0)
+
+    listed = admin().get("/sites/1/species")
+    expect listed.int_at("firm.size") == 2 and listed.int_at("undecided.size") == 0
+    expect listed.int_at("firm.0.species.id") == 3 and listed.int_at("firm.0.colonies") == 6
+    expect listed.int_at("firm.1.species.id") == 2 and listed.int_at("firm.1.colonies") == 2
+    expect admin().get("/reviews").int_at("items.size") == 0
+  })
+}
+
+test "a decision for a successor ends with it, and any other stays" {
+  with_server(() => {
+    set_up()
+    (slate, revision_id) = (log_slate(), split())
+    expect admin().post("/sightings/2/decision", scenes.decision(5, 2)).status() == 204
+    expect admin().post("/sightings/3/decision", scenes.decision(3, 2, true)).status() == 204
+    expect take_back(revision_id) == (2, 0)
+    expect identified(slate) == [ficta, ficta, altera]
+    expect of_each_sighting(slate, "version") == [3, 4, 3]
+
+    shown = admin().get("/sightings/2")
+    expect shown.int_at("history.size") == 4 and shown.text_at("history.2.note") == "From the photo"
+    expect shown.int_at("history.3.withdrawn_revision_id") == revision_id
+    for (version, code) in [(3, "stale"), (4, "retired_species")] {
+      body = scenes.decision(5, version, overrule: true)
+      expect admin().post("/sightings/2/decision", body).text_at("code") == code
+    }
+  })
+}
+
+test "a revision can't be withdrawn until those that retired its successors are" {
+  with_server(() => {
+    set_up()
+    (slate, revision_id) = (log_slate(), split())
+    summa = redescribe(4, "Acropora summa", 0, 15).int_at("id")
+    profunda = redescribe(5, "Acropora profunda", 10, 30).int_at("id")
+    expect refusal(revision_id, "depended_on").starts_with("revision {profunda} ")
+
+    expect take_back(summa) == (1, 1)
+    expect identified(slate) == [alta, "{alta}|Acropora profunda?", "Acropora profunda"]
+    expect refusal(revision_id, "depended_on").starts_with("revision {profunda} ")
+    expect take_back(profunda) == (1, 1)
+    expect take_back(revision_id) == (3, 0)
+    expect identified(slate) == [ficta, ficta, ficta]
+  })
+}
+
+test "a revision can't be withdrawn until one that reused a retired name is" {
+  with_server(() => {
+    set_up()
+    before = admin().get("/regions/1/checklist").body
+    revision_id = split()
+    renaming = redescribe(3, ficta, 10, 30).int_at("id")
+    expect refusal(revision_id, "depended_on").starts_with("revision {renaming} ")
+    expect take_back(renaming) == (0, 0) and take_back(revision_id) == (0, 0)
+    expect admin().get("/regions/1/checklist").body == before
+  })
+}
+
+test "a withdrawn name is still accepted, and goes by the restored species' ranges" {
+  with_server(() => {
+    set_up()
+    _ = take_back(split())
+    id = scenes.log(1, [seen(ima, 25, 1), seen(ima, 40, 1)], "2027-03-01")
+    expect identified(id) == [ficta, "{ficta}?"]
+    for i in 0..2 {
+      expect admin().get("/surveys/{id}").text_at("sightings.{i}.written_name") == ima
+    }
+
+    expect admin().post("/species", species_body(ima, [range(1, 0, 30)])).text_at("code")
+      == "name_taken"
+    expect admin().get("/species/5").json_at("withdrawn") == "true"
+    expect not admin().get("/species?is_current=true").contains(ima)
+  })
+}
+
+test "a withdrawal is listed with its revision, whose successors are no longer current" {
+  with_server(() => {
+    set_up()
+    (revision_id, tam) = (split(), hire("tam", "taxonomist"))
+    entered = admin().get("/revisions").body
+    scenarios.move_clock(scenarios.day)
+    expect tam.post("/revisions/1/withdrawal", `{"reason":" Wrong id"}`).status() == 200
+
+    listed = admin().get("/revisions")
+    expect listed.body.replace(listed.json_at("items.0.withdrawal"), "null") == entered
+    expect listed.int_at("items.0.withdrawal.taxonomist_id") == 2
+    expect listed.text_at("items.0.withdrawal.made_at").starts_with("2027-03-02T09:")
+    expect listed.text_at("items.0.withdrawal.reason") == " Wrong id"
+
+    for (id, withdrawn) in [(1, "false"), (4, "true"), (5, "true")] {
+      shown = admin().get("/species/{id}")
+      expect shown.json_at("withdrawn") == withdrawn and shown.json_at("retired_by") == "null"
+    }
+
+    expect admin().get("/species/4").int_at("introduced_by") == revision_id
+    expect admin().get("/species?is_current=false").int_at("items.size") == 2
+    expect redescribe(4, "Acropora summa", 0, 15).text_at("code") == "retired_species"
+  })
+}
+
+test "a reason has up to 2,000 characters, and a visible one" {
+  with_server(() => {
+    set_up()
+    revision_id = split()
+    for reason in ["", " ", "\u{a0}\u{200b}\n", "é".repeat(2001)] {
+      expect scenes.withdraw(revision_id, reason).text_at("field") == "reason"
+    }
+
+    expect scenes.withdraw(revision_id, "é".repeat(2000)).status() == 200
+  })
+}
