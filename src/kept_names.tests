@@ -1,5 +1,5 @@
-// What a name means on a survey, around a revision that gives it to a successor. The reef has one
-// region and one site, and the clock starts at 09:00 UTC on 1 March.
+// What a name means on a survey, around a revision that gives it to a successor, and around its
+// withdrawal. The reef has one region and one site, and the clock starts at 09:00 UTC on 1 March.
 import keys
 import sql
 import tasks
@@ -178,6 +178,62 @@ test "a split that waits for its turn until after midnight dates from the new da
     )
 
     expect histories(log_slate("2027-03-03")) == through_the_ranges
+  })
+}
+
+test "a withdrawal's day is its day in UTC, at whatever hour it was entered" {
+  (month, hour) = (each("2027-03", "2027-07"), each("00:00", "00:30", "23:30", "23:59"))
+  with_server(() => {
+    set_up([ficta])
+    split()
+    set_clock("{month}-10T{hour}:00Z")
+    expect scenes.withdraw(1).status() == 200
+    set_clock("{month}-12T09:00:00Z")
+    expect histories(log_slate("{month}-11")) == List.filled(3, "2, then 1")
+    expect histories(log_slate("{month}-12")) == ["1", "1", "1"]
+  })
+}
+
+test "a withdrawal that waits for its turn until after midnight dates from the new day" {
+  with_server(() => {
+    set_up([ficta])
+    split()
+    set_clock("2027-03-10T23:59:59Z")
+    taxonomist = admin().with_header("idempotency-key", "the withdrawal")
+    _ = tasks.all(
+      () => hold_the_turn(2s),
+      () => {
+        _ = tasks.sleep(200ms)
+        expect taxonomist.post("/revisions/1/withdrawal", `{"reason":"A slip"}`).status() == 200
+      },
+    )
+
+    expect histories(log_slate("2027-03-12")) == List.filled(3, "2, then 1")
+  })
+}
+
+// The second split's ficta is species 4, and its ima is 5.
+test "a name that only withdrawn species have had means the first, unless a later one has it" {
+  with_server(() => {
+    set_up([ficta])
+    split()
+    expect scenes.withdraw(1).status() == 200
+    split()
+    move_clock(day * 4)
+    slate = [seen(ima, 20, 1)]
+    expect histories(scenes.log(1, slate, "2027-03-02")) == ["3, then 1, then 5"]
+    expect histories(scenes.log(1, slate, "2027-03-03")) == ["5"]
+
+    expect scenes.withdraw(admin().get("/revisions").int_at("items.1.id")).status() == 200
+    move_clock(day)
+    for (dated, history) in [
+      ("02", "3, then 1"),
+      ("03", "5, then 1"),
+      ("06", "5, then 1"),
+      ("07", "3, then 1"),
+    ] {
+      expect histories(scenes.log(1, slate, "2027-03-{dated}")) == [history]
+    }
   })
 }
 

@@ -22,29 +22,34 @@ expect key("  Acropora   FICTA ") == key("Acropora ficta")
 expect key("Acropora\u{a0}ficta") == key("Acropora ficta")
 expect key("Acropora ficta") != key("Acroporaficta")
 
-// A species that has or had some name. `since` is the UTC day of the revision that introduced it.
-pub data Bearer is Row { species_id: Int, since: Date? }
+// A species that has or had some name. `since` is the UTC day of the revision that introduced it,
+// and `until` is that of the revision's withdrawal.
+pub data Bearer is Row { species_id: Int, since: Date?, until: Date? = none }
 
-fn Bearer.has_taken_over_by(self, day: Date) -> Bool {
-  @since is none or @since is some(since) and time.days_between(since, day) >= 2
+fn Bearer.has_the_name_on(self, day: Date) -> Bool {
+  has_begun = @since is none or @since is some(since) and time.days_between(since, day) >= 2
+  has_ended = @until is some(until) and time.days_between(until, day) >= 2
+  has_begun and not has_ended
 }
 
-spec fn is_too_new(bearer: Bearer, day: Date) -> Bool {
-  bearer.since is some(since) and day.day_number() <= since.day_number() + 1
+spec fn is_passed_over(bearer: Bearer, day: Date) -> Bool {
+  (bearer.since is some(since) and day.day_number() <= since.day_number() + 1)
+    or (bearer.until is some(until) and day.day_number() > until.day_number() + 1)
 }
 
 // Returns the species that a diver meant by a name on `day`, given its bearers from first to last.
 // On a revision's own day and the next that's still the older one, since east of UTC even a dive on
-// the next may have come first. The first bearer has the name at once, and on any earlier survey.
+// the next may have come first. A withdrawal takes as long to count. The first bearer has the name
+// whenever no other does, even if it has been withdrawn.
 pub fn meaning(bearers: [Bearer], day: Date) -> Int? {
   claim (result is none) == bearers.is_empty()
   claim every i, bearer in bearers {
-    if (i == 0 or not is_too_new(bearer, day))
-        and every later in bearers[i + 1..] { is_too_new(later, day) } {
+    if (i == 0 or not is_passed_over(bearer, day))
+        and every later in bearers[i + 1..] { is_passed_over(later, day) } {
       result == bearer.species_id
     }
   }
 
   first = try bearers.first()
-  (bearers.last_where(bearer => bearer.has_taken_over_by(day)) else first).species_id
+  (bearers.last_where(bearer => bearer.has_the_name_on(day)) else first).species_id
 }

@@ -109,8 +109,10 @@ data Keyed is Row { name_key: Text, bearer: Bearer }
 // retired or withdrawn. Unknown names are left out.
 pub fn meanings(edit tx: Tx, keys: [Text], day: Date) -> Map<Text, Int> {
   rows = tx.all<Keyed>("""
-    select name_key, species.id as species_id, (made_at at time zone 'UTC')::date as since
+    select name_key, species.id as species_id, (revision.made_at at time zone 'UTC')::date as since,
+      (withdrawal.made_at at time zone 'UTC')::date as until
     from {access.species()} left join {access.revisions()} on revision.id = species.introduced_by
+    left join {access.withdrawals()} on withdrawal.id = species.withdrawn_by
     where name_key = any({keys}) order by species.id
     """)
   var bearers_by_key = Map<Text, List<Bearer>>()

@@ -107,6 +107,31 @@ test "a withdrawn lump gives each sighting its own species back, even outside it
   })
 }
 
+test "a name that a withdrawn lump kept has its sense on surveys from while it stood" {
+  with_server(() => {
+    set_up()
+    lumped = lump()
+    scenarios.move_clock(scenarios.day * 4)
+    slate = [seen(una, 5, 1), seen(una, 15, 1), seen(una, 35, 1)]
+    in_time = scenes.log(1, slate, "2027-03-05")
+    expect of_each_sighting(in_time, "species.id") == [4, 4, 4]
+    scenarios.move_clock(scenarios.day * 5)
+    expect take_back(lumped) == (1, 2)
+
+    scenarios.move_clock(scenarios.day * 2)
+    for id in [in_time, scenes.log(1, slate, "2027-03-03"), scenes.log(1, slate, "2027-03-11")] {
+      expect identified(id) == [una, "{una}|{altera}?", "{una}|{altera}?"]
+      survey = admin().get("/surveys/{id}")
+      expect survey.int_at("sightings.0.species.id") == 2
+      expect survey.int_at("sightings.1.candidates.0.id") == 2
+    }
+
+    for dated in ["2027-03-02", "2027-03-12"] {
+      expect of_each_sighting(scenes.log(1, slate, dated), "species.id") == [2, 2, 2]
+    }
+  })
+}
+
 test "a decision for a successor ends with it, and any other stays" {
   with_server(() => {
     set_up()
