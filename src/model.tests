@@ -2,6 +2,7 @@
 // The model is written from the spec and NOTES.md, and calls none of the server's code.
 import json { Json }
 import keys
+import random
 import server/scenarios
 import ./scenes { admin, with_server }
 import ./ranges
@@ -38,6 +39,7 @@ type Action =
   | split(u8, Naming, Habitat, Habitat, Habitat?)
   | lump(u8, Naming, Habitat)
   | redescribe(u8, Naming, Habitat)
+  | withdraw(u8)  // Any revision, counting back from the latest.
   | choose_candidate(u8, u8)
   | decide(u8, u8, Bool)  // Any species, and whether to overrule.
   | decide_stale(u8, u8, Bool)
@@ -47,14 +49,31 @@ type Actions = List<Action> where it.size <= 12
 
 // ## The model
 
-// Days count from 2027-03-01, when the scene begins.
-data Change { id: Int, day: Int, from: List<Int>, into: List<Int> }
+// Days count from 2027-03-01, when the scene begins. A withdrawal has its revision's id, and goes
+// from the successors into the restored species.
+data Change { id: Int, day: Int, from: List<Int>, into: List<Int>, is_withdrawal: Bool = false }
 data Species { name: Text, habitat: Habitat }
-data Entry { may_be: List<Int>, is_firm: Bool, revision_id: Int? = none, reviewer_id: Int? = none }
+
+data Entry {
+  may_be: List<Int>,
+  is_firm: Bool,
+  revision_id: Int? = none,
+  withdrawn_revision_id: Int? = none,
+  reviewer_id: Int? = none,
+}
 
 // Surveys and sightings are numbered from 1, in their order.
 data Survey { site: SiteId, day: Int }
-data Record { survey: Int, written: Text, depth: Meters, count: Count, history: List<Entry> }
+
+// `chosen_at` is how many changes there had been when a diver or a reviewer last chose its species.
+data Record {
+  survey: Int,
+  written: Text,
+  depth: Meters,
+  count: Count,
+  history: List<Entry>,
+  chosen_at: Int,
+}
 
 data Model {
   today: Int = 0,
@@ -79,10 +98,31 @@ fn Band.high(self) -> Int { max(@ends.0, @ends.1) }
 fn Record.now(self) -> Entry { @history[@history.size - 1] }
 fn Model.name(self, id: Int) -> Text { @species[id].name }
 fn Model.survey_of(self, record: Record) -> Survey { @surveys[record.survey - 1] }
-fn Model.origin(self, id: Int) -> Change? { @changes.first_where(change => change.into.has(id)) }
+
+fn Model.origin(self, id: Int) -> Change? {
+  @revisions().first_where(change => change.into.has(id))
+}
+
+fn Model.revisions(self) -> List<Change> { @changes.filter(change => not change.is_withdrawal) }
+
+fn Model.withdrawal(self, revision_id: Int) -> Change? {
+  @changes.first_where(change => change.is_withdrawal and change.id == revision_id)
+}
+
+fn Model.standing(self) -> List<Change> {
+  @revisions().filter(revision => @withdrawal(revision.id) is none)
+}
+
+fn Model.is_withdrawn(self, id: Int) -> Bool {
+  @origin(id) is some(revision) and @withdrawal(revision.id) is not none
+}
+
+fn Model.retired_by(self, id: Int) -> Int? {
+  @standing().first_where(revision => revision.from.has(id))?.id
+}
 
 fn Model.current(self) -> List<Int> {
-  @species.keys().filter(id => not @changes.any(change => change.from.has(id)))
+  @species.keys().filter(id => not @is_withdrawn(id) and @retired_by(id) is none)
 }
 
 fn Model.fits(self, id: Int, record: Record) -> Bool {
@@ -91,11 +131,16 @@ fn Model.fits(self, id: Int, record: Record) -> Bool {
   })
 }
 
-// A name keeps its earlier sense up to and including the day after the revision that passes it on.
+// A name keeps its earlier sense up to and including the day after the revision that passes it on,
+// and has it again from two days after that revision's withdrawal.
 fn Model.meaning(self, name: Str, day: Int) -> Int {
   bearers = @species.keys().filter(id => @name(id) == name)
-  older = bearers.filter(id => not (@origin(id) is some(change) and day <= change.day + 1))
-  older.last() else bearers[0]
+  in_use = bearers.filter(id => {
+    revision = @origin(id) else return true
+    day >= revision.day + 2 and not (@withdrawal(revision.id) is some(end) and day > end.day + 1)
+  })
+
+  in_use.last() else bearers[0]
 }
 
 fn Model.ancestors(self, id: Int) -> List<Int> {
@@ -110,8 +155,50 @@ fn Model.after(self, take record: Record, change: Change) -> Record {
   may_be.retain(id => not change.from.has(id))
   may_be.extend(if fitting.is_empty() { change.into } else { fitting })
   is_firm = may_be.size == 1 and fitting.size == 1
-  record.history.push(Entry { may_be, is_firm, revision_id: change.id })
+  may_be.sort()
+  record.history.push(change.entry(may_be, is_firm))
   record
+}
+
+fn Change.entry(self, may_be: List<Int>, is_firm: Bool) -> Entry {
+  if @is_withdrawal { return Entry { may_be, is_firm, withdrawn_revision_id: @id } }
+  Entry { may_be, is_firm, revision_id: @id }
+}
+
+// The place in its history of the diver's or a reviewer's last choice.
+fn Record.choice(self) -> Int {
+  @history.find_last_where(entry => entry.reviewer_id is not none) else 0
+}
+
+// Starts again from the last choice. Of the first `so_far` changes, it goes through those that came
+// after that, as if no revision among them had been entered that's also withdrawn among them.
+fn Model.without_mistakes(self, record: Record, so_far: Int) -> Record {
+  since = @changes[record.chosen_at..so_far]
+  var again = Record { ..copy record, history: [record.history[record.choice()]] }
+  for change in since {
+    if since.count(other => other.id == change.id) == 1 { again = @after(again, change) }
+  }
+
+  again
+}
+
+// What the change at `index` did to a sighting that had already been logged.
+fn Model.in_time(self, take record: Record, index: Int) -> Record {
+  change = @changes[index]
+  was_moved = record.history[record.choice()..].any(entry => entry.revision_id == change.id)
+  if not (change.is_withdrawal and was_moved) { return @after(record, change) }
+  ending = @without_mistakes(record, index + 1).now()
+  record.history.push(change.entry(ending.may_be, ending.is_firm))
+  record
+}
+
+// Returns how many sightings it made firm, and how many it left undecided.
+fn Model.enter(edit self, change: Change) -> (Int, Int) {
+  @changes.push(change)
+  before = @records
+  @records = before.map(record => @in_time(record, @changes.size - 1))
+  changed = @records.filter(record => not before.has(record)).map(record => record.now())
+  (changed.count(entry => entry.is_firm), changed.count(entry => not entry.is_firm))
 }
 
 // ## Acting on both
@@ -131,18 +218,27 @@ fn Model.log(edit self, site: SiteId, day: Int, slate: [Seen]) {
   var sent = List<scenes.Seen>()
   for seen in slate {
     name = @name(pick(@species.keys(), seen.species))
+    meant = @meaning(name, day)
     var record = Record {
       survey: @surveys.size,
       written: " {name.upper_ascii()}",
       depth: seen.depth,
       count: seen.count,
-      history: [Entry { may_be: [@meaning(name, day)], is_firm: true }],
+      history: [Entry { may_be: [meant], is_firm: true }],
+      chosen_at: if @origin(meant) is some(revision) and @changes.find(revision) is some(at) {
+        at + 1
+      } else {
+        0
+      },
     }
 
     sent.push(scenes.seen(record.written, depth_m(seen.depth), seen.count))
-    for change in @changes { record = @after(record, change) }
+    late = @without_mistakes(record, @changes.size)
+    for index in record.chosen_at..@changes.size { record = @in_time(record, index) }
 
-    @records.push(record)
+    // It ends as it would have in time, though its history leaves the mistakes out.
+    expect late.now().may_be == record.now().may_be and late.now().is_firm == record.now().is_firm
+    @records.push(late)
   }
 
   expect scenes.log(site, sent, date(day)) == @surveys.size
@@ -176,11 +272,34 @@ fn Model.revise(edit self, kind: Str, from: List<Int>, naming: Naming, habitats:
   for i, id in revised.successor_ids { @species[id] = successors[i] }
 
   change = Change { id: revised.id, day: @today, from, into: revised.successor_ids }
-  @records = @records.map(record => @after(record, change))
-  @changes.push(change)
-  changed = @records.map(record => record.now()).filter(entry => entry.revision_id == change.id)
-  expect revised.reassigned == changed.count(entry => entry.is_firm)
-  expect revised.undecided == changed.count(entry => not entry.is_firm)
+  expect @enter(change) == (revised.reassigned, revised.undecided)
+}
+
+fn Model.withdraw(edit self, revision: Change) {
+  retired_names = revision.from.map(id => @name(id))
+  dependents = @standing().filter(later => {
+    later.id > revision.id
+      and (later.from.any(id => revision.into.has(id))
+        or later.into.any(id => retired_names.has(@name(id))))
+  })
+
+  reply = scenes.withdraw(revision.id)
+  if @withdrawal(revision.id) is not none {
+    expect reply.text_at("code") == "already_withdrawn"
+  } else if dependents.last() is some(latest) {
+    expect reply.text_at("code") == "depended_on"
+    expect reply.text_at("error").starts_with("revision {latest.id} ")
+  } else {
+    change = Change {
+      id: revision.id,
+      day: @today,
+      from: revision.into,
+      into: revision.from,
+      is_withdrawal: true,
+    }
+
+    expect @enter(change) == (reply.int_at("firm"), reply.int_at("undecided"))
+  }
 }
 
 fn Model.decide(edit self, which: Int, chosen: Int, overrule: Bool, is_stale: Bool = false) {
@@ -205,6 +324,7 @@ fn Model.decide(edit self, which: Int, chosen: Int, overrule: Bool, is_stale: Bo
 
   expect reply.status() == 204
   @records[index].history.push(Entry { may_be: [chosen], is_firm: true, reviewer_id: 1 })
+  @records[index].chosen_at = @changes.size
 }
 
 fn Model.act(edit self, action: Action) {
@@ -220,6 +340,10 @@ fn Model.act(edit self, action: Action) {
     }
     :redescribe(choice, naming, habitat) => {
       @revise("redescription", [pick(current, choice)], naming, [habitat])
+    }
+    :withdraw(choice) => {
+      latest_first = @revisions().reversed()
+      if not latest_first.is_empty() { @withdraw(latest_first[Int(choice) % latest_first.size]) }
     }
     :choose_candidate(which, choice) => {
       candidates = @records[Int(which) % @records.size].now().may_be
@@ -353,11 +477,28 @@ fn Model.compare_checklist(self, region: RegionId) {
   expect checklist.species == expected.sorted_by(listed => listed.name[..])
 }
 
+data ShownSpecies is Json { id: Int, retired_by: Int?, withdrawn: Bool }
+data SpeciesList is Json { items: List<ShownSpecies> }
+data ShownRevision is Json { id: Int, retired_ids: List<Int>, successor_ids: List<Int> }
+data RevisionList is Json { items: List<ShownRevision> }
+
+fn Model.compare_species(self) {
+  expect read<SpeciesList>("/species").items == @species.keys()
+    .map(id => ShownSpecies { id, retired_by: @retired_by(id), withdrawn: @is_withdrawn(id) })
+  expect read<SpeciesList>("/species?is_current=true").items.map(shown => shown.id) == @current()
+  expect read<RevisionList>("/revisions").items == @revisions().map(revision => ShownRevision {
+    id: revision.id,
+    retired_ids: revision.from.sorted(),
+    successor_ids: revision.into,
+  })
+}
+
 data ShownEntry is Json {
   version: Int,
   status: Text,
   possible_species: List<Named>,
   revision_id: Int?,
+  withdrawn_revision_id: Int?,
   reviewer_id: Int?,
 }
 
@@ -372,6 +513,7 @@ fn Model.compare_histories(self) {
         status: entry.status(),
         possible_species: @named(entry.may_be),
         revision_id: entry.revision_id,
+        withdrawn_revision_id: entry.withdrawn_revision_id,
         reviewer_id: entry.reviewer_id,
       }
     })
@@ -404,6 +546,7 @@ fn run_on_both(site: SiteId, depths: [Meters; 2], actions: [Action]) {
 
     // A history only grows, so any mistake in one is still there.
     model.compare_histories()
+    model.compare_species()
   })
 }
 
@@ -436,4 +579,43 @@ test "the server agrees with the model when a name is kept, retired and brought 
     :next_day,
   ]
   run_on_both(2, [2, 3], first_days + late_surveys)
+}
+
+fn draw_habitat(edit rng: random.Rng) -> Habitat {
+  habitat(1, Meters(rng.below(4)), Meters(rng.below(4)))
+}
+
+// Most withdrawals are of a recent revision, since an older one is usually depended on.
+fn draw_action(edit rng: random.Rng) -> Action {
+  (a, b) = (u8(rng.below(256)), u8(rng.below(256)))
+  naming: Naming = match rng.below(4) {
+    0 => :kept
+    1 => :like(b)
+    else => :new
+  }
+
+  match rng.below(12) {
+    0 | 1 =>
+      :log(2, DaysAgo(rng.below(4) - 1), [seen(a, a % 4, 1), seen(b, b / 64, 2), seen(a, b % 4, 3)])
+    2 | 3 => :split(a, naming, draw_habitat(edit rng), draw_habitat(edit rng), none)
+    4 | 5 => :lump(a, naming, draw_habitat(edit rng))
+    6 | 7 | 8 => :withdraw(a % 4)
+    9 => :choose_candidate(a, b)
+    10 => :decide(a, b, true)
+    else => :next_day
+  }
+}
+
+// These end by withdrawing all that still stands, which is always possible from the latest back.
+test "the server agrees with the model on long histories with many withdrawals" {
+  set_time_limit(5m)
+  var rng = random.new(each(0..12))
+  var actions = List<Action>()
+  for _ in 0..50 { actions.push(draw_action(edit rng)) }
+
+  for back in 0..actions.count(action => action is :split(..) | :lump(..)) {
+    actions.push(:withdraw(u8(back)))
+  }
+
+  run_on_both(2, [1, 2], actions)
 }
