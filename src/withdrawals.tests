@@ -1,6 +1,12 @@
 // The reef has one region and one site, and the clock starts at 09:00 UTC on 1 March.
 import keys
+import sql
+import tasks
+import server/db { Schema }
 import server/scenarios { Reply }
+import server/test_db
+import ./database
+import ./main
 import ./ranges { Depth }
 import ./scenes { admin, hire, identified, range, revision_body, seen, species_body, with_server }
 
@@ -232,5 +238,98 @@ test "a reason has up to 2,000 characters, and a visible one" {
     }
 
     expect scenes.withdraw(revision_id, "é".repeat(2000)).status() == 200
+  })
+}
+
+// The last release's rows, after the slate and the split.
+const rows_after_the_split: Sql = """
+  do $$ begin
+  insert into region values (1, 'North', 'north');
+  insert into site values (1, 1, 'Wall', 'wall');
+  insert into revision (kind, reference, taxonomist_id, retired_count, successor_count)
+  values ('split', 'A paper', 1, 1, 2);
+  insert into species (name, name_key, introduced_by, retired_by, range_count)
+  select name, lower(name), introduced_by, retired_by, 1 from (values
+    ('Acropora ficta', null, 1), ('Acropora alta', 1, null), ('Acropora ima', 1, null)
+  ) as listed (name, introduced_by, retired_by);
+  insert into species_range values (1, 1, 0, 30), (2, 1, 0, 15), (3, 1, 10, 30);
+  insert into survey (site_id, diver_id, surveyed_on, colonies) values (1, 1, '2019-06-14', 14);
+  insert into sighting (survey_id, written_name, depth_m, colonies, version, is_firm, species_ids)
+  values (1, 'Acropora ficta', 5, 3, 2, true, array[2]),
+    (1, 'Acropora ficta', 12, 4, 2, false, array[2, 3]), (1, 'Acropora ficta', 25, 7, 2, true, array[3]);
+  insert into identification select id, 1, true, array[1] from sighting;
+  insert into identification select id, 2, is_firm, species_ids, now(), 1 from sighting;
+  end $$
+  """
+const last_release_steps = 42
+
+test "a revision that the last release stored is withdrawn by a taxonomist, and only once" {
+  steps = database.Migrations.steps[..last_release_steps]
+  test_db.run(main.main, steps, inserts: [rows_after_the_split], () => {
+    (rae, tam) = (hire("rae", "reviewer"), hire("tam", "taxonomist"))
+    (path, body) = ("/revisions/1/withdrawal", `{"reason":"A slip"}`)
+    expect rae.post(path, body).status() == 403
+    expect tam.post("/revisions/9/withdrawal", body).status() == 404
+    expect tam.post(path, `{"reason":" "}`).status() == 400
+    expect of_each_sighting(1, "version") == [2, 2, 2]
+
+    retrying = tam.with_header("idempotency-key", "the withdrawal")
+    for _ in 0..2 {
+      expect retrying.post(path, body).body == `{"firm":3,"undecided":0}`
+    }
+
+    expect of_each_sighting(1, "version") == [3, 3, 3] and identified(1) == [ficta, ficta, ficta]
+  })
+}
+
+test "a withdrawal that's cut short is saved whole or not at all" {
+  with_server(() => {
+    set_up()
+    (slate, revision_id) = (log_slate(), split())
+    _ = simulate(() => scenes.withdraw(revision_id))
+    is_saved = admin().get("/revisions").json_at("items.0.withdrawal") != "null"
+    expect identified(slate)
+      == if is_saved { [ficta, ficta, ficta] } else { [alta, "{alta}|{ima}?", ima] }
+    expect admin().get("/species?is_current=true").contains(ficta) == is_saved
+  })
+}
+
+test "surveys, a decision and a second withdrawal that race a withdrawal each take their turn" {
+  with_server(() => {
+    set_up()
+    (slate, revision_id) = (log_slate(), split())
+    statuses = simulate(only: [], () => tasks.map_index(5, i => match i {
+      0 => admin().post("/sightings/2/decision", scenes.decision(5, 2)).status()
+      1 | 2 => scenes.withdraw(revision_id).status()
+      else => admin()
+        .post("/surveys", scenes.survey_body(1, [seen(ima, 40, 1), seen(ficta, 40, 1)]))
+        .status()
+    }))
+
+    expect statuses[1..].sorted() == [200, 201, 201, 409]
+    expect identified(slate) == [ficta, ficta, ficta]
+    expect (statuses[0], of_each_sighting(slate, "version")[1]) is (204, 4) | (409, 3)
+    for id in [2, 3] { expect identified(id) == ["{ficta}?", ficta] }
+  })
+}
+
+test "when a withdrawal races a revision of a successor, only one of them is saved" {
+  with_server(() => {
+    set_up()
+    (slate, revision_id) = (log_slate(), split())
+    (withdrawal, redescription) = simulate(
+      only: [],
+      () => tasks.all(
+        () => scenes.withdraw(revision_id),
+        () => redescribe(4, "Acropora summa", 0, 15),
+      ),
+    )
+
+    if withdrawal.status() == 200 {
+      expect redescription.text_at("code") == "retired_species" and identified(slate)[0] == ficta
+    } else {
+      expect withdrawal.text_at("code") == "depended_on"
+        and identified(slate)[0] == "Acropora summa"
+    }
   })
 }
