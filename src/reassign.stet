@@ -12,6 +12,10 @@ pub data Counts { firm: Int = 0, undecided: Int = 0 }
 // A common species can have more sightings than a request has memory for.
 const batch_size = 2000
 
+// A withdrawal may restore 100 species with 1,000 ranges each, which is more than one revision can
+// introduce. Trying a batch or a survey against those takes longer than a request's usual 250 ms.
+pub const withdrawal_cpu = 3s
+
 // Gives a new identification to each sighting that may be a species which the revision retired.
 pub fn apply(edit tx: Tx, turn: Turn, revision_id: Int) -> Counts {
   revision = species.revision(edit tx, revision_id)

@@ -20,7 +20,10 @@ import ./species
 pub fn add_routes(edit router: http.Router<Text>) {
   router.read("GET /surveys", list_surveys)
   router.query("GET /surveys/:id", show_survey)
-  router.change("POST /surveys", log_survey)
+  router.with(
+    http.Options { cpu: reassign.withdrawal_cpu },
+    slow => slow.change("POST /surveys", log_survey),
+  )
 }
 
 data Survey is Json, Row { id: Int, site_id: Int, diver_id: Int, surveyed_on: Date, colonies: Int }

@@ -14,7 +14,7 @@ import ./species
 
 pub fn add_routes(edit router: http.Router<Text>) {
   router.with(
-    http.Options { time_limit: revisions.time_limit },
+    http.Options { time_limit: revisions.time_limit, cpu: reassign.withdrawal_cpu },
     slow => slow.change("POST /revisions/:id/withdrawal", withdraw),
   )
 }
