@@ -84,7 +84,19 @@ pub fn Withdrawal.reidentify(
   place: Place,
   moved_from: Identification?,
 ) -> Identification {
+  spec was = current.possible_species()
+  spec now = result.possible_species()
+  spec has_others = any id in was { not @reversal.retired.has(id) }
+
   claim if moved_from is none { result == @reversal.reidentify(current, place) }
+  claim if moved_from is some(original) and not has_others { result == original }
+  claim if moved_from is some(original) and has_others {
+    result is :undecided(_) and now.is_sorted() and every id: Int {
+      now.has(id)
+        == ((was.has(id) and not @reversal.retired.has(id))
+          or (original.possible_species().has(id) and introduces(@reversal, id)))
+    }
+  }
 
   original = moved_from else return @reversal.reidentify(current, place)
   others = current.possible_species().filter(id => not @reversal.retired.has(id))
@@ -92,4 +104,79 @@ pub fn Withdrawal.reidentify(
 
   restored = original.possible_species().filter(id => @reversal.successors.any(it => it.id == id))
   :undecided((others + restored).sorted())
+}
+
+spec fn introduces(revision: Revision, id: Int) -> Bool {
+  any successor in revision.successors { successor.id == id }
+}
+
+spec fn takes_back(withdrawal: Withdrawal, revision: Revision) -> Bool {
+  every id: Int {
+    withdrawal.reversal.retired.has(id) == introduces(revision, id)
+      and introduces(withdrawal.reversal, id) == revision.retired.has(id)
+  }
+}
+
+spec fn is_alike(a: Identification, b: Identification) -> Bool {
+  (a is :firm(_)) == (b is :firm(_))
+    and every id: Int { a.possible_species().has(id) == b.possible_species().has(id) }
+}
+
+// A sighting that a revision moved is put back as it was, wherever it is and whatever the ranges.
+pub proof fn a_withdrawal_leaves_no_mark(
+  revision: Revision,
+  withdrawal: Withdrawal,
+  original: Identification,
+  place: Place,
+) {
+  require takes_back(withdrawal, revision)
+  require any id in original.possible_species() { revision.retired.has(id) }
+  require every id in original.possible_species() { not introduces(revision, id) }
+
+  spec moved = revision.reidentify(original, place)
+  claim is_alike(withdrawal.reidentify(moved, place, original), original)
+}
+
+// If an unrelated revision came in between, the sighting ends as that one alone would have left it.
+pub proof fn other_revisions_still_count(
+  revision: Revision,
+  other: Revision,
+  withdrawal: Withdrawal,
+  original: Identification,
+  place: Place,
+) {
+  require takes_back(withdrawal, revision) and not other.successors.is_empty()
+  require any id in original.possible_species() { revision.retired.has(id) }
+  require every id in original.possible_species() { not introduces(revision, id) }
+  require every id in other.retired {
+    not revision.retired.has(id) and not introduces(revision, id)
+  }
+
+  require every successor in other.successors { not introduces(revision, successor.id) }
+
+  spec moved = revision.reidentify(original, place)
+  spec moved_again = other.reidentify(moved, place)
+  spec ended = withdrawal.reidentify(moved_again, place, original)
+  spec wanted = other.reidentify(original, place)
+  claim is_alike(ended, wanted)
+
+  prove every id: Int {
+    if not introduces(revision, id) {
+      moved.possible_species().has(id)
+        == (original.possible_species().has(id) and not revision.retired.has(id))
+    }
+  }
+
+  if any id in original.possible_species() { other.retired.has(id) } {
+    prove any id in moved.possible_species() { other.retired.has(id) }
+    prove wanted is :undecided(_)
+    prove any successor in other.successors { moved_again.possible_species().has(successor.id) }
+    prove any id in moved_again.possible_species() { not withdrawal.reversal.retired.has(id) }
+    prove ended is :undecided(_)
+    prove every id in ended.possible_species() { wanted.possible_species().has(id) }
+    prove every id in wanted.possible_species() { ended.possible_species().has(id) }
+  } else {
+    prove moved_again == moved and wanted == original
+    a_withdrawal_leaves_no_mark(revision, withdrawal, original, place)
+  }
 }

@@ -68,6 +68,24 @@ pub proof fn later_revisions_keep_a_surveys_meaning(
   claim names.meaning(bearers, surveyed_on) == names.meaning(bearers[..so_far], surveyed_on)
 }
 
+// Nor does any withdrawal from then on.
+pub proof fn later_withdrawals_keep_a_surveys_meaning(
+  before: [Bearer],
+  after: [Bearer],
+  surveyed_on: Date,
+  today: Date,
+) {
+  require is_possible_day(surveyed_on, today) and after.size == before.size
+  require every i, bearer in after {
+    bearer == before[i]
+      or (before[i] == Bearer { ..bearer, until: none }
+        and bearer.until is some(until)
+        and time.days_between(today, until) >= 0)
+  }
+
+  claim names.meaning(after, surveyed_on) == names.meaning(before, surveyed_on)
+}
+
 fn log_survey(diver: SignedIn<Text>, edit tx: Tx, new: NewSurvey) -> Created<Added> {
   // What's sent to be saved is just what the diver wrote.
   claim before sightings.add(_, _, _, rows) {

@@ -29,6 +29,12 @@ data NewWithdrawal is Json { reason: Reason }
 data Withdrawn is Json { firm: Int, undecided: Int }
 
 fn withdraw(taxonomist: Taxonomist, edit tx: Tx, id: Int, new: NewWithdrawal) -> Withdrawn {
+  // No revision can come to depend on this one between the check and the change.
+  claim before check_withdrawable(_, _) { access.take_turn returned _ }
+  claim before species.restore(_, _, _, restoring, _) {
+    restoring == id and check_withdrawable(id: restoring) returned _
+  }
+
   turn = access.take_turn(edit tx)
   check_withdrawable(edit tx, id)
 
