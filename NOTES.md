@@ -26,9 +26,7 @@ None.
 - A survey may be dated up to tomorrow (UTC), and may have no sightings.
 - A later revision replaces an undecided sighting's retired candidates. It settles the sighting only if it retires all of them, and exactly one successor fits.
 - A reviewer's decision lasts until its species is retired or withdrawn. The sighting is then treated like any other. Withdrawing the revision that retired the species brings the decision back, unless there has been another since.
-- A withdrawal is final. It's refused while a later revision stands that retired one of the successors, or gave a successor the name of a species that would be restored.
-- A withdrawal changes just the sightings that have one of the successors as their species or as a candidate. One that the revision moved there, with no decision since, ends as if it had never been entered. Any other is treated as in a revision from the successors to the restored species.
-- That second way also applies if a diver or a reviewer chose a later species, whose own withdrawal led back to these successors.
+- A withdrawal also goes by the restored species' ranges (see README.md) where a diver or a reviewer chose a later species, whose own withdrawal led back to these successors.
 - A withdrawn species has a null `retired_by`, is listed with `is_current=false`, and is refused with `retired_species`.
 - Candidates are listed in the order of their ids.
 - Revisions and withdrawals are numbered together, so the revisions' ids skip one at each withdrawal.
@@ -40,5 +38,5 @@ None.
 - Nothing takes back a survey. A wrong identification is corrected by a reviewer, and a wrong revision is withdrawn. Nothing corrects a mistyped count or depth, or a survey that was sent twice without an idempotency key, or more than a day apart. Those colonies stay in the site's totals.
 - Surveys, decisions and new species wait while a revision or a withdrawal runs. After 30 seconds they get 503 and save nothing. A revision or a withdrawal has 10 minutes.
 - Reads may wait too, when 14 writes on one server are running or waiting behind a long revision. A larger `SQL_POOL` raises the 14.
-- A survey has 30 seconds, however late it is. One whose 1,000 sightings each missed 100 revisions takes about half of that. If the time ends during its commit, the 503 says that it may have been saved.
+- A survey has 30 seconds, however late it is. One whose 1,000 sightings each missed 100 revisions or withdrawals takes about half of that. If the time ends during its commit, the 503 says that it may have been saved.
 - A request has at most 1 MiB. A name has 200 characters, and a note, a reference or a withdrawal's reason 2,000. A survey has 1,000 sightings, each of 1 to 1,000,000 colonies at 0 to 11,000 m. A species has 1 to 1,000 ranges, and a revision up to 100 species on each side.
