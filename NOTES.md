@@ -1,19 +1,21 @@
 # Notes
 
 ## Open questions about the spec
-None.
+- Should correcting a depth also change an identification that the wrong depth gave? The ticket on mistyped depths doesn't say, and none of its cases has that. It does here, since rules 2 and 4 would otherwise be false of the sighting's depth: one that a split made alta at 5 m becomes ima at 25 m, or goes to the reviewers at 12 m. A reviewer's decision stays, even if the wrong depth misled it.
 
 ## Rules that must always hold
-1. The name that I wrote on my slate is kept, exactly as I wrote it.
+1. The name and the depth that I wrote on my slate are kept, exactly as I wrote them.
 2. A sighting is reassigned automatically only when exactly one successor fits its region and depth.
-3. The number of colonies that I counted on a survey never changes with a renaming or a withdrawal.
+3. The number of colonies that I counted on a survey never changes with a renaming, a withdrawal or a corrected depth.
 4. A clear case is reassigned, and every other reaches the reviewers. No sighting is left under a retired or withdrawn species, or with one as a candidate, whenever its survey arrives.
 5. A site's species list counts each colony once, and never shows an undecided one as firm.
-6. Only a taxonomist changes the species list, and only a reviewer or above decides a sighting. Nobody's decision is overwritten by someone who hadn't seen it.
+6. Only a taxonomist changes the species list, and only a reviewer or above decides a sighting or corrects its depth. Nobody's decision is overwritten by someone who hadn't seen it.
 7. A sighting's history is complete, and ends with what it is now. Neither that history nor the ranges and revisions that it was judged by are ever rewritten. A withdrawn revision is still listed as it was entered.
 8. Only an admin adds an account or hands out a token.
 9. A survey that could have been logged before a revision or a withdrawal ends with the same identifications, whichever of the two is entered first.
 10. Unless a diver or a reviewer chose one of its successors, a withdrawn revision leaves no mark on how any sighting is identified. Undoing a reassignment isn't one under rule 2, so a sighting can be firm again outside its species' ranges.
+11. Every correction of a depth is in the sighting's history, with who made it and why. It changes no other sighting.
+12. A corrected depth is the sighting's depth in every rule here. The sighting is identified as if it had always had that depth, starting from the species that its diver or a reviewer last chose. A correction is never such a choice.
 
 ## Other rules
 - The species list starts empty, and a taxonomist enters it.
@@ -27,6 +29,7 @@ None.
 - A later revision replaces an undecided sighting's retired candidates. It settles the sighting only if it retires all of them, and exactly one successor fits.
 - A reviewer's decision lasts until its species is retired or withdrawn. The sighting is then treated like any other. Withdrawing the revision that retired the species brings the decision back, unless there has been another since.
 - A withdrawal also goes by the restored species' ranges (see README.md) where a diver or a reviewer chose a later species, whose own withdrawal led back to these successors.
+- A correction adds one entry to the history, which also has the identification that results. Earlier entries stay as the old depth made them, so a withdrawal may change a corrected sighting whose history doesn't have that revision.
 - A withdrawn species has a null `retired_by`, is listed with `is_current=false`, and is refused with `retired_species`.
 - Candidates are listed in the order of their ids.
 - Revisions and withdrawals are numbered together, so the revisions' ids skip one at each withdrawal.
@@ -35,8 +38,8 @@ None.
 - Regions and sites can't be edited, and nor can an account's role.
 
 ### Limits
-- Nothing takes back a survey. A wrong identification is corrected by a reviewer, and a wrong revision is withdrawn. Nothing corrects a mistyped count or depth, or a survey that was sent twice without an idempotency key, or more than a day apart. Those colonies stay in the site's totals.
-- Surveys, decisions and new species wait while a revision or a withdrawal runs. After 30 seconds they get 503 and save nothing. A revision or a withdrawal has 10 minutes.
+- Nothing takes back a survey. A wrong identification or depth is corrected by a reviewer, and a wrong revision is withdrawn. Nothing corrects a mistyped count, or a survey that was sent twice without an idempotency key, or more than a day apart. Those colonies stay in the site's totals.
+- Surveys, decisions, corrections and new species wait while a revision or a withdrawal runs. After 30 seconds they get 503 and save nothing. A revision or a withdrawal has 10 minutes.
 - Reads may wait too, when 14 writes on one server are running or waiting behind a long revision. A larger `SQL_POOL` raises the 14.
 - A survey has 30 seconds, however late it is. One whose 1,000 sightings each missed 100 revisions or withdrawals takes about half of that. If the time ends during its commit, the 503 says that it may have been saved.
 - A request has at most 1 MiB. A name has 200 characters, and a note, a reference or a withdrawal's reason 2,000. A survey has 1,000 sightings, each of 1 to 1,000,000 colonies at 0 to 11,000 m. A species has 1 to 1,000 ranges, and a revision up to 100 species on each side.
