@@ -409,5 +409,24 @@ pub Migrations is db.Schema {
     db.step("replace_check_sightings", sighting_rules.replace_check_sightings),
     db.step("create_restored", sighting_rules.create_restored),
     db.step("replace_check_entries", sighting_rules.replace_check_entries),
+
+    // A sighting's depth_m stays as its diver gave it. An older build would go by that depth, and
+    // would take a correction for a decision.
+    db.step(
+      "add_corrections",
+      """
+        alter table sighting add corrected_depth_m numeric(6, 1) check (corrected_depth_m >= 0);
+        alter table identification
+          add old_depth_m numeric(6, 1),
+          add new_depth_m numeric(6, 1),
+          add constraint correction_is_whole check (
+            num_nonnulls(old_depth_m, new_depth_m) = 0
+              or (num_nulls(old_depth_m, new_depth_m, reviewer_id, note) = 0
+                and old_depth_m <> new_depth_m));
+        create index correction_by_sighting on identification (sighting_id, version)
+          where new_depth_m is not null
+        """,
+    ).block_rollback(),
+    db.step("check_corrected_sightings", sighting_rules.check_corrected_sightings),
   ]
 }

@@ -280,3 +280,37 @@ pub const replace_check_entries: Sql = """
     end loop;
   end $$
   """
+
+// ## Corrected depths
+
+// As before, but a sighting also has the depth that its last correction gave it, if there is one.
+pub const check_corrected_sightings: Sql = """
+  create or replace function check_sightings(ids bigint[]) returns void language plpgsql
+  set search_path from current set jit = off set enable_seqscan = off set enable_sort = off
+  set plan_cache_mode = force_generic_plan as $$
+  declare
+    state record;
+  begin
+    for state in
+      select distinct species_ids, (version, is_firm, species_ids) = (
+        select version, is_firm, species_ids from identification
+        where sighting_id = sighting.id order by version desc limit 1) as is_last_entry,
+        corrected_depth_m is not distinct from (
+          select new_depth_m from identification
+          where sighting_id = sighting.id and new_depth_m is not null
+          order by version desc limit 1) as has_last_depth
+      from sighting where id = any(ids)
+    loop
+      if state.is_last_entry is not true then
+        perform break_rule('sighting_is_its_last_entry');
+      elsif not state.has_last_depth then
+        perform break_rule('depth_is_its_last_correction');
+      elsif cardinality(state.species_ids) <> (
+        select count(*) from species
+        where id = any(state.species_ids) and coalesce(retired_by, withdrawn_by) is null)
+      then
+        perform break_rule('sighting_has_current_species');
+      end if;
+    end loop;
+  end $$
+  """

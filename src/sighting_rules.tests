@@ -270,3 +270,59 @@ test "of all that a withdrawal could make of a sighting, the database accepts on
     }
   })
 }
+
+fn set_depth(id: Int, depth_m: Int?) -> Statement {
+  "update sighting set corrected_depth_m = {depth_m}::bigint where id = {id}"
+}
+
+fn correct(
+  id: Int,
+  version: Int,
+  old_depth_m: Int?,
+  new_depth_m: Int?,
+  outcome: Identification,
+  by: Int? = 1,
+  note: Str? = "Misread",
+) -> List<Statement> {
+  (is_firm, species_ids) = (outcome is :firm(_), outcome.possible_species())
+  [
+    set_sighting(id, version, is_firm, species_ids),
+    """
+      insert into identification
+        (sighting_id, version, is_firm, species_ids, reviewer_id, note, old_depth_m, new_depth_m)
+      values ({id}, {version}, {is_firm}, {species_ids}::bigint[], {by}, {note},
+        {old_depth_m}::bigint, {new_depth_m}::bigint)
+      """,
+    set_depth(id, new_depth_m),
+  ]
+}
+
+test "a sighting's depth is its last correction's, and the diver's is shown beside it" {
+  with_server(() => {
+    set_up()
+    rule = "depth_is_its_last_correction"
+    expect broken_rule([set_depth(2, 6)]) == rule
+    expect broken_rule(correct(2, 3, 5, 6, :firm(3))[..2]) == rule
+    expect broken_rule(correct(2, 3, 5, 6, :firm(3))) is none
+    expect broken_rule(correct(2, 4, 6, 7, :firm(3))) is none
+    stale: List<Int?> = [none, 5, 6]
+    for depth_m in stale { expect broken_rule([set_depth(2, depth_m)]) == rule }
+
+    shown = admin().get("/sightings/2")
+    expect shown.json_at("depth_m") == "7.0" and shown.json_at("written_depth_m") == "5.0"
+  })
+}
+
+test "a correction has two different depths, a reviewer and a note" {
+  with_server(() => {
+    set_up()
+    _ = hire("dee", "diver")
+    rule = "correction_is_whole"
+    expect broken_rule(correct(2, 3, none, 6, :firm(3))) == rule
+    expect broken_rule(correct(2, 3, 5, none, :firm(3))) == rule
+    expect broken_rule(correct(2, 3, 5, 5, :firm(3))) == rule
+    expect broken_rule(correct(2, 3, 5, 6, :firm(3), note: none)) == rule
+    expect broken_rule(correct(2, 3, 5, 6, :firm(3), by: none)) == "change_has_one_cause"
+    expect broken_rule(correct(2, 3, 5, 6, :firm(3), by: 2)) == "decision_is_a_reviewers"
+  })
+}

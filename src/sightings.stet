@@ -36,15 +36,19 @@ pub data Sighting is Row {
   survey_id: Int,
   site_id: Int,
   written_name: Text,
+  written_depth_m: Depth,
   colonies: Colonies,
   place: Place,
   version: Int,
   identified: Identified,
 }
 
+// The table's depth_m is the diver's, so take a sighting's depth from here.
 pub fn all() -> sql.Rows<Sighting> {
   """
-    select sighting.*, survey.site_id, site.region_id
+    select sighting.id, survey_id, site_id, written_name, depth_m as written_depth_m,
+      sighting.colonies, region_id, coalesce(corrected_depth_m, depth_m) as depth_m,
+      version, is_firm, species_ids
     from {access.sightings()}
     join {access.surveys()} on survey.id = sighting.survey_id
     join {access.sites()} on site.id = survey.site_id
@@ -127,6 +131,7 @@ pub data View {
   survey_id: Int,
   site_id: Int,
   written_name: Text,
+  written_depth_m: Depth,
   depth_m: Depth,
   colonies: Colonies,
   version: Int,
@@ -155,7 +160,7 @@ pub fn views(edit tx: Tx, sightings: [Sighting]) -> List<View> {
 fn Sighting.view(self, known: species.ById, local_ranges: Map<Int, List<Range>>) -> View {
   claim result.id == @id and result.version == @version
   claim result.written_name == @written_name and result.colonies == @colonies
-  claim result.depth_m == @place.depth_m
+  claim result.written_depth_m == @written_depth_m and result.depth_m == @place.depth_m
 
   // An undecided sighting is never shown as a species, even if it has only one candidate.
   spec ids = @identified.species_ids
@@ -178,6 +183,7 @@ fn Sighting.view(self, known: species.ById, local_ranges: Map<Int, List<Range>>)
     survey_id: @survey_id,
     site_id: @site_id,
     written_name: @written_name,
+    written_depth_m: @written_depth_m,
     depth_m: @place.depth_m,
     colonies: @colonies,
     version: @version,
