@@ -428,5 +428,15 @@ pub Migrations is db.Schema {
         """,
     ).block_rollback(),
     db.step("check_corrected_sightings", sighting_rules.check_corrected_sightings),
+
+    // A corrected depth may fit several successors, or none. Otherwise this is the same rule.
+    db_rules.drop("only_a_taxonomist_leaves_doubt"),
+    db_rules.on_insert(
+      "a_choice_is_firm",
+      "identification",
+      "new.is_firm or num_nonnulls(new.revision_id, new.withdrawn_revision_id, new.new_depth_m) > 0",
+    ),
+    db.step("create_identified_afresh", sighting_rules.create_identified_afresh),
+    db.step("check_corrected_entries", sighting_rules.check_corrected_entries),
   ]
 }

@@ -314,3 +314,116 @@ pub const check_corrected_sightings: Sql = """
     end loop;
   end $$
   """
+
+// What a sighting has to be now, given the species that its diver or a reviewer last chose.
+pub const create_identified_afresh: Sql = """
+  create function identified_afresh(
+    chosen bigint[], region bigint, depth numeric, out is_firm boolean, out species_ids bigint[]
+  ) language plpgsql stable
+  set enable_seqscan = off set enable_sort = on set plan_cache_mode = force_generic_plan as $$
+  declare
+    ending record;
+  begin
+    is_firm := true;
+    species_ids := chosen;
+    loop
+      select retired_by, withdrawn_by into ending from species where id = any(species_ids)
+      order by coalesce(retired_by, withdrawn_by) nulls last limit 1;
+      if ending.retired_by is not null then
+        select * into is_firm, species_ids
+        from reidentified(ending.retired_by, species_ids, region, depth);
+      elsif ending.withdrawn_by is not null then
+        select * into is_firm, species_ids
+        from restored(ending.withdrawn_by, species_ids, null, null, region, depth);
+      else
+        return;
+      end if;
+    end loop;
+  end $$
+  """
+
+// As before, but each entry is judged by the depth that its sighting had then. A correction, and
+// any withdrawal for a sighting that has had one, starts from the species that was last `chosen`.
+pub const check_corrected_entries: Sql = """
+  create function depth_at(wanted_id bigint, at_version bigint) returns numeric
+  language plpgsql stable
+  set enable_seqscan = off set plan_cache_mode = force_generic_plan as $$ begin
+    return coalesce(
+      (select new_depth_m from identification
+        where sighting_id = wanted_id and version <= at_version and new_depth_m is not null
+        order by version desc limit 1),
+      (select depth_m from sighting where id = wanted_id));
+  end $$;
+
+  create or replace function check_entries(ids bigint[], versions bigint[]) returns void
+  language plpgsql
+  set search_path from current set jit = off set enable_seqscan = on set enable_sort = off
+  set work_mem = '64MB' as $$
+  declare
+    change record;
+  begin
+    for change in execute '
+      select distinct entry.revision_id, withdrawal.id as withdrawal_id, entry.reviewer_id,
+        entry.is_firm, entry.species_ids, previous.species_ids as was, site.region_id,
+        original.is_firm as original_is_firm, original.species_ids as original,
+        case when sighting.corrected_depth_m is null then sighting.depth_m
+          else depth_at(noted.id, noted.version) end as depth_m,
+        case when entry.old_depth_m is not null
+          then entry.old_depth_m <> depth_at(noted.id, noted.version - 1) end as skips_a_depth,
+        case when sighting.corrected_depth_m is not null
+          and (entry.new_depth_m is not null or withdrawal.id is not null) then (
+          select species_ids from identification
+          where sighting_id = noted.id and version < noted.version
+            and (version = 1 or (reviewer_id is not null and new_depth_m is null))
+          order by version desc limit 1) end as chosen
+      from unnest($1, $2) as noted (id, version)
+      join identification entry on entry.sighting_id = noted.id and entry.version = noted.version
+      left join identification previous
+        on previous.sighting_id = noted.id and previous.version = noted.version - 1
+      join sighting on sighting.id = noted.id
+      join survey on survey.id = sighting.survey_id
+      join site on site.id = survey.site_id
+      left join withdrawal on withdrawal.revision_id = entry.withdrawn_revision_id
+      left join lateral (
+        select is_firm, species_ids from identification
+        where withdrawal.id is not null and sighting_id = noted.id and version = (
+          select case when reviewer_id is null then version - 1 end from identification
+          where sighting_id = noted.id and version < noted.version
+            and (revision_id = withdrawal.revision_id or reviewer_id is not null)
+          order by version desc limit 1)
+        limit 1) original on true' using ids, versions
+    loop
+      if change.was is null or change.skips_a_depth then
+        perform break_rule('history_has_no_gap');
+      elsif change.reviewer_id is not null and (select role from account where id = change.reviewer_id)
+        not in ('reviewer', 'taxonomist', 'admin')
+      then
+        perform break_rule('decision_is_a_reviewers');
+      elsif change.reviewer_id is null
+        and coalesce(change.revision_id, change.withdrawal_id) is distinct from (
+          select min(coalesce(retired_by, withdrawn_by)) from species where id = any(change.was))
+      then
+        perform break_rule('revisions_apply_in_order');
+      elsif change.chosen is not null then
+        if (change.is_firm, change.species_ids)
+          is distinct from identified_afresh(change.chosen, change.region_id, change.depth_m)
+        then
+          perform break_rule('identification_follows_the_corrected_depth');
+        end if;
+      elsif change.withdrawal_id is not null then
+        if (change.is_firm, change.species_ids) is distinct from restored(
+          change.withdrawal_id, change.was, change.original_is_firm, change.original,
+          change.region_id, change.depth_m)
+        then
+          perform break_rule('withdrawal_undoes_its_revision');
+        end if;
+      elsif change.revision_id is not null then
+        if (change.is_firm, change.species_ids)
+          is distinct from reidentified(change.revision_id, change.was, change.region_id, change.depth_m)
+        then
+          perform break_rule('reassignment_follows_the_ranges');
+        end if;
+      end if;
+    end loop;
+  end $$
+  """

@@ -202,7 +202,7 @@ test "a decision is a reviewer's, is firm, and follows the entry before it" {
     expect broken_rule([
       set_sighting(2, 3, false, [3]),
       "insert into identification values (2, 3, false, array[3], now(), null, 3)",
-    ]) == "only_a_taxonomist_leaves_doubt"
+    ]) == "a_choice_is_firm"
     expect broken_rule(decide(1, 3, 4, by: 3)) is none
   })
 }
@@ -324,5 +324,64 @@ test "a correction has two different depths, a reviewer and a note" {
     expect broken_rule(correct(2, 3, 5, 6, :firm(3), note: none)) == rule
     expect broken_rule(correct(2, 3, 5, 6, :firm(3), by: none)) == "change_has_one_cause"
     expect broken_rule(correct(2, 3, 5, 6, :firm(3), by: 2)) == "decision_is_a_reviewers"
+  })
+}
+
+test "a correction begins from the depth that the sighting had" {
+  with_server(() => {
+    set_up()
+    expect broken_rule(correct(2, 3, 4, 6, :firm(3))) == "history_has_no_gap"
+    expect broken_rule(correct(2, 3, 5, 6, :firm(3))) is none
+    expect broken_rule(correct(2, 4, 5, 7, :firm(3))) == "history_has_no_gap"
+  })
+}
+
+test "of all that a correction could make of a sighting, the database accepts only the right one" {
+  with_server(() => {
+    set_up()
+    outcomes: List<Identification> = [
+      :firm(2),
+      :firm(3),
+      :firm(4),
+      :undecided([4]),
+      :undecided([3, 4]),
+      :undecided([3, 4, 5]),
+    ]
+
+    // A decision for ima lasts at any depth, and an earlier correction isn't one.
+    cases: List<(List<Statement>, Int, Int, Int, Identification)> = [
+      ([], 3, 12, 9, :firm(3)),
+      ([], 3, 12, 10, :undecided([3, 4])),
+      ([], 3, 12, 16, :firm(4)),
+      ([], 3, 12, 31, :undecided([3, 4, 5])),
+      (decide(1, 3, 4), 4, 12, 5, :firm(4)),
+      (correct(1, 3, 12, 20, :firm(4)), 4, 20, 5, :firm(3)),
+    ]
+    for (before, version, old_depth_m, new_depth_m, right) in cases {
+      for outcome in outcomes {
+        expect broken_rule(before + correct(1, version, old_depth_m, new_depth_m, outcome) + undo())
+          == if outcome == right { "passed" } else { "identification_follows_the_corrected_depth" }
+      }
+    }
+  })
+}
+
+test "a later revision and a withdrawal have to go by the corrected depth" {
+  with_server(() => {
+    set_up()
+    expect broken_rule(decide(1, 3, 4) + correct(1, 4, 12, 40, :firm(4))) is none
+    expect broken_rule(correct(2, 3, 5, 50, :undecided([3, 4, 5]))) is none
+
+    revised = redescribe(4) + reassign(2, 4, 2, :undecided([3, 5, 6]))
+    expect broken_rule(revised + reassign(1, 5, 2, :firm(6))) == "reassignment_follows_the_ranges"
+    expect broken_rule(revised + reassign(1, 5, 2, :undecided([6])) + undo()) == "passed"
+
+    // Both are now too deep for ficta, but nobody chose a successor for the second.
+    rule = "identification_follows_the_corrected_depth"
+    withdrawn = withdraw(2, 1, [1])
+    (first, second) = (restore(1, 5, 1, :undecided([1])), restore(2, 4, 1, :firm(1)))
+    expect broken_rule(withdrawn + restore(1, 5, 1, :firm(1)) + second) == rule
+    expect broken_rule(withdrawn + first + restore(2, 4, 1, :undecided([1]))) == rule
+    expect broken_rule(withdrawn + first + second) is none
   })
 }
