@@ -77,7 +77,8 @@ pub fn Revision.reidentify(self, before: Identification, place: Place) -> Identi
 pub data Withdrawal { reversal: Revision }
 
 // `moved_from` is what the sighting was before the revision, if that moved it to its successors and
-// there has been no decision since. Other revisions may have changed its other candidates.
+// there has been no decision since. Other revisions may have changed its other candidates. This
+// isn't for a sighting whose depth has been corrected (see reassign.afresh).
 pub fn Withdrawal.reidentify(
   self,
   current: Identification,

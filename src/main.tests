@@ -19,7 +19,7 @@ test "only an admin hands out tokens, and a new token ends the last one" {
 }
 
 // Takes a sighting through a lump, a split and a review, and leaves another for a reviewer. It also
-// withdraws a revision.
+// withdraws a revision and corrects a depth.
 fn set_up_team(name: Str) -> Customer {
   (tam, rae) = (hire("{name} tam", "taxonomist"), hire("{name} rae", "reviewer"))
   dee = hire("{name} dee", "diver")
@@ -41,6 +41,8 @@ fn set_up_team(name: Str) -> Customer {
   queue = rae.get("/reviews?site_id={site}")
   decision = scenes.decision(queue.int_at("items.0.candidates.0.id"), version: 3)
   expect rae.post("/sightings/{queue.int_at("items.0.id")}/decision", decision).status() == 204
+  correction = scenes.correction(7, version: 3)
+  expect rae.post("/sightings/{queue.int_at("items.1.id")}/depth", correction).status() == 204
   Customer {
     people: [tam, rae, dee],
     staff: [admin()],
@@ -53,7 +55,7 @@ fn set_up_team(name: Str) -> Customer {
       ([dee], "select * from identification where reviewer_id is not null order by 1, 2"),
     ],
     refused: [
-      (rae, "POST /* except /surveys /sightings/:id/decision"),
+      (rae, "POST /* except /surveys /sightings/:id/decision /sightings/:id/depth"),
       (dee, "POST /* except /surveys"),
       (dee, "GET /reviews"),
     ],

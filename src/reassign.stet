@@ -21,7 +21,8 @@ pub fn apply(edit tx: Tx, turn: Turn, revision_id: Int) -> Counts {
   revision = species.revision(edit tx, revision_id)
   var counts = Counts {}
   for batch in sightings_of(edit tx, revision.retired).chunks(batch_size) {
-    change_each(edit tx, turn, batch, Cause { revision_id }, edit counts, sighting => {
+    seen = load(edit tx, batch)
+    change_each(edit tx, turn, seen, Cause { revision_id }, edit counts, sighting => {
       revision.reidentify(sighting.identified.identification(), sighting.place)
     })
   }
@@ -35,9 +36,13 @@ pub fn take_back(edit tx: Tx, turn: Turn, revision_id: Int) -> Counts {
   cause = Cause { withdrawn_revision_id: revision_id }
   var counts = Counts {}
   for batch in sightings_of(edit tx, withdrawal.reversal.retired).chunks(batch_size) {
+    seen = load(edit tx, batch)
     originals = moved_from(edit tx, batch, revision_id)
-    change_each(edit tx, turn, batch, cause, edit counts, sighting => {
-      withdrawal.reidentify(
+
+    // A corrected sighting can't go back to an earlier entry, which another depth may have given.
+    corrected = afresh(edit tx, seen.filter(sighting => sighting.is_corrected))
+    change_each(edit tx, turn, seen, cause, edit counts, sighting => {
+      corrected.get(sighting.id) else withdrawal.reidentify(
         sighting.identified.identification(),
         sighting.place,
         originals.get(sighting.id),
@@ -55,16 +60,20 @@ fn sightings_of(edit tx: Tx, species_ids: [Int]) -> List<Int> {
     """))
 }
 
+fn load(edit tx: Tx, ids: [Int]) -> List<Sighting> {
+  tx.all<Sighting>("select * from {sightings.all()} where id = any({ids})")
+}
+
 fn change_each(
   edit tx: Tx,
   turn: Turn,
-  batch: [Int],
+  batch: [Sighting],
   cause: Cause,
   edit counts: Counts,
   outcome_for: fn(Sighting) -> Identification,
 ) {
   var ids_by_outcome = Map<Identification, List<Int>>()
-  for sighting in tx.all<Sighting>("select * from {sightings.all()} where id = any({batch})") {
+  for sighting in batch {
     ids_by_outcome.get_or_insert(outcome_for(sighting), []).push(sighting.id)
   }
 
@@ -80,7 +89,7 @@ fn change_each(
 data Original is Row { sighting_id: Int, identified: Identified }
 
 // Returns what these sightings were just before the revision moved them. It leaves out those that
-// it never moved, and those that a reviewer has decided since.
+// it never moved, and those that a reviewer has decided or corrected since.
 fn moved_from(edit tx: Tx, ids: [Int], revision_id: Int) -> Map<Int, Identification> {
   rows = tx.all<Original>("""
     select original.* from unnest({ids}::bigint[]) as wanted (id)
@@ -96,14 +105,50 @@ fn moved_from(edit tx: Tx, ids: [Int], revision_id: Int) -> Map<Int, Identificat
 }
 
 // Takes a survey that was logged with old names through the revisions and withdrawals that it
-// missed, in their order, so that it ends as it would have if it had been logged in time. A
-// withdrawn revision no longer retires anything, so it moves none of these sightings.
+// missed, so that it ends as it would have if it had been logged in time.
 pub fn catch_up(edit tx: Tx, turn: Turn, survey_id: Int) {
   var seen = tx.all<Sighting>("select * from {sightings.all()} where survey_id = {survey_id}")
-  var endings = species.endings(edit tx, seen.flat_map(one => one.identified.species_ids))
 
   // There may be hundreds of revisions, so nothing is saved until the last.
   var entries = List<sightings.Reassignment>()
+  bring_up_to_date(edit tx, edit seen, (sighting, cause) => {
+    entries.push(sightings.Reassignment {
+      sighting_id: sighting.id,
+      version: sighting.version,
+      identified: sighting.identified,
+      cause,
+    })
+  })
+
+  if not entries.is_empty() { sightings.replay(edit tx, turn, entries) }
+}
+
+// Returns what each of these sightings would be now if it had always had the depth that it's given
+// with. Each starts again from the species that its diver or a reviewer last chose.
+pub fn afresh(edit tx: Tx, take seen: List<Sighting>) -> Map<Int, Identification> {
+  if seen.is_empty() { return Map() }
+
+  rows = tx.all<Original>("""
+    select chosen.* from unnest({seen.map(one => one.id)}::bigint[]) as wanted (id)
+    join lateral (
+      select sighting_id, is_firm, species_ids from {access.history()}
+      where sighting_id = wanted.id
+        and (version = 1 or (reviewer_id is not null and new_depth_m is null))
+      order by version desc limit 1) chosen on true
+    """)
+  choices = Map.of(rows, chosen => (chosen.sighting_id, chosen.identified))
+  for edit sighting in seen {
+    sighting.identified = choices.get(sighting.id) else panic("every history has a first entry")
+  }
+
+  bring_up_to_date(edit tx, edit seen, (_, _) => {})
+  Map.of(seen, one => (one.id, one.identified.identification()))
+}
+
+// Takes sightings through the revisions and withdrawals that ended their species, in order, and
+// saves nothing. A withdrawn revision no longer retires anything, so it moves none of them.
+fn bring_up_to_date(edit tx: Tx, edit seen: [Sighting], on_change: fn(Sighting, Cause)) {
+  var endings = species.endings(edit tx, seen.flat_map(one => one.identified.species_ids))
   while first_missed(seen, endings) is some(missed) {
     (revision, cause) = if missed.withdrawn_revision_id is some(id) {
       (species.withdrawal(edit tx, id).reversal, Cause { withdrawn_revision_id: id })
@@ -117,20 +162,13 @@ pub fn catch_up(edit tx: Tx, turn: Turn, survey_id: Int) {
       if outcome == before { continue }
       sighting.version += 1
       sighting.identified = Identified.of(outcome)
-      entries.push(sightings.Reassignment {
-        sighting_id: sighting.id,
-        version: sighting.version,
-        identified: sighting.identified,
-        cause,
-      })
+      on_change(sighting, cause)
     }
 
     for id, later in species.endings(edit tx, revision.successors.map(new => new.id)) {
       endings[id] = later
     }
   }
-
-  if not entries.is_empty() { sightings.replay(edit tx, turn, entries) }
 }
 
 fn first_missed(seen: [Sighting], endings: Map<Int, Ending>) -> Ending? {

@@ -1,4 +1,4 @@
-// Reviewers decide the sightings that a revision couldn't.
+// Reviewers decide the sightings that a revision couldn't, and correct mistyped depths.
 import error
 import json { Json }
 import sql
@@ -7,12 +7,18 @@ import server/http
 import server/verbs { Verbs }
 import ./access { Reviewer }
 import ./api { Paging }
+import ./ranges { Depth, Place }
+import ./reassign
 import ./sightings { Cause, Sighting }
 import ./species
 
 pub fn add_routes(edit router: http.Router<Text>) {
   router.query("GET /reviews", list_undecided)
   router.change("POST /sightings/:id/decision", decide)
+  router.with(
+    http.Options { cpu: reassign.withdrawal_cpu },
+    slow => slow.change("POST /sightings/:id/depth", correct_depth),
+  )
 }
 
 data Filter is http.Query { site_id: Int? = none }
@@ -35,7 +41,7 @@ type Note = Text where 1 <= it.char_count() <= 2000
 // isn't a candidate, or correct a firm identification.
 data Decision is Json { species_id: Int, version: Int, note: Note, overrule: Bool = false }
 
-type Refusal = stale | not_a_candidate
+type Refusal = stale | not_a_candidate | same_depth
 
 fn Decision.refusal(self, sighting: Sighting) -> Refusal? {
   claim (result is none)
@@ -56,6 +62,7 @@ fn Refusal.as_error(self) -> error.Error {
       "that species isn't a candidate, so choosing it needs overrule",
       code: "not_a_candidate",
     )
+    :same_depth => api.refused("depth_m", "the sighting already has that depth", code: "same_depth")
   }
 }
 
@@ -80,4 +87,30 @@ fn decide(reviewer: Reviewer, edit tx: Tx, id: Int, decision: Decision) {
 
   cause = Cause { reviewer_id: access.account_id(reviewer.caller), note: decision.note }
   sightings.identify_as(edit tx, turn, [id], :firm(decision.species_id), cause)
+}
+
+data Correction is Json { depth_m: Depth, version: Int, note: Note }
+
+fn Correction.refusal(self, sighting: Sighting) -> Refusal? {
+  if @version != sighting.version { return :stale }
+  if @depth_m == sighting.place.depth_m { return :same_depth }
+  none
+}
+
+fn correct_depth(reviewer: Reviewer, edit tx: Tx, id: Int, correction: Correction) {
+  turn = access.take_turn(edit tx)
+  sighting = error.found(tx.find<Sighting>(sightings.all(), id))
+  if correction.refusal(sighting) is some(refusal) { fail refusal.as_error() }
+
+  cause = Cause {
+    reviewer_id: access.account_id(reviewer.caller),
+    note: correction.note,
+    old_depth_m: sighting.place.depth_m,
+    new_depth_m: correction.depth_m,
+  }
+
+  // Revisions may have judged it by the wrong depth.
+  place = Place { ..sighting.place, depth_m: correction.depth_m }
+  outcomes = reassign.afresh(edit tx, [Sighting { ..sighting, place }])
+  sightings.identify_as(edit tx, turn, [id], outcomes[id], cause)
 }

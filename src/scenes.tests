@@ -134,3 +134,11 @@ pub fn decision(species_id: Int, version: Int, overrule: Bool = false) -> Text {
     .put("note", "From the photo")
     .finish()
 }
+
+pub fn correction(depth_m: Depth, version: Int) -> Text {
+  json.object()
+    .put("depth_m", depth_m)
+    .put("version", version)
+    .put("note", "Misread slate")
+    .finish()
+}

@@ -39,6 +39,7 @@ pub data Sighting is Row {
   written_depth_m: Depth,
   colonies: Colonies,
   place: Place,
+  is_corrected: Bool,
   version: Int,
   identified: Identified,
 }
@@ -48,7 +49,7 @@ pub fn all() -> sql.Rows<Sighting> {
   """
     select sighting.id, survey_id, site_id, written_name, depth_m as written_depth_m,
       sighting.colonies, region_id, coalesce(corrected_depth_m, depth_m) as depth_m,
-      version, is_firm, species_ids
+      corrected_depth_m is not null as is_corrected, version, is_firm, species_ids
     from {access.sightings()}
     join {access.surveys()} on survey.id = sighting.survey_id
     join {access.sites()} on site.id = survey.site_id
@@ -72,13 +73,15 @@ pub fn add(edit tx: Tx, turn: Turn, survey_id: Int, new: [New]) {
     """)
 }
 
-// Why a sighting's identification changed: a revision, the withdrawal of one, or else a reviewer
-// with their note.
+// Why a sighting changed: a revision, the withdrawal of one, or else a reviewer with their note. A
+// reviewer's correction has both depths, and their decision has neither.
 pub data Cause is Json, Row {
   revision_id: Int? = none,
   withdrawn_revision_id: Int? = none,
   reviewer_id: Int? = none,
   note: Text? = none,
+  old_depth_m: Depth? = none,
+  new_depth_m: Depth? = none,
 }
 
 // Apart from `replay`, this is the only change that's ever made to a sighting.
@@ -92,14 +95,16 @@ pub fn identify_as(
   new = Identified.of(identification)
   tx.must_change("""
     update {access.sightings_to_write(turn)}
-    set version = version + 1, is_firm = {new.is_firm}, species_ids = {new.species_ids}::bigint[]
+    set version = version + 1, is_firm = {new.is_firm}, species_ids = {new.species_ids}::bigint[],
+      corrected_depth_m = coalesce({cause.new_depth_m}, corrected_depth_m)
     where id = any({ids})
     """)
   tx.execute("""
     insert into {access.history_to_write(turn)}
-      (sighting_id, version, is_firm, species_ids, revision_id, withdrawn_revision_id, reviewer_id, note)
+      (sighting_id, version, is_firm, species_ids, revision_id, withdrawn_revision_id, reviewer_id, note,
+        old_depth_m, new_depth_m)
     select id, version, is_firm, species_ids, {cause.revision_id}, {cause.withdrawn_revision_id},
-      {cause.reviewer_id}, {cause.note}
+      {cause.reviewer_id}, {cause.note}, {cause.old_depth_m}, {cause.new_depth_m}
     from {access.sightings()} where id = any({ids})
     """)
 }

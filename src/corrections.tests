@@ -1,0 +1,234 @@
+// The reef has one region and one site. The slate is survey 1, and has sightings 1 to 3.
+import keys
+import sql
+import server/db { Schema }
+import server/scenarios { Reply, TestClient }
+import server/test_db
+import ./database
+import ./main
+import ./ranges { Depth }
+import ./scenes { admin, correction, hire, identified, range, revision_body, seen, species_body }
+
+with scenarios
+with Keys, keys.KeyChecks = scenes.test_keys()
+
+// Ficta is species 1, and the scene is given a reviewer, who has account 2.
+fn with_slate(scene: fn(TestClient)) {
+  scenes.with_server(() => {
+    _ = scenes.add_site("Wall", scenes.add_region("North"))
+    _ = scenes.add_species("Acropora ficta", [range(1, 0, 30)])
+    name = "Acropora ficta"
+    _ = scenes.log(1, [seen(name, 5, 3), seen(name, 12, 4), seen(name, 25, 7)], "2019-06-14")
+    scene(hire("rae", "reviewer"))
+  })
+}
+
+fn revise(kind: Str, retired_ids: [Int], successors: [Text]) -> Reply {
+  reply = admin().post("/revisions", revision_body(kind, retired_ids, successors))
+  expect reply.status() == 201
+  reply
+}
+
+// This is revision 1. Alta is species 2, and ima is 3.
+fn split() -> Reply {
+  (alta, ima) = ([range(1, 0, 15)], [range(1, 10, 30)])
+  revise("split", [1], [species_body("Acropora alta", alta), species_body("Acropora ima", ima)])
+}
+
+fn correct(by: TestClient, id: Int, depth_m: Depth, version: Int) -> Reply {
+  by.post("/sightings/{id}/depth", correction(depth_m, version))
+}
+
+// What the slate's sightings are now, without the genus.
+fn slate() -> List<Text> { identified(1).map(name => name.replace("Acropora ", "")) }
+
+fn of_each_sighting(field: Str) -> List<Text> {
+  survey = admin().get("/surveys/1")
+  List.filled_by(3, i => survey.json_at("sightings.{i}.{field}"))
+}
+
+test "a corrected depth is shown beside the diver's, and is in the history" {
+  with_slate(rae => {
+    paths = ["/sites/1/species", "/sightings/2", "/sightings/3"]
+    before = paths.map(path => admin().get(path).body)
+    expect correct(rae, 1, 20, version: 1).status() == 204
+    expect paths.map(path => admin().get(path).body) == before
+    expect admin().get("/sites/1/species").int_at("colonies") == 14
+
+    expect of_each_sighting("depth_m") == ["20.0", "12.0", "25.0"]
+    expect of_each_sighting("written_depth_m") == ["5.0", "12.0", "25.0"]
+    expect of_each_sighting("version") == ["2", "1", "1"]
+    expect of_each_sighting("colonies") == ["3", "4", "7"]
+    expect slate() == ["ficta", "ficta", "ficta"]
+
+    shown = admin().get("/sightings/1")
+    expect shown.json_at("depth_m") == "20.0" and shown.json_at("written_depth_m") == "5.0"
+    expect shown.int_at("version") == 2 and shown.int_at("colonies") == 3
+    expect shown.text_at("written_name") == "Acropora ficta" and shown.int_at("species.id") == 1
+    expect shown.int_at("history.size") == 2 and not shown.json_at("history.0").contains("depth")
+    expect shown.text_at("history.1.status") == "firm"
+    expect shown.json_at("history.1.possible_species") == `[{"id":1,"name":"Acropora ficta"}]`
+    expect shown.json_at("history.1")
+      .ends_with(`"reviewer_id":2,"note":"Misread slate","old_depth_m":5.0,"new_depth_m":20.0}`)
+  })
+}
+
+test "a later split goes by the corrected depth" {
+  with_slate(rae => {
+    expect correct(rae, 1, 20, version: 1).status() == 204
+    revised = split()
+    expect revised.int_at("reassigned") == 2 and revised.int_at("undecided") == 1
+
+    listed = admin().get("/sites/1/species")
+    expect listed.int_at("firm.size") == 1 and listed.int_at("undecided.size") == 1
+    expect listed.int_at("firm.0.species.id") == 3 and listed.int_at("firm.0.colonies") == 10
+    expect listed.int_at("undecided.0.colonies") == 4 and slate() == ["ima", "alta|ima?", "ima"]
+
+    queue = rae.get("/reviews")
+    expect queue.int_at("items.size") == 1 and queue.int_at("items.0.id") == 2
+    expect queue.json_at("items.0.written_depth_m") == "12.0"
+    expect not admin().get("/sightings/1").json_at("history.2").contains("depth")
+  })
+}
+
+test "a correction needs the sighting's version, and then another depth" {
+  with_slate(rae => {
+    expect correct(rae, 1, 20, version: 1).status() == 204
+    for reply in [correct(rae, 1, 21, version: 1), correct(rae, 1, 20, version: 1)] {
+      expect reply.status() == 409 and reply.text_at("code") == "stale"
+    }
+
+    same = rae.post("/sightings/1/depth", `{"depth_m":20.0,"version":2,"note":"Again"}`)
+    expect same.status() == 422 and same.text_at("code") == "same_depth"
+    expect correct(rae, 1, 5, version: 2).status() == 204
+
+    shown = admin().get("/sightings/1")
+    expect shown.int_at("version") == 3
+    expect shown.json_at("depth_m") == "5.0" and shown.json_at("written_depth_m") == "5.0"
+    for (entry, from, to) in [(1, "5.0", "20.0"), (2, "20.0", "5.0")] {
+      expect shown.json_at("history.{entry}.old_depth_m") == from
+      expect shown.json_at("history.{entry}.new_depth_m") == to
+    }
+  })
+}
+
+test "the diver's own species stays firm outside its ranges" {
+  with_slate(_ => {
+    expect correct(admin(), 3, 40, version: 1).status() == 204
+    expect slate() == ["ficta", "ficta", "ficta"]
+  })
+}
+
+test "a reviewer's decision outlasts a correction, whatever the depth" {
+  with_slate(rae => {
+    _ = split()
+    expect rae.post("/sightings/2/decision", scenes.decision(3, version: 2)).status() == 204
+    expect correct(rae, 2, 13.5, version: 2).text_at("code") == "stale"
+    expect correct(rae, 2, 13.5, version: 3).status() == 204
+
+    shown = admin().get("/sightings/2")
+    expect shown.int_at("version") == 4 and shown.text_at("species.name") == "Acropora ima"
+    expect shown.text_at("history.2.note") == "From the photo"
+    expect not shown.json_at("history.2").contains("depth")
+    expect correct(rae, 2, 2, version: 4).status() == 204 and slate()[1] == "ima"
+  })
+}
+
+test "a correction needs a reviewer, a sighting, a depth that a survey could have, and a note" {
+  with_slate(rae => {
+    before = admin().get("/sightings/1").body
+    expect correct(hire("dee", "diver"), 1, 20, version: 1).status() == 403
+    expect correct(rae, 9, 20, version: 1).status() == 404
+    good = correction(20, version: 1)
+    bad_depths = ["-0.1", "4.55", "11000.1"].map(depth => good.replace("20.0", depth))
+    bad_notes = ["", "é".repeat(2001)].map(note => good.replace("Misread slate", note))
+    for body in bad_depths + bad_notes {
+      expect rae.post("/sightings/1/depth", body).status() == 400
+    }
+
+    expect admin().get("/sightings/1").body == before
+    expect correct(rae, 1, 0, version: 1).status() == 204
+    expect correct(rae, 1, 11_000, version: 2).status() == 204
+  })
+}
+
+// The last release's rows, after the slate.
+const rows_with_the_slate: Sql = """
+  do $$ begin
+  insert into region values (1, 'North', 'north');
+  insert into site values (1, 1, 'Wall', 'wall');
+  insert into species (name, name_key, range_count) values ('Acropora ficta', 'acropora ficta', 1);
+  insert into species_range values (1, 1, 0, 30);
+  insert into survey (site_id, diver_id, surveyed_on, colonies) values (1, 1, '2019-06-14', 14);
+  insert into sighting (survey_id, written_name, depth_m, colonies, is_firm, species_ids)
+  select 1, 'Acropora ficta', depth_m, colonies, true, array[1]
+  from (values (5, 3), (12, 4), (25, 7)) as slate (depth_m, colonies);
+  insert into identification select id, 1, true, array[1] from sighting;
+  end $$
+  """
+const last_release_steps = 58
+
+test "a sighting that the last release stored is corrected, and only once for one key" {
+  steps = database.Migrations.steps[..last_release_steps]
+  test_db.run(main.main, steps, inserts: [rows_with_the_slate], () => {
+    expect of_each_sighting("written_depth_m") == ["5.0", "12.0", "25.0"]
+    retrying = hire("rae", "reviewer").with_header("idempotency-key", "the correction")
+    for _ in 0..2 { expect correct(retrying, 2, 21, version: 1).status() == 204 }
+
+    expect of_each_sighting("version") == ["1", "2", "1"]
+  })
+}
+
+test "a sighting that a split judged by the wrong depth is judged again, in the same entry" {
+  with_slate(rae => {
+    _ = split()
+    steps: List<(Depth, Text)> = [(25, "ima"), (12, "alta|ima?"), (9.9, "alta"), (40, "alta|ima?")]
+    for i, (depth_m, now) in steps {
+      expect correct(rae, 1, depth_m, version: 2 + i).status() == 204
+      expect slate() == [now, "alta|ima?", "ima"]
+      expect rae.get("/reviews").int_at("items.size") == if now.ends_with("?") { 2 } else { 1 }
+    }
+
+    queue = rae.get("/reviews")
+    expect queue.json_at("items.0.depth_m") == "40.0"
+    expect queue.json_at("items.0.candidates.0.fits") == "false"
+    expect of_each_sighting("version") == ["6", "2", "2"]
+  })
+}
+
+test "a correction isn't a decision, so a withdrawal gives the diver's species back" {
+  with_slate(rae => {
+    _ = split()
+    expect rae.post("/sightings/2/decision", scenes.decision(3, version: 2)).status() == 204
+    expect correct(rae, 1, 40, version: 2).status() == 204
+    expect correct(rae, 2, 40, version: 3).status() == 204
+    expect scenes.withdraw(1).body == `{"firm":2,"undecided":1}`
+    expect slate() == ["ficta", "ficta?", "ficta"]
+
+    // The reviewer chose a withdrawn species, so the second still goes by ficta's ranges.
+    expect correct(rae, 2, 30, version: 5).status() == 204 and slate()[1] == "ficta"
+  })
+}
+
+test "a withdrawal doesn't bring back what the wrong depth gave" {
+  with_slate(rae => {
+    _ = split()
+    _ = revise("lump", [2, 3], [species_body("Acropora lata", [range(1, 0, 30)])])
+    for (id, depth_m) in [(1, Depth(25)), (2, Depth(5)), (3, Depth(12))] {
+      expect correct(rae, id, depth_m, version: 3).status() == 204
+    }
+
+    expect slate() == ["lata", "lata", "lata"]
+    expect scenes.withdraw(2).status() == 200 and slate() == ["ima", "alta", "alta|ima?"]
+  })
+}
+
+test "a correction goes through revisions that the wrong depth avoided, which can be withdrawn" {
+  with_slate(rae => {
+    _ = split()
+    _ = revise("redescription", [2], [species_body("Acropora summa", [range(1, 0, 4)])])
+    expect correct(rae, 3, 2.5, version: 2).status() == 204
+    expect slate() == ["summa?", "ima|summa?", "summa"]
+    expect scenes.withdraw(2).status() == 200 and slate() == ["alta", "alta|ima?", "alta"]
+  })
+}
