@@ -43,6 +43,7 @@ type Action =
   | choose_candidate(u8, u8)
   | decide(u8, u8, Bool)  // Any species, and whether to overrule.
   | decide_stale(u8, u8, Bool)
+  | correct(u8, Meters, Bool)  // Any sighting, its new depth, and whether the version is stale.
   | next_day
 
 type Actions = List<Action> where it.size <= 12
@@ -60,6 +61,8 @@ data Entry {
   revision_id: Int? = none,
   withdrawn_revision_id: Int? = none,
   reviewer_id: Int? = none,
+  old_depth_m: ranges.Meters? = none,
+  new_depth_m: ranges.Meters? = none,
 }
 
 // Surveys and sightings are numbered from 1, in their order.
@@ -69,6 +72,7 @@ data Survey { site: SiteId, day: Int }
 data Record {
   survey: Int,
   written: Text,
+  written_depth: Meters,
   depth: Meters,
   count: Count,
   history: List<Entry>,
@@ -167,7 +171,8 @@ fn Change.entry(self, may_be: List<Int>, is_firm: Bool) -> Entry {
 
 // The place in its history of the diver's or a reviewer's last choice.
 fn Record.choice(self) -> Int {
-  @history.find_last_where(entry => entry.reviewer_id is not none) else 0
+  @history.find_last_where(entry => entry.reviewer_id is not none and entry.new_depth_m is none)
+    else 0
 }
 
 // Starts again from the last choice. Of the first `so_far` changes, it goes through those that came
@@ -185,11 +190,26 @@ fn Model.without_mistakes(self, record: Record, so_far: Int) -> Record {
 // What the change at `index` did to a sighting that had already been logged.
 fn Model.in_time(self, take record: Record, index: Int) -> Record {
   change = @changes[index]
+  if record.history[record.choice()..].any(entry => entry.new_depth_m is not none) {
+    (before, after) = (@never_mistyped(record, index), @never_mistyped(record, index + 1))
+    if after != before { record.history.push(after.now()) }
+    return record
+  }
+
   was_moved = record.history[record.choice()..].any(entry => entry.revision_id == change.id)
   if not (change.is_withdrawal and was_moved) { return @after(record, change) }
   ending = @without_mistakes(record, index + 1).now()
   record.history.push(change.entry(ending.may_be, ending.is_firm))
   record
+}
+
+// What the first `so_far` changes would have done since the last choice, if the sighting had always
+// had the depth that it has now.
+fn Model.never_mistyped(self, record: Record, so_far: Int) -> Record {
+  var again = Record { ..copy record, history: [record.history[record.choice()]] }
+  for index in record.chosen_at..so_far { again = @in_time(again, index) }
+
+  again
 }
 
 // Returns how many sightings it made firm, and how many it left undecided.
@@ -222,6 +242,7 @@ fn Model.log(edit self, site: SiteId, day: Int, slate: [Seen]) {
     var record = Record {
       survey: @surveys.size,
       written: " {name.upper_ascii()}",
+      written_depth: seen.depth,
       depth: seen.depth,
       count: seen.count,
       history: [Entry { may_be: [meant], is_firm: true }],
@@ -327,6 +348,28 @@ fn Model.decide(edit self, which: Int, chosen: Int, overrule: Bool, is_stale: Bo
   @records[index].chosen_at = @changes.size
 }
 
+fn Model.correct(edit self, which: Int, depth: Meters, is_stale: Bool) {
+  index = which % @records.size
+  was = @records[index]
+  version = was.history.size - if is_stale { 1 } else { 0 }
+  reply = admin().post("/sightings/{index + 1}/depth", scenes.correction(depth_m(depth), version))
+  if is_stale or depth == was.depth {
+    expect reply.text_at("code") == if is_stale { "stale" } else { "same_depth" }
+    return
+  }
+
+  expect reply.status() == 204
+  @records[index].depth = depth
+  now = @never_mistyped(@records[index], @changes.size).now()
+  @records[index].history.push(Entry {
+    may_be: now.may_be,
+    is_firm: now.is_firm,
+    reviewer_id: 1,
+    old_depth_m: depth_m(was.depth),
+    new_depth_m: depth_m(depth),
+  })
+}
+
 fn Model.act(edit self, action: Action) {
   (all, current) = (@species.keys(), @current())
   match action {
@@ -353,6 +396,7 @@ fn Model.act(edit self, action: Action) {
     :decide_stale(which, choice, overrule) => {
       @decide(which, pick(current, choice), overrule, is_stale: true)
     }
+    :correct(which, depth, is_stale) => @correct(which, depth, is_stale)
     :next_day => {
       scenarios.move_clock(scenarios.day)
       @today += 1
@@ -372,6 +416,7 @@ data Shown is Json {
   survey_id: Int,
   site_id: Int,
   written_name: Text,
+  written_depth_m: ranges.Meters,
   depth_m: ranges.Meters,
   colonies: Int,
   version: Int,
@@ -398,6 +443,7 @@ fn Model.shown(self, index: Int) -> Shown {
     survey_id: record.survey,
     site_id: @survey_of(record).site,
     written_name: record.written,
+    written_depth_m: depth_m(record.written_depth),
     depth_m: depth_m(record.depth),
     colonies: record.count,
     version: record.history.size,
@@ -500,6 +546,8 @@ data ShownEntry is Json {
   revision_id: Int?,
   withdrawn_revision_id: Int?,
   reviewer_id: Int?,
+  old_depth_m: ranges.Meters?,
+  new_depth_m: ranges.Meters?,
 }
 
 data History is Json { history: List<ShownEntry> }
@@ -515,6 +563,8 @@ fn Model.compare_histories(self) {
         revision_id: entry.revision_id,
         withdrawn_revision_id: entry.withdrawn_revision_id,
         reviewer_id: entry.reviewer_id,
+        old_depth_m: entry.old_depth_m,
+        new_depth_m: entry.new_depth_m,
       }
     })
 
@@ -606,16 +656,32 @@ fn draw_action(edit rng: random.Rng) -> Action {
   }
 }
 
-// These end by withdrawing all that still stands, which is always possible from the latest back.
+// Withdraws all that still stands, which is always possible from the latest back.
+fn then_withdraw_all(take actions: List<Action>) -> List<Action> {
+  for back in 0..actions.count(action => action is :split(..) | :lump(..)) {
+    actions.push(:withdraw(u8(back)))
+  }
+
+  actions
+}
+
 test "the server agrees with the model on long histories with many withdrawals" {
   set_time_limit(5m)
   var rng = random.new(each(0..12))
   var actions = List<Action>()
   for _ in 0..50 { actions.push(draw_action(edit rng)) }
 
-  for back in 0..actions.count(action => action is :split(..) | :lump(..)) {
-    actions.push(:withdraw(u8(back)))
+  run_on_both(2, [1, 2], then_withdraw_all(actions))
+}
+
+test "the server agrees with the model on long histories with many corrections" {
+  set_time_limit(5m)
+  var rng = random.new(each(12..20))
+  var actions = List<Action>()
+  for _ in 0..35 {
+    actions.push(draw_action(edit rng))
+    actions.push(:correct(u8(rng.below(256)), Meters(rng.below(4)), rng.below(10) == 0))
   }
 
-  run_on_both(2, [1, 2], actions)
+  run_on_both(2, [1, 2], then_withdraw_all(actions))
 }
