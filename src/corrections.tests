@@ -1,6 +1,7 @@
 // The reef has one region and one site. The slate is survey 1, and has sightings 1 to 3.
 import keys
 import sql
+import tasks
 import server/db { Schema }
 import server/scenarios { Reply, TestClient }
 import server/test_db
@@ -230,5 +231,38 @@ test "a correction goes through revisions that the wrong depth avoided, which ca
     expect correct(rae, 3, 2.5, version: 2).status() == 204
     expect slate() == ["summa?", "ima|summa?", "summa"]
     expect scenes.withdraw(2).status() == 200 and slate() == ["alta", "alta|ima?", "alta"]
+  })
+}
+
+test "when two reviewers correct at once, the second is told" {
+  with_slate(rae => {
+    _ = split()
+    statuses = simulate(only: [], () => tasks.map_index(2, i => {
+      correct(rae, 2, if i == 0 { 5 } else { 25 }, version: 2).status()
+    }))
+
+    expect statuses.sorted() == [204, 409]
+    expect of_each_sighting("depth_m")[1] == if statuses[0] == 204 { "5.0" } else { "25.0" }
+    expect slate()[1] == if statuses[0] == 204 { "alta" } else { "ima" }
+  })
+}
+
+test "a correction that races a split is carried along or refused" {
+  with_slate(rae => {
+    (reply, _) = simulate(only: [], () => tasks.all(() => correct(rae, 1, 25, 1), () => split()))
+    expect (reply.status(), slate()[0]) is (204, "ima") | (409, "alta")
+  })
+}
+
+test "a correction that's cut short is saved whole or not at all" {
+  with_slate(rae => {
+    _ = split()
+    _ = simulate(() => correct(rae, 1, 25, version: 2))
+    shown = admin().get("/sightings/1")
+    expect (shown.json_at("depth_m"), shown.int_at("history.size"), slate()[0]) is (
+      "5.0",
+      2,
+      "alta",
+    ) | ("25.0", 3, "ima")
   })
 }
