@@ -20,7 +20,7 @@ def call(path, body=None, copy=0, tries=1):
     )
     try:
         with urllib.request.urlopen(request, timeout=660) as reply:
-            return json.load(reply)
+            return None if reply.status == 204 else json.load(reply)
     except urllib.error.HTTPError as refusal:
         if refusal.code == 503 and tries > 1:
             return call(path, body, copy, tries - 1)
