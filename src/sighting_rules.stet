@@ -395,16 +395,19 @@ pub const check_corrected_entries: Sql = """
     loop
       if change.was is null or change.skips_a_depth then
         perform break_rule('history_has_no_gap');
-      elsif change.reviewer_id is not null and (select role from account where id = change.reviewer_id)
-        not in ('reviewer', 'taxonomist', 'admin')
-      then
-        perform break_rule('decision_is_a_reviewers');
-      elsif change.reviewer_id is null
-        and coalesce(change.revision_id, change.withdrawal_id) is distinct from (
-          select min(coalesce(retired_by, withdrawn_by)) from species where id = any(change.was))
+      elsif change.reviewer_id is not null then
+        if (select role from account where id = change.reviewer_id)
+          not in ('reviewer', 'taxonomist', 'admin')
+        then
+          perform break_rule('decision_is_a_reviewers');
+        end if;
+      elsif coalesce(change.revision_id, change.withdrawal_id) is distinct from (
+        select min(coalesce(retired_by, withdrawn_by)) from species where id = any(change.was))
       then
         perform break_rule('revisions_apply_in_order');
-      elsif change.chosen is not null then
+      end if;
+
+      if change.chosen is not null then
         if (change.is_firm, change.species_ids)
           is distinct from identified_afresh(change.chosen, change.region_id, change.depth_m)
         then
