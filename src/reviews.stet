@@ -92,12 +92,43 @@ fn decide(reviewer: Reviewer, edit tx: Tx, id: Int, decision: Decision) {
 data Correction is Json { depth_m: Depth, version: Int, note: Note }
 
 fn Correction.refusal(self, sighting: Sighting) -> Refusal? {
+  claim (result is none) == (@version == sighting.version and @depth_m != sighting.place.depth_m)
+  claim (result == :stale) == (@version != sighting.version)
+  claim (result == :same_depth)
+    == (@version == sighting.version and @depth_m == sighting.place.depth_m)
+
   if @version != sighting.version { return :stale }
   if @depth_m == sighting.place.depth_m { return :same_depth }
   none
 }
 
 fn correct_depth(reviewer: Reviewer, edit tx: Tx, id: Int, correction: Correction) {
+  // No other sighting is changed, and this one only if the reviewer saw the version that it has
+  // during this turn. The entry says what the depth was and is, and why.
+  claim before Tx.find(_, _, _) { access.take_turn returned _ }
+  claim before sightings.identify_as(_, _, ids, _, cause) {
+    ids == [id]
+      and cause.new_depth_m == some(correction.depth_m)
+      and cause.note == some(correction.note)
+      and any Tx.find<Sighting, sql.Rows<Sighting>, Int>(_, _, wanted) returned some(seen) {
+        wanted == id
+          and seen.version == correction.version
+          and seen.place.depth_m != correction.depth_m
+          and cause.old_depth_m == some(seen.place.depth_m)
+      }
+  }
+
+  claim if succeeds { sightings.identify_as.calls.size == 1 }
+
+  // What the wrong depth made of it is never carried over.
+  claim before sightings.identify_as(_, _, _, identification, _) {
+    any reassign.afresh(_, judged) returned outcomes {
+      judged.size == 1
+        and judged[0].place.depth_m == correction.depth_m
+        and outcomes.get(id) == some(identification)
+    }
+  }
+
   turn = access.take_turn(edit tx)
   sighting = error.found(tx.find<Sighting>(sightings.all(), id))
   if correction.refusal(sighting) is some(refusal) { fail refusal.as_error() }
