@@ -1,6 +1,6 @@
 # Splitting a coral species
 
-A reef survey database that lumps and splits species names. Divers log sightings, and a taxonomist records revisions, or withdraws one that was a mistake. An old sighting is reassigned when exactly one successor fits its region and depth, and otherwise goes to the reviewers. What the diver wrote and counted never changes. It's an HTTP service on Postgres 14 or later.
+A reef survey database that lumps and splits species names. Divers log sightings, and a taxonomist records revisions, or withdraws one that was a mistake. An old sighting is reassigned when exactly one successor fits its region and depth, and otherwise goes to the reviewers. What the diver wrote and counted is always kept, though a reviewer can correct a mistyped depth. It's an HTTP service on Postgres 14 or later.
 
 ## When a successor keeps a name
 When a revision gives a successor a name that an earlier species had, the name keeps its earlier sense on surveys dated up to and including the day after the revision's day (UTC). Those sightings go through the ranges like any others. The new sense begins with surveys dated two days after the revision's, so on 3 March for a split that's entered on 1 March. This holds for splits, lumps and redescriptions, and for a retired name that's brought back. A name that no species had before can be used at once.
@@ -18,6 +18,11 @@ A withdrawal is final. The revision can be entered afresh, with new ids for its 
 
 Divers may still carry the withdrawn checklist. A successor that took over an earlier species' name has it on surveys dated from two days after the revision's day through the day after the withdrawal's (UTC), and on no others. A name that only withdrawn species have had is still accepted, and outside such dates means the first of them. A revision that's entered afresh brings that name back under the rule above, so until its new sense begins, it means the withdrawn species and goes through the ranges.
 
+## Correcting a depth
+A reviewer's correction becomes the sighting's `depth_m`, and the diver's stays as `written_depth_m`. It adds one entry to the history, with the reviewer's `note`, `old_depth_m` and `new_depth_m`. It's refused with `stale` if the `version` isn't the sighting's, and otherwise with `same_depth` if it would change nothing.
+
+**A correction can change the identification,** since revisions may have gone by the wrong depth. In that same entry, the sighting becomes what it would be if it had always had the new one. So one that the split below made alta at 4.5 m is ima at 25 m, and goes to the reviewers at 12 m. That starts from the species that the diver or a reviewer last chose, which stays firm at any depth while it's current. To change a decision that the wrong depth misled, overrule it. A correction isn't a decision, and later revisions and withdrawals go by the new depth.
+
 ## Running it
 
     export ADMIN_TOKEN=$(openssl rand -hex 16)
@@ -25,7 +30,7 @@ Divers may still carry the withdrawn checklist. A successor that took over an ea
 
 That serves http://127.0.0.1:8080 on a development database. `stet release` writes a build to out/, which needs `ADMIN_TOKEN` and `DATABASE_URL`, and also reads `HOST`, `PORT` and `HOSTS`. Several copies can share a database.
 
-To upgrade, stop the old copies first. They match names differently, know nothing of withdrawals, and won't start on the new tables. A token that they handed out for account 1 stops working. Stored sightings stay as they are, even where a kept name was given its new sense a day sooner than it would be now. Coming from the first release, the first start checks the stored sightings against the rules below, which took 30 seconds for a million, and stops if one breaks them.
+To upgrade, stop the old copies first. They match names differently, know nothing of withdrawals or corrected depths, and won't start on the new tables. A token that they handed out for account 1 stops working. Stored sightings stay as they are, even where a kept name was given its new sense a day sooner than it would be now. Coming from the first release, the first start checks the stored sightings against the rules below, which took 30 seconds for a million, and stops if one breaks them.
 
 With the same `ADMIN_TOKEN` and an empty database, this logs a survey and splits its species:
 
@@ -48,6 +53,8 @@ api /sites/1/species      # 7 colonies of alta, and 3 that are alta or ima
 api /reviews
 api /sightings/2/decision --json '{"species_id": 3, "version": 2, "note": "Branch tips in the photo"}'
 api /sightings/2          # ima now, and still written as "acropora ficta"
+api /sightings/1/depth --json '{"depth_m": 25, "version": 2, "note": "Misread slate"}'
+api /sightings/1          # ima at 25 m, and still written as 4.5 m
 api /regions/1/checklist
 ```
 
@@ -63,6 +70,7 @@ The roles are diver, reviewer, taxonomist and admin, and each may do all that th
 | `POST /revisions/:id/withdrawal` | taxonomist | Takes a revision back, with a `reason`. Returns how many of the sightings that changed are now `firm` and `undecided` |
 | `GET /reviews?site_id=` | reviewer | The undecided sightings, with their candidates and whether each fits |
 | `POST /sightings/:id/decision` | reviewer | Makes a sighting firm. `version` is the one that the reviewer saw. `"overrule": true` allows a current species that isn't a candidate, or corrects a firm sighting |
+| `POST /sightings/:id/depth` | reviewer | Corrects a sighting's `depth_m`, with a `version` and a `note` as in a decision |
 | `POST /surveys` | diver | Logs a survey, whose names may be retired or withdrawn ones |
 | `GET /surveys/:id` | diver | A survey, with each sighting as written and as it's identified now |
 | `GET /sightings/:id` | diver | A sighting, with every identification that it has had |
@@ -76,20 +84,22 @@ Filters are optional. A list has up to 100 `items`, and its `next` goes in `?aft
 **Proved,** of the functions that decide these things. No proof sees what a SQL statement does, or the JSON that's read and sent.
 - A revision makes a sighting firm just when exactly one successor fits its region and depth and no other candidate remains, and then as that successor. It leaves other species' sightings alone.
 - It never rules out a successor that fits or a candidate that it didn't retire, and offers nothing but those candidates and its own successors. If no successor fits, it keeps them all.
-- Given what a sighting was before a revision moved it, withdrawing that revision leaves it as firm or undecided as it was, with the same species or candidates. If one unrelated revision came in between, it ends as that one alone would have left it. Any other sighting is treated as in a revision from the successors to the restored species, so the two rules above hold for it too. The route takes the revisions' lock before it checks for dependent ones, and restores nothing unless that check has passed.
+- Given what a sighting was before a revision moved it, withdrawing that revision leaves it as firm or undecided as it was, with the same species or candidates. If one unrelated revision came in between, it ends as that one alone would have left it. Any other sighting is treated as in a revision from the successors to the restored species, so the two rules above hold for it too. None of that covers a sighting whose depth has been corrected. The route takes the revisions' lock before it checks for dependent ones, and restores nothing unless that check has passed.
 - Logging a survey passes on each name, depth and count exactly as it was given. It takes the lock that revisions take before it looks names up, and then starts the survey through the revisions and withdrawals that it missed.
 - Given the species that have had a name, in order, the name means the last one that got it at least two days before the survey's day and hadn't been withdrawn by then, or else the first. If a survey's date is allowed today, no revision or withdrawal dated today or later changes which species a known name means on it.
 - A decision is refused as stale just when its version isn't the sighting's, and otherwise as off the list just when it names a species that wasn't possible without overruling. The route reads the sighting under that same lock, and passes on only the reviewer's choice, when neither refusal applies.
-- A sighting is shown with its written name, depth and count. A firm one has its own species, and an undecided one has its own candidates and no species.
+- A correction is refused as stale just when its version isn't the sighting's, and otherwise as the same depth just when the sighting has that depth. The route reads the sighting under that lock too. Only when neither refusal applies does it pass on a change, for that sighting alone, with the old depth, the new one and the note. It asks for the identification afresh at the new depth, and passes on the answer. Working out that answer isn't proved.
+- A sighting is shown with its written name, depth and count, and with the depth that it has now. A firm one has its own species, and an undecided one has its own candidates and no species.
 - Given a site's totals for each identification, its list has one line for each, on the right side, with that identification's species, their names and its totals. The two sides add up to the whole.
 
 **Checked by the database at every commit,** whichever route or program writes. None of this is proved. A write that breaks a rule saves nothing, and tests send such writes directly.
 - A sighting's written name, depth and count never change, and nor does its history. Nothing of a survey is deleted, and its sightings add up to the total that was logged.
-- A sighting is what the last entry of its history says, and that history has no gaps.
+- A sighting is what the last entry of its history says, and that history has no gaps. Its depth is its last correction's, or else the diver's. Each correction has a note, and begins from the depth before it.
 - No sighting is left under a retired or withdrawn species, or with one as a candidate.
 - Each reassignment, and each list of candidates, is what the saved ranges, region and depth give. The database works that out for itself. It does the same for a withdrawal, where it also finds for itself whether the revision moved the sighting, and from what. A sighting goes through revisions and withdrawals in their order.
+- After a correction, and after any withdrawal that changes a corrected sighting, the identification is what the last chosen species and the corrected depth give. The database works that out for itself too.
 - A revision, a withdrawal, a species' name and ranges, and a site's region can't be rewritten or added to. A retired species stays so unless that revision is withdrawn, and a name passes to no other species until its bearer is retired or withdrawn.
 - A withdrawal restores just the species that its revision retired, and withdraws all of its successors for good. No standing revision depends on it.
-- A revision or a withdrawal is recorded under a taxonomist or an admin, and a decision under a reviewer or above.
+- A revision or a withdrawal is recorded under a taxonomist or an admin, and a decision or a correction under a reviewer or above.
 
-**Only tested:** that the caller is who they say and has the route's role, that a valid request is accepted, and which spellings are the same name. So is the SQL that finds a name's species for a sighting's first entry, adds up a site's totals and fills the checklists and the review queue, and so are a candidate's `fits`, a revision's or a withdrawal's counts, which revision `depended_on` names, retries, races and crashes. That a revision or a withdrawal gets its day in UTC, and only once earlier writes are done, is only tested, and so is that a survey ends the same whether it's entered before or after one. So is that a withdrawn revision leaves no mark after any longer mix of revisions, decisions and withdrawals. The server is compared with a plain model on generated histories, with late surveys, kept names, withdrawals, overrulings and stale versions. test/largest.py and test/largest_withdrawals.py race two real copies and send requests at the limits, test/races.py checks the dates of racing writes, and slow/widespread.py shows species with very many ranges. By hand, a split of a million sightings took 65 seconds, about 20 of them in the database's checks. Withdrawing such a split took about a fifth longer than entering it.
+**Only tested:** that the caller is who they say and has the route's role, that a valid request is accepted, and which spellings are the same name. So is the SQL that finds a name's species for a sighting's first entry, adds up a site's totals and fills the checklists and the review queue, and so are a candidate's `fits`, a revision's or a withdrawal's counts, which revision `depended_on` names, retries, races and crashes. That a revision or a withdrawal gets its day in UTC, and only once earlier writes are done, is only tested, and so is that a survey ends the same whether it's entered before or after one. So is that a withdrawn revision leaves no mark after any longer mix of revisions, decisions and withdrawals, and that a corrected sighting ends as if it had always had its depth. The server is compared with a plain model on generated histories, with late surveys, kept names, withdrawals, overrulings, corrected depths and stale versions. test/largest.py, test/largest_withdrawals.py and test/largest_corrections.py race two real copies and send requests at the limits, test/races.py checks the dates of racing writes, and slow/widespread.py shows species with very many ranges. By hand, a split of a million sightings took 65 seconds, about 20 of them in the database's checks. Withdrawing such a split took about a fifth longer than entering it.

@@ -5,7 +5,7 @@
 // all together. These are migrations, so once one has run, change it by adding another.
 //
 // Postgres has no statistics for what a transaction has just written, so the functions steer its
-// planner. After a change to those settings, time both test/largest*.py with 1000 surveys.
+// planner. After a change to those settings, time each test/largest*.py with 1000 as its size.
 
 import sql
 
