@@ -81,16 +81,18 @@ The roles are diver, reviewer, taxonomist and admin, and each may do all that th
 Filters are optional. A list has up to 100 `items`, and its `next` goes in `?after=` for more. Send an `idempotency-key` header to make a write safe to retry for a day. A refusal is `{"error": …}`, often with a `code` and the `field` at fault. NOTES.md has the smaller rules and the limits.
 
 ## How sure it is
-**Proved,** of the functions that decide these things. No proof sees what a SQL statement does, or the JSON that's read and sent.
+**Proved,** of the functions that decide these things. No proof sees what a SQL statement finds or saves, the JSON that's read and sent, or which error a refusal is sent as. Nor is it proved that a valid request is carried out.
 - A revision makes a sighting firm just when exactly one successor fits its region and depth and no other candidate remains, and then as that successor. It leaves other species' sightings alone.
 - It never rules out a successor that fits or a candidate that it didn't retire, and offers nothing but those candidates and its own successors. If no successor fits, it keeps them all.
-- Given what a sighting was before a revision moved it, withdrawing that revision leaves it as firm or undecided as it was, with the same species or candidates. If one unrelated revision came in between, it ends as that one alone would have left it. Any other sighting is treated as in a revision from the successors to the restored species, so the two rules above hold for it too. None of that covers a sighting whose depth has been corrected. The route takes the revisions' lock before it checks for dependent ones, and restores nothing unless that check has passed.
-- Logging a survey passes on each name, depth and count exactly as it was given. It takes the lock that revisions take before it looks names up, and then starts the survey through the revisions and withdrawals that it missed.
-- Given the species that have had a name, in order, the name means the last one that got it at least two days before the survey's day and hadn't been withdrawn by then, or else the first. If a survey's date is allowed today, no revision or withdrawal dated today or later changes which species a known name means on it.
-- A decision is refused as stale just when its version isn't the sighting's, and otherwise as off the list just when it names a species that wasn't possible without overruling. The route reads the sighting under that same lock, and passes on only the reviewer's choice, when neither refusal applies.
-- A correction is refused as stale just when its version isn't the sighting's, and otherwise as the same depth just when the sighting has that depth. The route reads the sighting under that lock too. Only when neither refusal applies does it pass on a change, for that sighting alone, with the old depth, the new one and the note. It asks for the identification afresh at the new depth, and passes on the answer. Working out that answer isn't proved.
-- A sighting is shown with its written name, depth and count, and with the depth that it has now. A firm one has its own species, and an undecided one has its own candidates and no species.
-- Given a site's totals for each identification, its list has one line for each, on the right side, with that identification's species, their names and its totals. The two sides add up to the whole.
+- Withdrawing a revision puts a sighting that it moved back as it was. If one unrelated revision came in between, the sighting ends as that one alone would have left it. Any other sighting is treated as in a revision from the successors to the restored species, so the two rules above hold for it too. Finding which sightings the revision moved, and what they were before, isn't proved. Nor is what a withdrawal does to a sighting whose depth has been corrected.
+- A withdrawal restores no species until its check for dependent revisions has passed. The check itself isn't proved.
+- A survey's names, depths and counts are sent to be saved exactly as the diver gave them. It's then handed on to catch up with any revisions and withdrawals that it missed. The catching up isn't proved.
+- To find what a name means, look two days back from the survey's day. It means the last species that had been given the name by then, and hadn't yet been withdrawn. If there's none, it means the first species of that name. So on a survey dated up to tomorrow (UTC), no revision or withdrawal from today on changes what a known name means.
+- A decision is refused if its version isn't the sighting's. Unless it overrules, it's also refused if its species is neither the sighting's own nor a candidate. What's sent to be saved is the reviewer's choice, for that sighting alone.
+- A correction is refused as stale if its version isn't the sighting's, and otherwise if the sighting already has that depth. One that succeeds sends one change to be saved, for that sighting alone. It has the old depth, the new one, the note, and an identification that's worked out afresh from the new depth. That working out isn't proved.
+- A survey, a decision, a correction and a withdrawal each ask for the lock that revisions take, before they look up the names, the sighting or the dependent revisions that they go by.
+- A sighting is shown with the name, depth and count that the diver gave, and with the depth that it has now. A firm one has its own species, and an undecided one has its own candidates and no species.
+- Given a site's totals for each identification, its list has one line for each, under `firm` or `undecided` as it should be, with that identification's species, their names and its totals. The two parts add up to the whole.
 
 **Checked by the database at every commit,** whichever route or program writes. None of this is proved. A write that breaks a rule saves nothing, and tests send such writes directly.
 - A sighting's written name, depth and count never change, and nor does its history. Nothing of a survey is deleted, and its sightings add up to the total that was logged.
@@ -102,4 +104,4 @@ Filters are optional. A list has up to 100 `items`, and its `next` goes in `?aft
 - A withdrawal restores just the species that its revision retired, and withdraws all of its successors for good. No standing revision depends on it.
 - A revision or a withdrawal is recorded under a taxonomist or an admin, and a decision or a correction under a reviewer or above.
 
-**Only tested:** that the caller is who they say and has the route's role, that a valid request is accepted, and which spellings are the same name. So is the SQL that finds a name's species for a sighting's first entry, adds up a site's totals and fills the checklists and the review queue, and so are a candidate's `fits`, a revision's or a withdrawal's counts, which revision `depended_on` names, retries, races and crashes. That a revision or a withdrawal gets its day in UTC, and only once earlier writes are done, is only tested, and so is that a survey ends the same whether it's entered before or after one. So is that a withdrawn revision leaves no mark after any longer mix of revisions, decisions and withdrawals, and that a corrected sighting ends as if it had always had its depth. The server is compared with a plain model on generated histories, with late surveys, kept names, withdrawals, overrulings, corrected depths and stale versions. test/largest.py, test/largest_withdrawals.py and test/largest_corrections.py race two real copies and send requests at the limits, test/races.py checks the dates of racing writes, and slow/widespread.py shows species with very many ranges. By hand, a split of a million sightings took 65 seconds, about 20 of them in the database's checks. Withdrawing such a split took about a fifth longer than entering it.
+**Only tested:** that the caller is who they say and has the route's role, that a valid request is accepted, which error a refusal gets, and which spellings are the same name. That a decision or a correction is recorded under the reviewer who sent it is only tested, and so is refusing a survey that's dated after tomorrow. So is the SQL that finds a name's species for a sighting's first entry, reads back a sighting's depths and history, adds up a site's totals and fills the checklists and the review queue, and so are a candidate's `fits`, a revision's or a withdrawal's counts, which revision `depended_on` names, retries, races and crashes. That a revision or a withdrawal gets its day in UTC, and only once earlier writes are done, is only tested, and so is that a survey ends the same whether it's entered before or after one. So is that a withdrawn revision leaves no mark after any longer mix of revisions, decisions and withdrawals, and that a corrected sighting ends as if it had always had its depth. The server is compared with a plain model on generated histories, with late surveys, kept names, withdrawals, overrulings, corrected depths and stale versions. test/largest.py, test/largest_withdrawals.py and test/largest_corrections.py race two real copies and send requests at the limits, test/races.py checks the dates of racing writes, and slow/widespread.py shows species with very many ranges. By hand, a split of a million sightings took 65 seconds, about 20 of them in the database's checks. Withdrawing such a split took about a fifth longer than entering it.
