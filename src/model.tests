@@ -79,9 +79,11 @@ data Record {
   chosen_at: Int,
 }
 
+// `nameless` has the withdrawn species whose names a revision has since given to others.
 data Model {
   today: Int = 0,
   species: Map<Int, Species> = Map(),
+  nameless: Set<Int> = Set(),
   changes: List<Change> = [],
   surveys: List<Survey> = [],
   records: List<Record> = [],
@@ -135,10 +137,14 @@ fn Model.fits(self, id: Int, record: Record) -> Bool {
   })
 }
 
+fn Model.bearers(self, name: Str) -> List<Int> {
+  @species.keys().filter(id => @name(id) == name and not @nameless.has(id))
+}
+
 // A name keeps its earlier sense up to and including the day after the revision that passes it on,
 // and has it again from two days after that revision's withdrawal.
 fn Model.meaning(self, name: Str, day: Int) -> Int {
-  bearers = @species.keys().filter(id => @name(id) == name)
+  bearers = @bearers(name)
   in_use = bearers.filter(id => {
     revision = @origin(id) else return true
     day >= revision.day + 2 and not (@withdrawal(revision.id) is some(end) and day > end.day + 1)
@@ -290,7 +296,11 @@ fn Model.revise(edit self, kind: Str, from: List<Int>, naming: Naming, habitats:
 
   revised = json.decode<Revised>(reply.body)
   expect revised.successor_ids.size == successors.size
-  for i, id in revised.successor_ids { @species[id] = successors[i] }
+  for i, id in revised.successor_ids {
+    earlier = @bearers(successors[i].name)
+    if earlier.all(other => @is_withdrawn(other)) { @nameless.extend(earlier) }
+    @species[id] = successors[i]
+  }
 
   change = Change { id: revised.id, day: @today, from, into: revised.successor_ids }
   expect @enter(change) == (revised.reassigned, revised.undecided)
@@ -681,6 +691,25 @@ test "the server agrees with the model on long histories with many corrections" 
   for _ in 0..35 {
     actions.push(draw_action(edit rng))
     actions.push(:correct(u8(rng.below(256)), Meters(rng.below(4)), rng.below(10) == 0))
+  }
+
+  run_on_both(2, [1, 2], then_withdraw_all(actions))
+}
+
+// The third species is the first that a revision introduces, so it can be withdrawn. Its name is
+// given out again and again, and is logged after each action.
+test "the server agrees with the model when one name is given out and withdrawn many times" {
+  set_time_limit(5m)
+  var rng = random.new(each(20..26))
+  var actions: List<Action> = [:redescribe(0, :new, habitat(1, 0, 3))]
+  for _ in 0..20 {
+    actions.push(match rng.below(5) {
+      0 | 1 => :redescribe(u8(rng.below(2)), :like(2), draw_habitat(edit rng))
+      2 | 3 => :withdraw(u8(rng.below(3)))
+      else => :next_day
+    })
+
+    actions.push(:log(2, DaysAgo(rng.below(4) - 1), [seen(2, Meters(rng.below(4)), 1)]))
   }
 
   run_on_both(2, [1, 2], then_withdraw_all(actions))

@@ -23,8 +23,14 @@ expect key("Acropora\u{a0}ficta") == key("Acropora ficta")
 expect key("Acropora ficta") != key("Acroporaficta")
 
 // A species that has or had some name. `since` is the UTC day of the revision that introduced it,
-// and `until` is that of the revision's withdrawal.
-pub data Bearer is Row { species_id: Int, since: Date?, until: Date? = none }
+// and `until` is that of the revision's withdrawal. Their ids give the order of all such changes.
+pub data Bearer is Row {
+  species_id: Int,
+  since: Date?,
+  until: Date? = none,
+  introduced_by: Int? = none,
+  withdrawn_by: Int? = none,
+}
 
 fn Bearer.has_the_name_on(self, day: Date) -> Bool {
   has_begun = @since is none or @since is some(since) and time.days_between(since, day) >= 2
@@ -37,12 +43,29 @@ spec fn is_passed_over(bearer: Bearer, day: Date) -> Bool {
     or (bearer.until is some(until) and day.day_number() > until.day_number() + 1)
 }
 
+// Whether every earlier bearer had been withdrawn by the time that this one was given the name.
+pub spec fn is_fresh_start(bearers: [Bearer], at: Int) -> Bool {
+  0 <= at < bearers.size and every i in 0..at {
+    bearers[i].withdrawn_by is some(withdrawal)
+      and bearers[at].introduced_by is some(revision)
+      and withdrawal < revision
+  }
+}
+
 // Returns the species that a diver meant by a name on `day`, given its bearers from first to last.
 // On a revision's own day and the next that's still the older one, since east of UTC even a dive on
 // the next may have come first. A withdrawal takes as long to count. The first bearer has the name
 // whenever no other does, even if it has been withdrawn.
 pub fn meaning(bearers: [Bearer], day: Date) -> Int? {
   claim (result is none) == bearers.is_empty()
+
+  // On no day is it read as a withdrawn species that a revision has taken it from.
+  claim every start in 0..bearers.size {
+    if is_fresh_start(bearers, start) {
+      any i in start..bearers.size { result == bearers[i].species_id }
+    }
+  }
+
   claim every i, bearer in bearers {
     if (i == 0 or not is_passed_over(bearer, day))
         and every later in bearers[i + 1..] { is_passed_over(later, day) } {

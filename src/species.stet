@@ -110,7 +110,7 @@ data Keyed is Row { name_key: Text, bearer: Bearer }
 pub fn meanings(edit tx: Tx, keys: [Text], day: Date) -> Map<Text, Int> {
   rows = tx.all<Keyed>("""
     select name_key, species.id as species_id, (revision.made_at at time zone 'UTC')::date as since,
-      (withdrawal.made_at at time zone 'UTC')::date as until
+      (withdrawal.made_at at time zone 'UTC')::date as until, introduced_by, withdrawn_by
     from {access.species()} left join {access.revisions()} on revision.id = species.introduced_by
     left join {access.withdrawals()} on withdrawal.id = species.withdrawn_by
     where name_key = any({keys}) order by species.id
