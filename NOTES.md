@@ -12,10 +12,11 @@
 6. Only a taxonomist changes the species list, and only a reviewer or above decides a sighting or corrects its depth. Nobody's decision is overwritten by someone who hadn't seen it.
 7. A sighting's history is complete, and ends with what it is now. Neither that history nor the ranges and revisions that it was judged by are ever rewritten. A withdrawn revision is still listed as it was entered.
 8. Only an admin adds an account or hands out a token.
-9. A survey that could have been logged before a revision or a withdrawal ends with the same identifications, whichever of the two is entered first.
+9. A survey that could have been logged before a revision or a withdrawal ends with the same identifications, whichever of the two is entered first. The one exception is a name that the revision takes from withdrawn species (rule 13).
 10. Unless a diver or a reviewer chose one of its successors, a withdrawn revision leaves no mark on how any sighting is identified. Undoing a reassignment isn't one under rule 2, so a sighting can be firm again outside its species' ranges.
 11. Every correction of a depth is in the sighting's history, with who made it and why. It changes no other sighting.
 12. A corrected depth is the sighting's depth in every rule here. The sighting is identified as if it had always had that depth, starting from the species that its diver or a reviewer last chose. A correction is never such a choice.
+13. Once a revision gives out a name that only withdrawn species have had, no survey that's logged afterward reads it as one of them.
 
 ## Other rules
 - The species list starts empty, and a taxonomist enters it.
@@ -23,7 +24,8 @@
 - A range includes both of its depths, so a sighting where two successors' ranges meet is undecided. Depths are in meters, to one decimal place.
 - Names match whatever their case or spacing, so a no-break space counts as a space. Invisible characters, such as a soft hyphen, are ignored, and a name needs a visible one. A survey with a name that no species ever had is refused whole.
 - A name that means a current species on the survey's day is firm as the diver gave it, even outside the species' ranges. Ranges only decide revisions and checklists.
-- A survey with retired or withdrawn names, or with kept ones in their earlier sense (see README.md), goes through each revision and withdrawal since, in order. Its history leaves out a withdrawn revision, and has the withdrawal only where the diver's name led to one of the successors. One dated before a name was coined gets the first species of that name.
+- A survey with retired or withdrawn names, or with kept ones in their earlier sense (see README.md), goes through each revision and withdrawal since, in order. Its history leaves out a withdrawn revision, and has the withdrawal only where the diver's name led to one of the successors. One dated before a name was coined gets the first species of that name that hasn't lost it (rule 13).
+- A withdrawn species that has lost its name is still shown with it, and is still found by `GET /species?name=`.
 - A revision dates from when it's entered, and not from its paper. That's after any wait for other writes, so one that waits past midnight (UTC) belongs to the new day, which rule 9 needs. A withdrawal and each entry of a history are dated in the same way.
 - A survey may be dated up to tomorrow (UTC), and may have no sightings.
 - A later revision replaces an undecided sighting's retired candidates. It settles the sighting only if it retires all of them, and exactly one successor fits.

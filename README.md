@@ -3,7 +3,7 @@
 A reef survey database that lumps and splits species names. Divers log sightings, and a taxonomist records revisions, or withdraws one that was a mistake. An old sighting is reassigned when exactly one successor fits its region and depth, and otherwise goes to the reviewers. What the diver wrote and counted is always kept, though a reviewer can correct a mistyped depth. It's an HTTP service on Postgres 14 or later.
 
 ## When a successor keeps a name
-When a revision gives a successor a name that an earlier species had, the name keeps its earlier sense on surveys dated up to and including the day after the revision's day (UTC). Those sightings go through the ranges like any others. The new sense begins with surveys dated two days after the revision's, so on 3 March for a split that's entered on 1 March. This holds for splits, lumps and redescriptions, and for a retired name that's brought back. A name that no species had before can be used at once.
+When a revision gives a successor a name that an earlier species had, the name keeps its earlier sense on surveys dated up to and including the day after the revision's day (UTC). Those sightings go through the ranges like any others. The new sense begins with surveys dated two days after the revision's, so on 3 March for a split that's entered on 1 March. This holds for splits, lumps and redescriptions, and for a retired name that's brought back. A name that no species had before can be used at once, and so can one that only withdrawn species have had.
 
 A date can't say which checklist a diver carried. One who still uses an old checklist after that is taken to mean the new species, firmly and whatever the depth, and a reviewer can overrule it.
 
@@ -16,7 +16,9 @@ Each sighting that has a successor as its species or as a candidate gets one new
 
 A withdrawal is final. The revision can be entered afresh, with new ids for its successors, but **that doesn't bring back reviewers' decisions** for the withdrawn ones. Those stay in the history, and the sightings go by the ranges again.
 
-Divers may still carry the withdrawn checklist. A successor that took over an earlier species' name has it on surveys dated from two days after the revision's day through the day after the withdrawal's (UTC), and on no others. A name that only withdrawn species have had is still accepted, and outside such dates means the first of them. A revision that's entered afresh brings that name back under the rule above, so until its new sense begins, it means the withdrawn species and goes through the ranges.
+Divers may still carry the withdrawn checklist. A successor that took over an earlier species' name has it on surveys dated from two days after the revision's day through the day after the withdrawal's (UTC), and on no others. A name that only withdrawn species have had is still accepted, and outside such dates means the first of them that hasn't lost it.
+
+They lose it for good when a revision gives it to a successor, as one that's entered afresh does. It's then like a name that no species had before, and means that successor at once, on a survey of any date. **Sightings that were logged before that stay as they are,** so after a split of the wrong species, they may be firm as that species. They don't go to the reviewers, but a reviewer can overrule them. This is the one exception to the rule that a survey ends the same whether it's entered before or after a revision.
 
 ## Correcting a depth
 A reviewer's correction becomes the sighting's `depth_m`, and the diver's stays as `written_depth_m`. It adds one entry to the history, with the reviewer's `note`, `old_depth_m` and `new_depth_m`. It's refused with `stale` if the `version` isn't the sighting's, and otherwise with `same_depth` if it would change nothing.
@@ -87,7 +89,7 @@ Filters are optional. A list has up to 100 `items`, and its `next` goes in `?aft
 - Withdrawing a revision puts a sighting that it moved back as it was. If one unrelated revision came in between, the sighting ends as that one alone would have left it. Any other sighting is treated as in a revision from the successors to the restored species, so the two rules above hold for it too. Finding which sightings the revision moved, and what they were before, isn't proved. Nor is what a withdrawal does to a sighting whose depth has been corrected.
 - A withdrawal restores no species until its check for dependent revisions has passed. The check itself isn't proved.
 - A survey's names, depths and counts are sent to be saved exactly as the diver gave them. It's then handed on to catch up with any revisions and withdrawals that it missed. The catching up isn't proved.
-- To find what a name means, look two days back from the survey's day. It means the last species that had been given the name by then, and hadn't yet been withdrawn. If there's none, it means the first species of that name. So on a survey dated up to tomorrow (UTC), no revision or withdrawal from today on changes what a known name means.
+- If every species of some name had been withdrawn before a revision gave it to another, it's never read as one of those, on any date. To find which of the rest it means, look two days back from the survey's day. It's the last that had been given the name by then, and hadn't yet been withdrawn. If there's none, it's the first of them. So on a survey dated up to tomorrow (UTC), no revision or withdrawal from today on changes what a known name means, except a revision that takes it from withdrawn species.
 - A decision is refused if its version isn't the sighting's. Unless it overrules, it's also refused if its species is neither the sighting's own nor a candidate. What's sent to be saved is the reviewer's choice, for that sighting alone.
 - A correction is refused as stale if its version isn't the sighting's, and otherwise if the sighting already has that depth. One that succeeds sends one change to be saved, for that sighting alone. It has the old depth, the new one, the note, and an identification that's worked out afresh from the new depth. That working out isn't proved.
 - A survey, a decision, a correction and a withdrawal each ask for the lock that revisions take, before they look up the names, the sighting or the dependent revisions that they go by.
@@ -104,4 +106,4 @@ Filters are optional. A list has up to 100 `items`, and its `next` goes in `?aft
 - A withdrawal restores just the species that its revision retired, and withdraws all of its successors for good. No standing revision depends on it.
 - A revision or a withdrawal is recorded under a taxonomist or an admin, and a decision or a correction under a reviewer or above.
 
-**Only tested:** that the caller is who they say and has the route's role, that a valid request is accepted, which error a refusal gets, and which spellings are the same name. That a decision or a correction is recorded under the reviewer who sent it is only tested, and so is refusing a survey that's dated after tomorrow. So is the SQL that finds a name's species for a sighting's first entry, reads back a sighting's depths and history, adds up a site's totals and fills the checklists and the review queue, and so are a candidate's `fits`, a revision's or a withdrawal's counts, which revision `depended_on` names, retries, races and crashes. That a revision or a withdrawal gets its day in UTC, and only once earlier writes are done, is only tested, and so is that a survey ends the same whether it's entered before or after one. So is that a withdrawn revision leaves no mark after any longer mix of revisions, decisions and withdrawals, and that a corrected sighting ends as if it had always had its depth. The server is compared with a plain model on generated histories, with late surveys, kept names, withdrawals, overrulings, corrected depths and stale versions. test/largest.py, test/largest_withdrawals.py and test/largest_corrections.py race two real copies and send requests at the limits, test/races.py checks the dates of racing writes, and slow/widespread.py shows species with very many ranges. By hand, a split of a million sightings took 65 seconds, about 20 of them in the database's checks. Withdrawing such a split took about a fifth longer than entering it.
+**Only tested:** that the caller is who they say and has the route's role, that a valid request is accepted, which error a refusal gets, and which spellings are the same name. That a decision or a correction is recorded under the reviewer who sent it is only tested, and so is refusing a survey that's dated after tomorrow. So is the SQL that finds a name's species for a sighting's first entry, reads back a sighting's depths and history, adds up a site's totals and fills the checklists and the review queue, and so are a candidate's `fits`, a revision's or a withdrawal's counts, which revision `depended_on` names, retries, races and crashes. That a revision or a withdrawal gets its day in UTC, and only once earlier writes are done, is only tested, and so is that a survey ends the same whether it's entered before or after one, apart from the exception above. So is that a withdrawn revision leaves no mark after any longer mix of revisions, decisions and withdrawals, and that a corrected sighting ends as if it had always had its depth. The server is compared with a plain model on generated histories, with late surveys, kept names, withdrawals, overrulings, corrected depths and stale versions. test/largest.py, test/largest_withdrawals.py and test/largest_corrections.py race two real copies and send requests at the limits, test/races.py checks the dates of racing writes, and slow/widespread.py shows species with very many ranges. By hand, a split of a million sightings took 65 seconds, about 20 of them in the database's checks. Withdrawing such a split took about a fifth longer than entering it.

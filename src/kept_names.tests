@@ -212,8 +212,8 @@ test "a withdrawal that waits for its turn until after midnight dates from the n
   })
 }
 
-// The second split's ficta is species 4, and its ima is 5.
-test "a name that only withdrawn species have had means the first, unless a later one has it" {
+// The second split's ficta is species 4, and its ima is 5. The redescription's ima is 6.
+test "a name that only withdrawn species have had means the first that hasn't lost it" {
   with_server(() => {
     set_up([ficta])
     split()
@@ -221,16 +221,21 @@ test "a name that only withdrawn species have had means the first, unless a late
     split()
     move_clock(day * 4)
     slate = [seen(ima, 20, 1)]
-    expect histories(scenes.log(1, slate, "2027-03-02")) == ["3, then 1, then 5"]
+    expect histories(scenes.log(1, slate, "2027-03-02")) == ["5"]
     expect histories(scenes.log(1, slate, "2027-03-03")) == ["5"]
 
-    expect scenes.withdraw(admin().get("/revisions").int_at("items.1.id")).status() == 200
+    revise("redescription", [5], [species_body(ima, [range(1, 10, 30)])])
+    move_clock(day * 3)
+    for id in [4, 3] { expect scenes.withdraw(id).status() == 200 }
+
     move_clock(day)
     for (dated, history) in [
-      ("02", "3, then 1"),
+      ("02", "5, then 1"),
       ("03", "5, then 1"),
       ("06", "5, then 1"),
-      ("07", "3, then 1"),
+      ("07", "6, then 5, then 1"),
+      ("09", "6, then 5, then 1"),
+      ("10", "5, then 1"),
     ] {
       expect histories(scenes.log(1, slate, "2027-03-{dated}")) == [history]
     }

@@ -52,9 +52,33 @@ pub spec fn is_fresh_start(bearers: [Bearer], at: Int) -> Bool {
   }
 }
 
+pub spec fn is_last_fresh_start(bearers: [Bearer], at: Int) -> Bool {
+  is_fresh_start(bearers, at)
+    and every later in at + 1..bearers.size { not is_fresh_start(bearers, later) }
+}
+
+fn Bearer.was_withdrawn_before(self, later: Bearer) -> Bool {
+  @withdrawn_by is some(withdrawal)
+    and later.introduced_by is some(revision)
+    and withdrawal < revision
+}
+
+// A revision that gives out a name which only withdrawn species have had takes it from them for
+// good. Returns the place of the first bearer that hasn't lost it in that way.
+fn first_keeper(bearers: [Bearer]) -> Size? {
+  claim (result is none) == bearers.is_empty()
+  claim if result is some(at) { is_last_fresh_start(bearers, at) }
+
+  for at, bearer in reverse bearers {
+    if bearers[..at].all(earlier => earlier.was_withdrawn_before(bearer)) { return at }
+  }
+
+  none
+}
+
 // Returns the species that a diver meant by a name on `day`, given its bearers from first to last.
 // On a revision's own day and the next that's still the older one, since east of UTC even a dive on
-// the next may have come first. A withdrawal takes as long to count. The first bearer has the name
+// the next may have come first. A withdrawal takes as long to count. The first keeper has the name
 // whenever no other does, even if it has been withdrawn.
 pub fn meaning(bearers: [Bearer], day: Date) -> Int? {
   claim (result is none) == bearers.is_empty()
@@ -66,13 +90,16 @@ pub fn meaning(bearers: [Bearer], day: Date) -> Int? {
     }
   }
 
-  claim every i, bearer in bearers {
-    if (i == 0 or not is_passed_over(bearer, day))
-        and every later in bearers[i + 1..] { is_passed_over(later, day) } {
-      result == bearer.species_id
+  claim every start in 0..bearers.size {
+    every i in start..bearers.size {
+      if is_last_fresh_start(bearers, start)
+          and (i == start or not is_passed_over(bearers[i], day))
+          and every later in bearers[i + 1..] { is_passed_over(later, day) } {
+        result == bearers[i].species_id
+      }
     }
   }
 
-  first = try bearers.first()
-  (bearers.last_where(bearer => bearer.has_the_name_on(day)) else first).species_id
+  keepers = bearers[try first_keeper(bearers)..]
+  (keepers.last_where(bearer => bearer.has_the_name_on(day)) else keepers[0]).species_id
 }

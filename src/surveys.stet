@@ -52,8 +52,9 @@ fn is_possible_day(day: Date, today: Date) -> Bool {
   day.year >= 1 and time.days_between(today, day) <= 1
 }
 
-// If a survey could be logged `today`, no revision from then on changes what its names mean. So it
-// starts from the same species, whether it's entered before those revisions or after them.
+// If a survey could be logged `today`, no revision from then on changes what its names mean, unless
+// it takes one from withdrawn species. So it starts from the same species, whether it's entered
+// before those revisions or after them.
 pub proof fn later_revisions_keep_a_surveys_meaning(
   bearers: [Bearer],
   so_far: Int,
@@ -65,10 +66,12 @@ pub proof fn later_revisions_keep_a_surveys_meaning(
     later.since is some(since) and time.days_between(today, since) >= 0
   }
 
+  require every later in so_far..bearers.size { not names.is_fresh_start(bearers, later) }
+
   claim names.meaning(bearers, surveyed_on) == names.meaning(bearers[..so_far], surveyed_on)
 }
 
-// Nor does any withdrawal from then on.
+// Nor does any withdrawal from then on, which has a higher id than the revisions before it.
 pub proof fn later_withdrawals_keep_a_surveys_meaning(
   before: [Bearer],
   after: [Bearer],
@@ -78,9 +81,11 @@ pub proof fn later_withdrawals_keep_a_surveys_meaning(
   require is_possible_day(surveyed_on, today) and after.size == before.size
   require every i, bearer in after {
     bearer == before[i]
-      or (before[i] == Bearer { ..bearer, until: none }
+      or (before[i] == Bearer { ..bearer, until: none, withdrawn_by: none }
         and bearer.until is some(until)
-        and time.days_between(today, until) >= 0)
+        and time.days_between(today, until) >= 0
+        and bearer.withdrawn_by is some(withdrawal)
+        and every other in before { (other.introduced_by else withdrawal) <= withdrawal })
   }
 
   claim names.meaning(after, surveyed_on) == names.meaning(before, surveyed_on)
