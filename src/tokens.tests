@@ -7,6 +7,7 @@ import server/db
 import server/scenarios { Reply, TestClient }
 import server/test_db
 import ./scenes { admin, hire, range, revision_body, seen, species_body, with_server }
+import ./statements
 
 with scenarios
 with Keys, keys.KeyChecks = scenes.test_keys()
@@ -89,5 +90,128 @@ test "tokens are replaced during a split, which finishes, and their waiting writ
 
     expect renewed[1].post("/revisions", redescription_body()).status() == 201
     expect renewed[2].post("/surveys", survey_body()).status() == 201
+  })
+}
+
+// A valid request for each route that writes, once `with_ada` has set the scene.
+fn writes() -> List<(Text, Text)> {
+  [
+    ("/surveys", survey_body()),
+    ("/sightings/1/decision", scenes.decision(3, version: 2)),
+    ("/sightings/1/depth", scenes.correction(7, version: 2)),
+    ("/species", species_body("Acropora nova", [range(1, 0, 5)])),
+    ("/revisions", redescription_body()),
+    ("/revisions/1/withdrawal", `{"reason":"A slip"}`),
+    ("/regions", `{"name":"South"}`),
+    ("/sites", scenes.site_body("Lagoon", 1)),
+    ("/accounts", `{"name":"mal","role":"admin"}`),
+    ("/accounts/3/token", ""),
+  ]
+}
+
+// This many of those, from the first, take a turn.
+const turn_takers = 6
+
+// Ficta has been split. Ada is an admin with account 2, and account 3 is a diver's.
+fn with_ada(scene: fn(TestClient)) {
+  with_server(() => {
+    set_up()
+    expect admin().post("/revisions", split_body()).status() == 201
+    ada = hire("ada", "admin")
+    _ = hire("dee", "diver")
+    scene(ada)
+  })
+}
+
+// Leaves out ada's account, and the surveys that `fill_the_connections` sends.
+fn stored() -> List<List<Text?>> {
+  test_db.rows("""
+    select account::text from account where id <> 2
+    union all select survey::text from survey where diver_id <> 1
+    union all select identification::text from identification
+    union all select species::text from species
+    union all select revision::text from revision
+    union all select withdrawal::text from withdrawal
+    union all select region::text from region
+    union all select site::text from site order by 1
+    """)
+}
+
+// These wait for their turn, and take every connection that the server has for writes.
+fn fill_the_connections() {
+  _ = tasks.map_index(14, _ => post_after(100ms, admin(), "/surveys", scenes.survey_body(1, [])))
+}
+
+// As another copy of the server would, while this one has no connection to spare.
+fn replace_adas_token() {
+  expect statements.broken_rule(["update account set token_hash = 'new' where id = 2"]) is none
+}
+
+test "a write that's waiting when its token is replaced gets 401, and any other is saved" {
+  set_time_limit(2m)
+  (index, is_replaced) = (each(0..writes().size), each(true, false))
+  (path, body) = writes()[index]
+  waits_for_a_connection = index >= turn_takers or each(true, false)
+  with_ada(ada => {
+    before = stored()
+    (reply, _, _, _) = tasks.all(
+      () => post_after(1s, ada, path, body),
+      () => hold("select from turn for update", seconds: 3),
+      () => if waits_for_a_connection { fill_the_connections() },
+      () => {
+        _ = tasks.sleep(2s)
+        if is_replaced { replace_adas_token() }
+      },
+    )
+
+    expect if is_replaced { reply.status() == 401 } else { reply.status() is 200 | 201 | 204 }
+    expect (stored() == before) == is_replaced
+  })
+}
+
+test "a write whose token is replaced while its body arrives gets 401" {
+  (path, body) = writes()[each(0..writes().size)]
+  with_ada(ada => {
+    before = stored()
+    (reply, _) = tasks.all(
+      () => ada.with_slow_body(3s).post(path, body + " ".repeat(10)),
+      () => {
+        _ = tasks.sleep(1s)
+        _ = replace(2, ada)
+      },
+    )
+
+    expect reply.status() == 401 and stored() == before
+  })
+}
+
+// Each of these has saved a row that names ada's account by the time that it's held up.
+test "replacing a token doesn't wait for a write that's under way with it, which finishes" {
+  (path, body, status) = each(
+    ("/surveys", survey_body(), 201),
+    ("/revisions", redescription_body(), 201),
+    ("/revisions/1/withdrawal", `{"reason":"A slip"}`, 200),
+  )
+  with_ada(ada => {
+    _ = scenes.log(1, [seen("Porites una", 5, 1)])
+    (reply, _, _) = tasks.all(
+      () => post_after(1s, ada.with_header("idempotency-key", "once"), path, body),
+      () => hold("lock table identification in share mode", seconds: 5),
+      () => {
+        _ = tasks.sleep(2s)
+        _ = replace(2, ada)
+      },
+    )
+
+    expect reply.status() == status
+  })
+}
+
+test "a retry with a new token is still the same write" {
+  with_ada(ada => {
+    first = ada.with_header("idempotency-key", "slate 1").post("/surveys", survey_body())
+    renewed = replace(2, ada).with_header("idempotency-key", "slate 1")
+    expect first.status() == 201 and renewed.post("/surveys", survey_body()).body == first.body
+    expect admin().get("/surveys").int_at("items.size") == 2
   })
 }
