@@ -17,6 +17,7 @@
 11. Every correction of a depth is in the sighting's history, with who made it and why. It changes no other sighting.
 12. A corrected depth is the sighting's depth in every rule here. The sighting is identified as if it had always had that depth, starting from the species that its diver or a reviewer last chose. A correction is never such a choice.
 13. Once a revision gives out a name that only withdrawn species have had, no survey that's logged afterward reads it as one of them.
+14. After a token is replaced, no write that was still waiting with it is saved.
 
 ## Other rules
 - The species list starts empty, and a taxonomist enters it.
@@ -42,6 +43,7 @@
 ### Limits
 - Nothing takes back a survey. A wrong identification or depth is corrected by a reviewer, and a wrong revision is withdrawn. Nothing corrects a mistyped count, or a survey that was sent twice without an idempotency key, or more than a day apart. Those colonies stay in the site's totals.
 - Surveys, decisions, corrections and new species wait while a revision or a withdrawal runs. After 30 seconds they get 503 and save nothing. A revision or a withdrawal has 10 minutes.
-- Reads may wait too, when 14 writes on one server are running or waiting behind a long revision. A larger `SQL_POOL` raises the 14.
+- A waiting write whose token is replaced gets its 401 when its turn comes. It gets 503 instead if its time runs out first, or if it spent several seconds before it started, as in sending its body.
+- Reads and the replacing of a token may wait too, when 14 writes on one server are running or waiting behind a long revision. A larger `SQL_POOL` raises the 14.
 - A survey has 30 seconds, however late it is. One whose 1,000 sightings each missed 100 revisions or withdrawals takes about half of that. If the time ends during its commit, the 503 says that it may have been saved.
 - A request has at most 1 MiB. A name has 200 characters, and a note, a reference or a withdrawal's reason 2,000. A survey has 1,000 sightings, each of 1 to 1,000,000 colonies at 0 to 11,000 m. A species has 1 to 1,000 ranges, and a revision up to 100 species on each side.

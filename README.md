@@ -25,6 +25,9 @@ A reviewer's correction becomes the sighting's `depth_m`, and the diver's stays 
 
 **A correction can change the identification,** since revisions may have gone by the wrong depth. In that same entry, the sighting becomes what it would be if it had always had the new one. So one that the split below made alta at 4.5 m is ima at 25 m, and goes to the reviewers at 12 m. That starts from the species that the diver or a reviewer last chose, which stays firm at any depth while it's current. To change a decision that the wrong depth misled, overrule it. A correction isn't a decision, and later revisions and withdrawals go by the new depth.
 
+## Replacing a token
+The old token stops working at once, without waiting for a revision or a withdrawal, unless 14 writes are already running or waiting on that server (see NOTES.md). A write that's still waiting its turn with the old token saves nothing, and gets 401 when its turn comes, or the usual 503 if its time runs out first. **One that's already under way finishes,** so a revision that had its turn is saved, and has to be withdrawn if it's unwanted. An idempotency key belongs to the account, so a write can safely be sent again with the new token.
+
 ## Running it
 
     export ADMIN_TOKEN=$(openssl rand -hex 16)
@@ -32,7 +35,7 @@ A reviewer's correction becomes the sighting's `depth_m`, and the diver's stays 
 
 That serves http://127.0.0.1:8080 on a development database. `stet release` writes a build to out/, which needs `ADMIN_TOKEN` and `DATABASE_URL`, and also reads `HOST`, `PORT` and `HOSTS`. Several copies can share a database.
 
-To upgrade, stop the old copies first. They match names differently, know nothing of withdrawals or corrected depths, and won't start on the new tables. A token that they handed out for account 1 stops working. Stored sightings stay as they are, even where a kept name was given its new sense a day sooner than it would be now. Coming from the first release, the first start checks the stored sightings against the rules below, which took 30 seconds for a million, and stops if one breaks them.
+To upgrade, stop the old copies first, since they read names differently and don't stop a replaced token's writes. Those from before corrected depths won't start on the new tables. A token that they handed out for account 1 stops working. Stored sightings stay as they are, even where a kept name was given its new sense a day sooner than it would be now. Coming from the first release, the first start checks the stored sightings against the rules below, which took 30 seconds for a million, and stops if one breaks them.
 
 With the same `ADMIN_TOKEN` and an empty database, this logs a survey and splits its species:
 
@@ -106,4 +109,4 @@ Filters are optional. A list has up to 100 `items`, and its `next` goes in `?aft
 - A withdrawal restores just the species that its revision retired, and withdraws all of its successors for good. No standing revision depends on it.
 - A revision or a withdrawal is recorded under a taxonomist or an admin, and a decision or a correction under a reviewer or above.
 
-**Only tested:** that the caller is who they say and has the route's role, that a valid request is accepted, which error a refusal gets, and which spellings are the same name. That a decision or a correction is recorded under the reviewer who sent it is only tested, and so is refusing a survey that's dated after tomorrow. So is the SQL that finds a name's species for a sighting's first entry, reads back a sighting's depths and history, adds up a site's totals and fills the checklists and the review queue, and so are a candidate's `fits`, a revision's or a withdrawal's counts, which revision `depended_on` names, retries, races and crashes. That a revision or a withdrawal gets its day in UTC, and only once earlier writes are done, is only tested, and so is that a survey ends the same whether it's entered before or after one, apart from the exception above. So is that a withdrawn revision leaves no mark after any longer mix of revisions, decisions and withdrawals, and that a corrected sighting ends as if it had always had its depth. The server is compared with a plain model on generated histories, with late surveys, kept names, withdrawals, overrulings, corrected depths and stale versions. test/largest.py, test/largest_withdrawals.py and test/largest_corrections.py race two real copies and send requests at the limits, test/races.py checks the dates of racing writes, and slow/widespread.py shows species with very many ranges. By hand, a split of a million sightings took 65 seconds, about 20 of them in the database's checks. Withdrawing such a split took about a fifth longer than entering it.
+**Only tested:** that the caller is who they say and has the route's role, that a replaced token's waiting writes are refused and replacing it doesn't wait, that a valid request is accepted, which error a refusal gets, and which spellings are the same name. That a decision or a correction is recorded under the reviewer who sent it is only tested, and so is refusing a survey that's dated after tomorrow. So is the SQL that finds a name's species for a sighting's first entry, reads back a sighting's depths and history, adds up a site's totals and fills the checklists and the review queue, and so are a candidate's `fits`, a revision's or a withdrawal's counts, which revision `depended_on` names, retries, races and crashes. That a revision or a withdrawal gets its day in UTC, and only once earlier writes are done, is only tested, and so is that a survey ends the same whether it's entered before or after one, apart from the exception above. So is that a withdrawn revision leaves no mark after any longer mix of revisions, decisions and withdrawals, and that a corrected sighting ends as if it had always had its depth. The server is compared with a plain model on generated histories, with late surveys, kept names, withdrawals, overrulings, corrected depths and stale versions. test/largest.py, test/largest_withdrawals.py and test/largest_corrections.py race two real copies and send requests at the limits, test/races.py checks the dates of racing writes, and slow/widespread.py shows species with very many ranges. By hand, a split of a million sightings took 65 seconds, about 20 of them in the database's checks. Withdrawing such a split took about a fifth longer than entering it.

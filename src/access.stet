@@ -1,6 +1,7 @@
 // Who is calling, and which tables they may write to. Everyone who is signed in may read all of the
 // reef's records. A statement takes each table from one of these functions.
 
+import error
 import json { Json }
 import keys
 import sql { Row }
@@ -23,32 +24,57 @@ const reviewer_rank = 1
 const taxonomist_rank = 2
 expect reviewer_rank == Int(Role.reviewer) and taxonomist_rank == Int(Role.taxonomist)
 
-pub type Reviewer = verbs.HasRole<Text, reviewer_rank>
-pub type Taxonomist = verbs.HasRole<Text, taxonomist_rank>
+pub type Reviewer = verbs.HasRole<User, reviewer_rank>
+pub type Taxonomist = verbs.HasRole<User, taxonomist_rank>
 
 // The first migration adds this account, which is an admin.
 pub const first_admin_id = 1
 
+// A caller's account, and the stored token that they signed in with. The first admin has none.
+pub type User { account_id: Int, token_hash: [u8; 32]? }
+
+// Idempotency keys belong to this, so a write can be retried with a new token.
+fn User.key_owner(self) -> Text { "{@account_id}" }
+
 data TokenOwner is Row { id: Int, role: Role }
 
 // The admin's token is a setting. Every other is stored, as its hash.
-pub fn sign_in(request: http.SignInRequest, admin_token: keys.Key) -> auth.SignIn<Text> {
+pub fn sign_in(request: http.SignInRequest, admin_token: keys.Key) -> auth.SignIn<User> {
   proof = auth.verify_key("ADMIN_TOKEN", request.bearer(), admin_token) catch e {
     return auth.key_unavailable(e)
   }
 
   if proof is not none {
-    return auth.by_proof_lookup(proof, _ => :found("{first_admin_id}", Int(Role.admin)))
+    first_admin = User { account_id: first_admin_id, token_hash: none }
+    return auth.by_proof_lookup_with_id(
+      proof,
+      _ => :found(first_admin, Int(Role.admin)),
+      User.key_owner,
+    )
   }
 
-  auth.by_hash(request.bearer(), hash => {
-    owner = Accounts.whole().find_by_token<TokenOwner>("token_hash", hash) else return :unknown
-    :found("{owner.id}", Int(owner.role))
-  })
+  auth.by_hash_with_id(request.bearer(), find_user, User.key_owner)
 }
 
-pub fn account_id(caller: SignedIn<Text>) -> Int {
-  caller.id.to_int() else panic("sign_in gives only the ids of accounts")
+fn find_user(take hash: [u8; 32]) -> auth.LookupResult<User> {
+  owner = Accounts.whole().find_by_token<TokenOwner>("token_hash", hash) else return :unknown
+  :found(User { account_id: owner.id, token_hash: hash }, Int(owner.role))
+}
+
+pub fn account_id(caller: SignedIn<User>) -> Int { caller.id.account_id }
+
+// Shows that the caller's token was still theirs when their write stopped waiting. It may have been
+// replaced since they signed in. No table can be written to without this, or a Turn.
+pub check Confirmed {}
+
+// This takes no lock, so replacing the token doesn't wait for the write.
+pub fn confirm_token(edit tx: Tx, user: User) -> Confirmed {
+  _ = tx.one<Int>("""
+    select id from {Accounts.rows()}
+    where id = {user.account_id} and token_hash is not distinct from {user.token_hash}
+    """)
+    else fail error.new(401, "sign in to do this")
+  Confirmed {}
 }
 
 // ## Taking turns
@@ -60,30 +86,31 @@ Turns is tables.Shared { name = "turn" }
 // that, a survey could be saved under a species that a revision was retiring.
 pub check Turn {}
 
-// Call this before reading what the write depends on.
-pub fn take_turn(edit tx: Tx) -> Turn {
+// Call this before reading what the write depends on. It confirms the token after the wait, in a
+// statement of its own, since one only sees what was committed before it began.
+pub fn take_turn(edit tx: Tx, user: User) -> Turn {
   _ = row.required(tx.one<Int>("select id from {Turns.rows()} for update"))
+  _ = confirm_token(edit tx, user)
   Turn {}
 }
 
 // ## Tables
 
 pub type Accounts {}
+Accounts is tables.Shared { name = "account" }
 
-Accounts is tables.OfMember {
-  name = "account"
-  member_column = "id"
-}
-
-pub fn accounts_for_staff(staff: Staff<Text>) -> sql.Writable<Accounts, sql.Everyone> {
-  Accounts.whole().for_staff(staff)
+pub fn accounts_for_staff(_: Staff<User>, _: Confirmed) -> sql.Writable<Accounts, sql.Everyone> {
+  Accounts.rows()
 }
 
 pub type Regions {}
 Regions is tables.Shared { name = "region" }
 
 pub fn regions() -> sql.Rows<Regions> { Regions.rows().read_only() }
-pub fn regions_to_write(_: Taxonomist) -> sql.Writable<Regions, sql.Everyone> { Regions.rows() }
+
+pub fn regions_to_write(_: Taxonomist, _: Confirmed) -> sql.Writable<Regions, sql.Everyone> {
+  Regions.rows()
+}
 
 pub type Sites {}
 
@@ -93,7 +120,10 @@ Sites is tables.Shared {
 }
 
 pub fn sites() -> sql.Rows<Sites> { Sites.rows().read_only() }
-pub fn sites_to_write(_: Taxonomist) -> sql.Writable<Sites, sql.Everyone> { Sites.rows() }
+
+pub fn sites_to_write(_: Taxonomist, _: Confirmed) -> sql.Writable<Sites, sql.Everyone> {
+  Sites.rows()
+}
 
 pub type AllSpecies {}
 
@@ -112,14 +142,17 @@ pub type Ranges {}
 Ranges is tables.Shared { name = "species_range" }
 
 pub fn ranges() -> sql.Rows<Ranges> { Ranges.rows().read_only() }
-pub fn ranges_to_write(_: Taxonomist) -> sql.Writable<Ranges, sql.Everyone> { Ranges.rows() }
+
+pub fn ranges_to_write(_: Taxonomist, _: Turn) -> sql.Writable<Ranges, sql.Everyone> {
+  Ranges.rows()
+}
 
 pub type Surveys {}
 Surveys is tables.Shared { name = "survey" }
 
 pub fn surveys() -> sql.Rows<Surveys> { Surveys.rows().read_only() }
 
-pub fn own_surveys(diver: SignedIn<Text>) -> sql.Writable<Surveys, sql.Everyone> {
+pub fn own_surveys(diver: SignedIn<User>, _: Turn) -> sql.Writable<Surveys, sql.Everyone> {
   Surveys.rows().restrict_to("diver_id = {account_id(diver)}")
 }
 

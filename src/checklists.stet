@@ -6,11 +6,11 @@ import sql { Row }
 import server/db { Tx }
 import server/http { SignedIn }
 import server/verbs { Verbs }
-import ./access
+import ./access { User }
 import ./places { Region }
 import ./ranges { Depth }
 
-pub fn add_routes(edit router: http.Router<Text>) {
+pub fn add_routes(edit router: http.Router<User>) {
   router.query("GET /regions/:id/checklist", show)
 }
 
@@ -22,7 +22,7 @@ data Checklist is Json { region: Region, species: List<Line> }
 
 data RangeRow is Row { id: Int, name: Text, introduced_by: Int?, depths: Depths }
 
-fn show(_: SignedIn<Text>, edit tx: Tx, id: Int) -> Checklist {
+fn show(_: SignedIn<User>, edit tx: Tx, id: Int) -> Checklist {
   region = error.found(places.find_region(edit tx, id))
   rows = tx.all<RangeRow>("""
     select species.id, name, introduced_by, min_depth_m, max_depth_m

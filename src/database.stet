@@ -438,5 +438,15 @@ pub Migrations is db.Schema {
     ),
     db.step("create_identified_afresh", sighting_rules.create_identified_afresh),
     db.step("check_corrected_entries", sighting_rules.check_corrected_entries),
+
+    // Postgres takes a unique column for a key, and changing one waits for any transaction that has
+    // referred to its row, as a revision does to its taxonomist. A partial index doesn't count.
+    db.step(
+      "replace_tokens_without_waiting",
+      """
+        alter table account drop constraint account_token_hash_key;
+        create unique index account_token_hash_key on account (token_hash) where token_hash is not null
+        """,
+    ),
   ]
 }

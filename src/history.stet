@@ -6,11 +6,11 @@ import sql { Row }
 import server/db { Tx }
 import server/http { SignedIn }
 import server/verbs { Verbs }
-import ./access
+import ./access { User }
 import ./sightings { Cause, Identified, Sighting, Status }
 import ./species { Named }
 
-pub fn add_routes(edit router: http.Router<Text>) { router.query("GET /sightings/:id", show) }
+pub fn add_routes(edit router: http.Router<User>) { router.query("GET /sightings/:id", show) }
 
 data EntryRow is Row { version: Int, made_at: Moment, identified: Identified, cause: Cause }
 
@@ -25,7 +25,7 @@ data Entry is Json {
 
 data WithHistory is Json { sighting: format.Flat<sightings.View>, history: List<Entry> }
 
-fn show(_: SignedIn<Text>, edit tx: Tx, id: Int) -> WithHistory {
+fn show(_: SignedIn<User>, edit tx: Tx, id: Int) -> WithHistory {
   sighting = error.found(tx.find<Sighting>(sightings.all(), id))
   rows = tx.all<EntryRow>("""
     select * from {access.history()} where sighting_id = {id} order by version

@@ -156,7 +156,7 @@ fn hold_the_turn(how_long: Duration) {
   with db.Pool = db.new_pool(), db.Db = test_db.of_scene() {
     db.transaction_no_retry(tx => {
       _ = tx.execute_and_count("set local idle_in_transaction_session_timeout = 0")
-      _ = access.take_turn(edit tx)
+      _ = access.take_turn(edit tx, access.first_admin())
       _ = tasks.sleep(how_long)
     })
   }

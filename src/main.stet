@@ -9,7 +9,7 @@ import system
 import server/config
 import server/db { Db, Tx }
 import server/http
-import ./access { Role }
+import ./access { Role, User }
 import ./accounts
 import ./checklists
 import ./database
@@ -22,7 +22,7 @@ import ./species
 import ./surveys
 import ./withdrawals
 
-fn add_routes(edit router: http.Router<Text>) {
+fn add_routes(edit router: http.Router<User>) {
   accounts.add_routes(edit router)
   places.add_routes(edit router)
   species.add_routes(edit router)

@@ -5,11 +5,11 @@ import sql { Row }
 import server/db { Page, Tx }
 import server/http { Created, SignedIn }
 import server/verbs { Verbs }
-import ./access { Taxonomist }
+import ./access { Taxonomist, User }
 import ./api { Added, Paging }
 import ./names { Name }
 
-pub fn add_routes(edit router: http.Router<Text>) {
+pub fn add_routes(edit router: http.Router<User>) {
   router.read("GET /regions", list_regions)
   router.change("POST /regions", add_region)
   router.read("GET /sites", list_sites)
@@ -22,15 +22,16 @@ pub data Site is Json, Row { id: Int, name: Text, region_id: Int }
 pub fn find_region(edit tx: Tx, id: Int) -> Region? { tx.find<Region>(access.regions(), id) }
 pub fn find_site(edit tx: Tx, id: Int) -> Site? { tx.find<Site>(access.sites(), id) }
 
-fn list_regions(_: SignedIn<Text>, paging: Paging) -> Page<Region> {
+fn list_regions(_: SignedIn<User>, paging: Paging) -> Page<Region> {
   db.page<Region>(access.regions(), "id", paging.page())
 }
 
 data NewRegion is Json { name: Name }
 
 fn add_region(taxonomist: Taxonomist, edit tx: Tx, new: NewRegion) -> Created<Added> {
+  confirmed = access.confirm_token(edit tx, taxonomist.caller.id)
   added = tx.execute_one<Added>("""
-    insert into {access.regions_to_write(taxonomist)} (name, name_key)
+    insert into {access.regions_to_write(taxonomist, confirmed)} (name, name_key)
     values ({new.name}, {names.key(new.name)})
     on conflict (name_key) do nothing returning id
     """)
@@ -40,7 +41,7 @@ fn add_region(taxonomist: Taxonomist, edit tx: Tx, new: NewRegion) -> Created<Ad
 
 data SiteFilter is http.Query { region_id: Int? = none }
 
-fn list_sites(_: SignedIn<Text>, filter: SiteFilter, paging: Paging) -> Page<Site> {
+fn list_sites(_: SignedIn<User>, filter: SiteFilter, paging: Paging) -> Page<Site> {
   var rows = access.sites()
   if filter.region_id is some(region_id) { rows = rows.where("region_id = {region_id}") }
   db.page<Site>(rows, "id", paging.page())
@@ -49,10 +50,11 @@ fn list_sites(_: SignedIn<Text>, filter: SiteFilter, paging: Paging) -> Page<Sit
 data NewSite is Json { name: Name, region_id: Int }
 
 fn add_site(taxonomist: Taxonomist, edit tx: Tx, new: NewSite) -> Created<Added> {
+  confirmed = access.confirm_token(edit tx, taxonomist.caller.id)
   region = find_region(edit tx, new.region_id)
     else fail api.refused("region_id", "there's no such region", code: "unknown_region")
   added = tx.execute_one<Added>("""
-    insert into {access.sites_to_write(taxonomist)} (region_id, name, name_key)
+    insert into {access.sites_to_write(taxonomist, confirmed)} (region_id, name, name_key)
     values ({region.id}, {new.name}, {names.key(new.name)})
     on conflict (region_id, name_key) do nothing returning id
     """)

@@ -111,7 +111,7 @@ test "catching up costs in step with the entries that it adds, however long the 
   test_db.run(main.main, database.Migrations.steps, inserts: [a_long_past, statistics], () => {
     with db.Pool = db.new_pool(), db.Db = test_db.of_scene() {
       touched = db.transaction(tx => {
-        turn = access.take_turn(edit tx)
+        turn = access.take_turn(edit tx, access.first_admin())
         add_late_survey(edit tx)
         before = rows_touched(edit tx)
         catch_up(edit tx, turn, survey_id: 1)

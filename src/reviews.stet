@@ -5,14 +5,14 @@ import sql
 import server/db { Page, Tx }
 import server/http
 import server/verbs { Verbs }
-import ./access { Reviewer }
+import ./access { Reviewer, User }
 import ./api { Paging }
 import ./ranges { Depth, Place }
 import ./reassign
 import ./sightings { Cause, Sighting }
 import ./species
 
-pub fn add_routes(edit router: http.Router<Text>) {
+pub fn add_routes(edit router: http.Router<User>) {
   router.query("GET /reviews", list_undecided)
   router.change("POST /sightings/:id/decision", decide)
   router.with(
@@ -80,7 +80,7 @@ fn decide(reviewer: Reviewer, edit tx: Tx, id: Int, decision: Decision) {
       }
   }
 
-  turn = access.take_turn(edit tx)
+  turn = access.take_turn(edit tx, reviewer.caller.id)
   sighting = error.found(tx.find<Sighting>(sightings.all(), id))
   if decision.refusal(sighting) is some(refusal) { fail refusal.as_error() }
   species.check_current(edit tx, decision.species_id, "species_id")
@@ -129,7 +129,7 @@ fn correct_depth(reviewer: Reviewer, edit tx: Tx, id: Int, correction: Correctio
     }
   }
 
-  turn = access.take_turn(edit tx)
+  turn = access.take_turn(edit tx, reviewer.caller.id)
   sighting = error.found(tx.find<Sighting>(sightings.all(), id))
   if correction.refusal(sighting) is some(refusal) { fail refusal.as_error() }
 

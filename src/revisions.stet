@@ -7,14 +7,14 @@ import server/db { Page, Tx }
 import server/http { Created, SignedIn }
 import server/row
 import server/verbs { Verbs }
-import ./access { Taxonomist }
+import ./access { Taxonomist, User }
 import ./api { Paging }
 import ./reassign
 import ./species { NewSpecies }
 
 pub const time_limit = 10m
 
-pub fn add_routes(edit router: http.Router<Text>) {
+pub fn add_routes(edit router: http.Router<User>) {
   router.query("GET /revisions", list_revisions)
   router.with(http.Options { time_limit }, slow => slow.change("POST /revisions", revise))
 }
@@ -48,7 +48,7 @@ Listed is Json { writes_null = true }
 
 data WithdrawalRow is Row { revision_id: Int, withdrawal: Withdrawal }
 
-fn list_revisions(_: SignedIn<Text>, edit tx: Tx, paging: Paging) -> Page<Listed> {
+fn list_revisions(_: SignedIn<User>, edit tx: Tx, paging: Paging) -> Page<Listed> {
   rows: sql.Rows<Entered> = """
     select revision.*,
       coalesce(
@@ -95,7 +95,7 @@ fn revise(taxonomist: Taxonomist, edit tx: Tx, new: NewRevision) -> Created<Revi
     )
   }
 
-  turn = access.take_turn(edit tx)
+  turn = access.take_turn(edit tx, taxonomist.caller.id)
   id = row.required(tx.execute_one<Int>("""
     insert into {access.revisions_to_write(taxonomist, turn)}
       (kind, reference, taxonomist_id, retired_count, successor_count)

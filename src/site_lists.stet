@@ -10,9 +10,9 @@ import server/verbs { Verbs }
 import ./places { Site }
 import ./sightings { Identified }
 import ./species { Named }
-import ./access
+import ./access { User }
 
-pub fn add_routes(edit router: http.Router<Text>) { router.query("GET /sites/:id/species", show) }
+pub fn add_routes(edit router: http.Router<User>) { router.query("GET /sites/:id/species", show) }
 
 data Totals is Json, Row { sightings: Int, colonies: Int, last_seen_on: Date }
 
@@ -26,7 +26,7 @@ data Undecided is Json { candidates: List<Named>, totals: format.Flat<Totals> }
 
 data SiteList is Json { site: Site, colonies: Int, firm: List<Firm>, undecided: List<Undecided> }
 
-fn show(_: SignedIn<Text>, edit tx: Tx, id: Int) -> SiteList {
+fn show(_: SignedIn<User>, edit tx: Tx, id: Int) -> SiteList {
   // It shows no ranges, and a site's species can have more than a request has memory for.
   claim access.ranges never called
 

@@ -8,13 +8,13 @@ import server/db { Page, Tx }
 import server/http { Created, SignedIn }
 import server/row
 import server/verbs { Verbs }
-import ./access { Taxonomist, Turn }
+import ./access { Taxonomist, Turn, User }
 import ./api { Added, Paging }
 import ./identify { Revision, Successor, Withdrawal }
 import ./names { Bearer, Name }
 import ./ranges { Range }
 
-pub fn add_routes(edit router: http.Router<Text>) {
+pub fn add_routes(edit router: http.Router<User>) {
   router.query("GET /species", list_species)
   router.query("GET /species/:id", show_species)
   router.change("POST /species", add_species)
@@ -158,14 +158,14 @@ pub fn endings(edit tx: Tx, ids: [Int]) -> Map<Int, Ending> {
   Map.of_pairs(known.species.filter_map((id, species) => (id, try species.ending())))
 }
 
-fn show_species(_: SignedIn<Text>, edit tx: Tx, id: Int) -> Species {
+fn show_species(_: SignedIn<User>, edit tx: Tx, id: Int) -> Species {
   found = error.found(tx.find<SpeciesRow>(access.species(), id))
   with_ranges(edit tx, [found])[0]
 }
 
 data Filter is http.Query { name: Name? = none, is_current: Bool? = none }
 
-fn list_species(_: SignedIn<Text>, edit tx: Tx, filter: Filter, paging: Paging) -> Page<Species> {
+fn list_species(_: SignedIn<User>, edit tx: Tx, filter: Filter, paging: Paging) -> Page<Species> {
   var rows = access.species()
   if filter.name is some(name) { rows = rows.where("name_key = {names.key(name)}") }
   if filter.is_current is some(is_current) {
@@ -180,7 +180,7 @@ pub type Ranges = List<Range> where 1 <= it.size <= 1000
 pub data NewSpecies is Json { name: Name, ranges: Ranges }
 
 fn add_species(taxonomist: Taxonomist, edit tx: Tx, new: NewSpecies) -> Created<Added> {
-  turn = access.take_turn(edit tx)
+  turn = access.take_turn(edit tx, taxonomist.caller.id)
 
   // Old surveys may still use a retired or withdrawn name, so only a revision can bring it back.
   key = names.key(new.name)
@@ -212,7 +212,7 @@ pub fn insert(
     """)
     else fail error.conflict("a species already has that name", code: "name_taken")
   rows = new.ranges.map(range => RangeRow { species_id: id, range })
-  _ = tx.insert_all(access.ranges_to_write(taxonomist), rows)
+  _ = tx.insert_all(access.ranges_to_write(taxonomist, turn), rows)
   id
 }
 

@@ -13,11 +13,11 @@ import ./names { Bearer, Name }
 import ./ranges { Depth }
 import ./reassign
 import ./sightings { Colonies, Identified, Sighting }
-import ./access
+import ./access { User }
 import ./places
 import ./species
 
-pub fn add_routes(edit router: http.Router<Text>) {
+pub fn add_routes(edit router: http.Router<User>) {
   router.read("GET /surveys", list_surveys)
   router.query("GET /surveys/:id", show_survey)
   router.with(
@@ -29,7 +29,7 @@ pub fn add_routes(edit router: http.Router<Text>) {
 data Survey is Json, Row { id: Int, site_id: Int, diver_id: Int, surveyed_on: Date, colonies: Int }
 data Filter is http.Query { site_id: Int? = none }
 
-fn list_surveys(_: SignedIn<Text>, filter: Filter, paging: Paging) -> Page<Survey> {
+fn list_surveys(_: SignedIn<User>, filter: Filter, paging: Paging) -> Page<Survey> {
   var rows = access.surveys()
   if filter.site_id is some(site_id) { rows = rows.where("site_id = {site_id}") }
   db.page<Survey>(rows, "id", paging.page())
@@ -37,7 +37,7 @@ fn list_surveys(_: SignedIn<Text>, filter: Filter, paging: Paging) -> Page<Surve
 
 data FullSurvey is Json { survey: format.Flat<Survey>, sightings: List<sightings.View> }
 
-fn show_survey(_: SignedIn<Text>, edit tx: Tx, id: Int) -> FullSurvey {
+fn show_survey(_: SignedIn<User>, edit tx: Tx, id: Int) -> FullSurvey {
   survey = error.found(tx.find<Survey>(access.surveys(), id))
   seen = tx.all<Sighting>("select * from {sightings.all()} where survey_id = {id} order by id")
   FullSurvey { survey: format.Flat(survey), sightings: sightings.views(edit tx, seen) }
@@ -91,7 +91,7 @@ pub proof fn later_withdrawals_keep_a_surveys_meaning(
   claim names.meaning(after, surveyed_on) == names.meaning(before, surveyed_on)
 }
 
-fn log_survey(diver: SignedIn<Text>, edit tx: Tx, new: NewSurvey) -> Created<Added> {
+fn log_survey(diver: SignedIn<User>, edit tx: Tx, new: NewSurvey) -> Created<Added> {
   // What's sent to be saved is just what the diver wrote.
   claim before sightings.add(_, _, _, rows) {
     rows.size == new.sightings.size and every i, seen in new.sightings {
@@ -119,9 +119,9 @@ fn log_survey(diver: SignedIn<Text>, edit tx: Tx, new: NewSurvey) -> Created<Add
     fail api.refused("surveyed_on", "that day is in the future or the year 0", code: "bad_date")
   }
 
-  turn = access.take_turn(edit tx)
+  turn = access.take_turn(edit tx, diver.id)
   survey_id = row.required(tx.execute_one<Int>("""
-    insert into {access.own_surveys(diver)} (site_id, diver_id, surveyed_on, colonies)
+    insert into {access.own_surveys(diver, turn)} (site_id, diver_id, surveyed_on, colonies)
     values ({site.id}, {access.account_id(diver)}, {new.surveyed_on},
       {new.sightings.sum(seen => Int(seen.colonies))})
     returning id

@@ -1,5 +1,4 @@
 // What replacing a token does to the writes that were sent with it.
-import json
 import keys
 import sql
 import tasks
@@ -169,19 +168,22 @@ test "a write that's waiting when its token is replaced gets 401, and any other 
   })
 }
 
-test "a write whose token is replaced while its body arrives gets 401" {
+// If the body takes several seconds, the library signs in again before the handler starts. It then
+// asks for a retry, which is what gets the 401.
+test "a write whose token is replaced while its body arrives is refused" {
   (path, body) = writes()[each(0..writes().size)]
+  (sending, status) = each((1s, 401), (10s, 503))
   with_ada(ada => {
     before = stored()
     (reply, _) = tasks.all(
-      () => ada.with_slow_body(3s).post(path, body + " ".repeat(10)),
+      () => ada.with_slow_body(sending).post(path, body + " ".repeat(10)),
       () => {
-        _ = tasks.sleep(1s)
+        _ = tasks.sleep(300ms)
         _ = replace(2, ada)
       },
     )
 
-    expect reply.status() == 401 and stored() == before
+    expect reply.status() == status and stored() == before
   })
 }
 

@@ -6,13 +6,13 @@ import server/db { Tx }
 import server/http
 import server/row
 import server/verbs { Verbs }
-import ./access { Taxonomist }
+import ./access { Taxonomist, User }
 import ./names
 import ./reassign
 import ./revisions
 import ./species
 
-pub fn add_routes(edit router: http.Router<Text>) {
+pub fn add_routes(edit router: http.Router<User>) {
   router.with(
     http.Options { time_limit: revisions.time_limit, cpu: reassign.withdrawal_cpu },
     slow => slow.change("POST /revisions/:id/withdrawal", withdraw),
@@ -35,7 +35,7 @@ fn withdraw(taxonomist: Taxonomist, edit tx: Tx, id: Int, new: NewWithdrawal) ->
     restoring == id and check_withdrawable(id: restoring) returned _
   }
 
-  turn = access.take_turn(edit tx)
+  turn = access.take_turn(edit tx, taxonomist.caller.id)
   check_withdrawable(edit tx, id)
 
   withdrawal_id = row.required(tx.execute_one<Int>("""
