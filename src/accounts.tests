@@ -1,6 +1,6 @@
 import json
 import keys
-import server/scenarios { anonymous, as_user }
+import server/scenarios { Reply, anonymous, as_user }
 import server/test_db
 import ./scenes { admin, hire, with_server }
 
@@ -68,4 +68,28 @@ test "the first admin's token is the setting, so no route can replace it" {
     refusal = admin().post("/accounts/1/token", "")
     expect refusal.status() == 409 and refusal.text_at("code") == "token_is_a_setting"
   })
+}
+
+test "a reviewer sees whose each account is, and nothing more" {
+  with_server(() => {
+    (rae, dee) = (hire("rae", "reviewer"), hire("dee", "diver"))
+    listed = rae.get("/accounts")
+    expect listed.status() == 200
+    expect listed.json_at("items")
+      == `[{"id":1,"name":"admin","role":"admin"},{"id":2,"name":"rae","role":"reviewer"},`
+        + `{"id":3,"name":"dee","role":"diver"}]`
+    expect dee.get("/accounts").status() == 403 and anonymous().get("/accounts").status() == 401
+
+    for _ in 0..100 {
+      expect admin().post("/accounts", account_body(:diver)).status() == 201
+    }
+
+    first = rae.get("/accounts")
+    last = rae.get("/accounts?after={first.text_at("next")}")
+    expect ids(first) == List.filled_by(100, i => i + 1) and ids(last) == [101, 102, 103]
+  })
+}
+
+fn ids(page: Reply) -> List<Int> {
+  List.filled_by(page.int_at("items.size"), i => page.int_at("items.{i}.id"))
 }
