@@ -93,3 +93,30 @@ test "a reviewer sees whose each account is, and nothing more" {
 fn ids(page: Reply) -> List<Int> {
   List.filled_by(page.int_at("items.size"), i => page.int_at("items.{i}.id"))
 }
+
+test "each account that a record names is on the list, for any role but a diver's" {
+  role = each("reviewer", "taxonomist", "admin")
+  with_server(() => {
+    _ = scenes.Reef.set_up()
+    (dee, rae, tam) = (hire("dee", "diver"), hire("rae", "reviewer"), hire("tam", "taxonomist"))
+    (tia, asking) = (hire("tia", "taxonomist"), hire("ask", role))
+    vera = scenes.species_body("vera", [scenes.range(1, 0, 30)])
+    _ = dee.post("/surveys", scenes.survey_body(1, [scenes.seen("ficta", 5, 1)]))
+    _ = rae.post("/sightings/1/depth", scenes.correction(6, version: 1))
+    _ = tam.post("/revisions", scenes.revision_body("redescription", [2], [vera]))
+    _ = tia.post("/revisions/1/withdrawal", `{"reason":"A slip"}`)
+
+    // A new token moves the row in its table, but not on the list.
+    expect admin().post("/accounts/2/token", "").status() == 201
+    listed = asking.get("/accounts")
+    expect ids(listed) == [1, 2, 3, 4, 5, 6]
+    for (path, field, name) in [
+      ("/surveys/1", "diver_id", "dee"),
+      ("/sightings/1", "history.1.reviewer_id", "rae"),
+      ("/revisions", "items.0.taxonomist_id", "tam"),
+      ("/revisions", "items.0.withdrawal.taxonomist_id", "tia"),
+    ] {
+      expect listed.text_at("items.{asking.get(path).int_at(field) - 1}.name") == name
+    }
+  })
+}
