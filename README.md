@@ -73,6 +73,7 @@ The roles are diver, reviewer, taxonomist and admin, and each may do all that th
 | `POST /regions`, `/sites`, `/species` | taxonomist | Adds one, as above, and returns its `id` |
 | `POST /revisions` | taxonomist | Records a `split` (one species into several), a `lump` (several into one) or a `redescription` (a new name or ranges for one). Returns how many sightings were `reassigned` and left `undecided` |
 | `POST /revisions/:id/withdrawal` | taxonomist | Takes a revision back, with a `reason`. Returns how many of the sightings that changed are now `firm` and `undecided` |
+| `GET /accounts` | reviewer | Each account's `id`, `name` and `role`, in the order of the ids |
 | `GET /reviews?site_id=` | reviewer | The undecided sightings, with their candidates and whether each fits |
 | `POST /sightings/:id/decision` | reviewer | Makes a sighting firm. `version` is the one that the reviewer saw. `"overrule": true` allows a current species that isn't a candidate, or corrects a firm sighting |
 | `POST /sightings/:id/depth` | reviewer | Corrects a sighting's `depth_m`, with a `version` and a `note` as in a decision |

@@ -99,6 +99,11 @@ pub fn take_turn(edit tx: Tx, user: User) -> Turn {
 pub type Accounts {}
 Accounts is tables.Shared { name = "account" }
 
+pub data Account is Json, Row { id: Int, name: Text, role: Role }
+
+// Leaves out the tokens' hashes.
+pub fn accounts(_: Reviewer) -> sql.Rows<Account> { "select id, name, role from {Accounts.rows()}" }
+
 pub fn accounts_for_staff(_: Staff<User>, _: Confirmed) -> sql.Writable<Accounts, sql.Everyone> {
   Accounts.rows()
 }

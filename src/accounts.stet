@@ -1,19 +1,24 @@
-// An admin adds accounts, and hands out their tokens.
+// An admin adds accounts, and hands out their tokens. A reviewer can see whose each one is.
 import error
 import json { Json }
 import server/auth
-import server/db { Tx }
+import server/db { Page, Tx }
 import server/http { Created, Staff }
 import server/row
 import server/verbs { Verbs }
-import ./access { Role, User }
-import ./api { Added }
+import ./access { Account, Reviewer, Role, User }
+import ./api { Added, Paging }
 
 pub fn add_routes(edit router: http.Router<User>) {
+  router.read("GET /accounts", list_accounts)
   router.change("POST /accounts", add_account)
 
   // A token is never stored, so a retry can't be sent the same one. It gets a new one.
   router.change("POST /accounts/:id/token", replace_token, key: :ignored)
+}
+
+fn list_accounts(reviewer: Reviewer, paging: Paging) -> Page<Account> {
+  db.page<Account>(access.accounts(reviewer), "id", paging.page())
 }
 
 type Name = Text where 1 <= it.char_count() <= 100

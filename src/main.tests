@@ -46,7 +46,7 @@ fn set_up_team(name: Str) -> Customer {
   Customer {
     people: [tam, rae, dee],
     staff: [admin()],
-    staff_only: ["/accounts/*"],
+    staff_only: ["POST /accounts/*"],
     never_changes: [
       ([tam, rae, dee], "select account::text from account order by id"),
       ([rae, dee], "select * from species order by id"),
@@ -57,7 +57,7 @@ fn set_up_team(name: Str) -> Customer {
     refused: [
       (rae, "POST /* except /surveys /sightings/:id/decision /sightings/:id/depth"),
       (dee, "POST /* except /surveys"),
-      (dee, "GET /reviews"),
+      (dee, "GET /reviews /accounts"),
     ],
   }
 }
