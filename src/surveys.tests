@@ -55,6 +55,22 @@ test "a survey with a mistake is refused whole" {
   })
 }
 
+test "a survey is dated from 1800 through tomorrow, and a refusal says so" {
+  with_server(() => {
+    (site, slate) = (set_up(), [seen("Acropora ficta", 3, 1)])
+    for day in ["0219-06-14", "1799-12-31", "2027-03-03"] {
+      refusal = admin().post("/surveys", survey_body(site, slate, day))
+      expect refusal.status() == 422 and refusal.text_at("code") == "bad_date"
+      expect refusal.text_at("field") == "surveyed_on"
+      expect refusal.text_at("error").contains("from 1800-01-01 through 2027-03-02")
+    }
+
+    expect admin().get("/surveys").int_at("items.size") == 0
+    expect admin().post("/surveys", survey_body(site, slate, "1800-01-01")).status() == 201
+    expect admin().get("/sites/{site}/species").text_at("firm.0.last_seen_on") == "1800-01-01"
+  })
+}
+
 test "a retry doesn't count the colonies twice, even if a reply is lost" {
   with_server(() => {
     body = survey_body(set_up(), [seen("Acropora ficta", 3, 5)])
