@@ -101,6 +101,9 @@ fn log_survey(diver: SignedIn<User>, edit tx: Tx, new: NewSurvey) -> Created<Add
     }
   }
 
+  // A date can't be corrected, so one from before 1800 is never sent to be saved.
+  claim before access.own_surveys(_, _) { new.surveyed_on.year >= 1800 }
+
   // No revision can come between reading the names and saving them, and none that came before is
   // skipped.
   claim before species.meanings(_, _, day) {
