@@ -28,7 +28,7 @@
 - A survey with retired or withdrawn names, or with kept ones in their earlier sense (see README.md), goes through each revision and withdrawal since, in order. Its history leaves out a withdrawn revision, and has the withdrawal only where the diver's name led to one of the successors. One dated before a name was coined gets the first species of that name that hasn't lost it (rule 13).
 - A withdrawn species that has lost its name is still shown with it, and is still found by `GET /species?name=`.
 - A revision dates from when it's entered, and not from its paper. That's after any wait for other writes, so one that waits past midnight (UTC) belongs to the new day, which rule 9 needs. A withdrawal and each entry of a history are dated in the same way.
-- A survey may be dated up to tomorrow (UTC), and may have no sightings.
+- A survey may have no sightings.
 - A later revision replaces an undecided sighting's retired candidates. It settles the sighting only if it retires all of them, and exactly one successor fits.
 - A reviewer's decision lasts until its species is retired or withdrawn. The sighting is then treated like any other. Withdrawing the revision that retired the species brings the decision back, unless there has been another since.
 - A withdrawal also goes by the restored species' ranges (see README.md) where a diver or a reviewer chose a later species, whose own withdrawal led back to these successors.

@@ -25,6 +25,9 @@ A reviewer's correction becomes the sighting's `depth_m`, and the diver's stays 
 
 **A correction can change the identification,** since revisions may have gone by the wrong depth. In that same entry, the sighting becomes what it would be if it had always had the new one. So one that the split below made alta at 4.5 m is ima at 25 m, and goes to the reviewers at 12 m. That starts from the species that the diver or a reviewer last chose, which stays firm at any depth while it's current. To change a decision that the wrong depth misled, overrule it. A correction isn't a decision, and later revisions and withdrawals go by the new depth.
 
+## A survey's date
+A survey is dated from 1800-01-01 through tomorrow (UTC), or gets 422 `bad_date`. **A wrong date inside those limits can't be corrected,** though it decides what a kept name means.
+
 ## Replacing a token
 The old token stops working at once, without waiting for a revision or a withdrawal, unless 14 writes are already running or waiting on that server (see NOTES.md). A write that's still waiting its turn with the old token saves nothing, and gets 401 when its turn comes, or the usual 503 if its time runs out first. **One that's already under way finishes,** so a revision that had its turn is saved, and has to be withdrawn if it's unwanted. An idempotency key belongs to the account, so a write can safely be sent again with the new token.
 
@@ -92,7 +95,7 @@ Filters are optional. A list has up to 100 `items`, and its `next` goes in `?aft
 - It never rules out a successor that fits or a candidate that it didn't retire, and offers nothing but those candidates and its own successors. If no successor fits, it keeps them all.
 - Withdrawing a revision puts a sighting that it moved back as it was. If one unrelated revision came in between, the sighting ends as that one alone would have left it. Any other sighting is treated as in a revision from the successors to the restored species, so the two rules above hold for it too. Finding which sightings the revision moved, and what they were before, isn't proved. Nor is what a withdrawal does to a sighting whose depth has been corrected.
 - A withdrawal restores no species until its check for dependent revisions has passed. The check itself isn't proved.
-- A survey's names, depths and counts are sent to be saved exactly as the diver gave them. It's then handed on to catch up with any revisions and withdrawals that it missed. The catching up isn't proved.
+- A survey's names, depths and counts are sent to be saved exactly as the diver gave them, and never with a date before 1800. It's then handed on to catch up with any revisions and withdrawals that it missed. The catching up isn't proved.
 - If every species of some name had been withdrawn before a revision gave it to another, it's never read as one of those, on any date. To find which of the rest it means, look two days back from the survey's day. It's the last that had been given the name by then, and hadn't yet been withdrawn. If there's none, it's the first of them. So on a survey dated up to tomorrow (UTC), no revision or withdrawal from today on changes what a known name means, except a revision that takes it from withdrawn species.
 - A decision is refused if its version isn't the sighting's. Unless it overrules, it's also refused if its species is neither the sighting's own nor a candidate. What's sent to be saved is the reviewer's choice, for that sighting alone.
 - A correction is refused as stale if its version isn't the sighting's, and otherwise if the sighting already has that depth. One that succeeds sends one change to be saved, for that sighting alone. It has the old depth, the new one, the note, and an identification that's worked out afresh from the new depth. That working out isn't proved.

@@ -47,9 +47,9 @@ data NewSighting is Json { name: Name, depth_m: Depth, colonies: Colonies }
 type NewSightings = List<NewSighting> where it.size <= 1000
 data NewSurvey is Json { site_id: Int, surveyed_on: Date, sightings: NewSightings }
 
-// `today` is in UTC, so it may already be tomorrow on the reef. Postgres has no year 0.
+// `today` is in UTC, so it may already be tomorrow on the reef.
 fn is_possible_day(day: Date, today: Date) -> Bool {
-  day.year >= 1 and time.days_between(today, day) <= 1
+  day.year >= 1800 and time.days_between(today, day) <= 1
 }
 
 // If a survey could be logged `today`, no revision from then on changes what its names mean, unless
@@ -119,7 +119,11 @@ fn log_survey(diver: SignedIn<User>, edit tx: Tx, new: NewSurvey) -> Created<Add
 
   today = time.date(row.required(tx.one<Moment>("select now()")))
   if not is_possible_day(new.surveyed_on, today) {
-    fail api.refused("surveyed_on", "that day is in the future or the year 0", code: "bad_date")
+    fail api.refused(
+      "surveyed_on",
+      "that day has to be from 1800-01-01 through tomorrow (UTC)",
+      code: "bad_date",
+    )
   }
 
   turn = access.take_turn(edit tx, diver.id)

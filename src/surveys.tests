@@ -62,7 +62,7 @@ test "a survey is dated from 1800 through tomorrow, and a refusal says so" {
       refusal = admin().post("/surveys", survey_body(site, slate, day))
       expect refusal.status() == 422 and refusal.text_at("code") == "bad_date"
       expect refusal.text_at("field") == "surveyed_on"
-      expect refusal.text_at("error").contains("from 1800-01-01 through 2027-03-02")
+      expect refusal.text_at("error").contains("from 1800-01-01 through tomorrow (UTC)")
     }
 
     expect admin().get("/surveys").int_at("items.size") == 0
