@@ -16,7 +16,7 @@ fn set_up() {
 }
 
 // Each text that a request has to have. One of each can be sent, in this order.
-type Field = correction_note | decision_note | reference | account_name
+type Field = correction_note | decision_note | reference | reason | account_name
 
 fn Field.send(self, text: Str) -> Reply {
   quoted = json.quote(text)
@@ -27,6 +27,7 @@ fn Field.send(self, text: Str) -> Reply {
       admin().post("/sightings/1/decision", `{"species_id":2,"version":2,"note":` + quoted + "}")
     :reference =>
       admin().post("/revisions", redescription("Acropora vera").replace(`"A paper"`, quoted))
+    :reason => scenes.withdraw(1, text)
     :account_name => admin().post("/accounts", `{"role":"diver","name":` + quoted + "}")
   }
 }
@@ -37,6 +38,7 @@ fn Field.stored(self) -> Text {
     :correction_note => admin().get("/sightings/1").text_at("history.1.note")
     :decision_note => admin().get("/sightings/1").text_at("history.2.note")
     :reference => admin().get("/revisions").text_at("items.0.reference")
+    :reason => admin().get("/revisions").text_at("items.0.withdrawal.reason")
     :account_name => admin().get("/accounts").text_at("items.1.name")
   }
 }
@@ -57,8 +59,45 @@ test "a note, a reference or an account's name needs a visible character, and ke
       for blank in [" ", "\n", "\u{200b}"] { expect field.send(blank).status() == 400 }
 
       expect records() == before
-      expect field.send(" seen ").status() is 201 | 204
+      expect field.send(" seen ").status() is 200 | 201 | 204
       expect field.stored() == " seen "
+    }
+  })
+}
+
+table Blank       | text: Str  | is_space: Bool {
+  space           | " "        | true
+  tab             | "\t"       | true
+  line_feed       | "\n"       | true
+  carriage_return | "\r"       | true
+  no_break_space  | "\u{a0}"   | true
+  line_separator  | "\u{2028}" | true
+  wide_space      | "\u{3000}" | true
+  bell            | "\u{7}"    | false
+  soft_hyphen     | "\u{ad}"   | false
+  zero_width      | "\u{200b}" | false
+  byte_order_mark | "\u{feff}" | false
+}
+
+type Blanks = List<Blank> where it.size <= 6
+
+fn text_of(blanks: [Blank]) -> Text { blanks.map(blank => blank.text).join("") }
+
+test "no mix of blanks is enough for such a text, and one letter among them is" (
+  before: Blanks,
+  after: Blanks,
+) {
+  set_time_limit(2m)
+  with_server(() => {
+    set_up()
+    for field in Field.all {
+      expect field.send(text_of(before + after)).status() == 400
+
+      text = "{text_of(before)}é{text_of(after)}"
+      longest = text.pad_end(if field == :account_name { 100 } else { 2000 })
+      expect field.send(longest + " ").status() == 400
+      expect field.send(longest).status() is 200 | 201 | 204
+      expect field.stored() == longest
     }
   })
 }
