@@ -24,6 +24,7 @@
 - If no successor fits, the sighting goes to the reviewers with all of them as candidates. That holds for a lump too, though it has only one.
 - A range includes both of its depths, so a sighting where two successors' ranges meet is undecided. Depths are in meters, to one decimal place.
 - Names match whatever their case or spacing, so a no-break space counts as a space. Invisible characters, such as a soft hyphen, are ignored, and a name needs a visible one. A survey with a name that no species ever had is refused whole.
+- A note, a revision's reference, a withdrawal's reason and an account's name each need a visible character, and are kept with their spaces.
 - A name that means a current species on the survey's day is firm as the diver gave it, even outside the species' ranges. Ranges only decide revisions and checklists.
 - A survey with retired or withdrawn names, or with kept ones in their earlier sense (see README.md), goes through each revision and withdrawal since, in order. Its history leaves out a withdrawn revision, and has the withdrawal only where the diver's name led to one of the successors. One dated before a name was coined gets the first species of that name that hasn't lost it (rule 13).
 - A withdrawn species that has lost its name is still shown with it, and is still found by `GET /species?name=`.
@@ -46,4 +47,4 @@
 - A waiting write whose token is replaced gets its 401 when its turn comes. It gets 503 instead if its time runs out first, or if it spent several seconds before it started, as in sending its body.
 - Reads and the replacing of a token may wait too, when 14 writes on one server are running or waiting behind a long revision. A larger `SQL_POOL` raises the 14.
 - A survey has 30 seconds, however late it is. One whose 1,000 sightings each missed 100 revisions or withdrawals takes about half of that. If the time ends during its commit, the 503 says that it may have been saved.
-- A request has at most 1 MiB. A name has 200 characters, and a note, a reference or a withdrawal's reason 2,000. A survey has 1,000 sightings, each of 1 to 1,000,000 colonies at 0 to 11,000 m. A species has 1 to 1,000 ranges, and a revision up to 100 species on each side.
+- A request has at most 1 MiB. A name has 200 characters, an account's 100, and a note, a reference or a withdrawal's reason 2,000. A survey has 1,000 sightings, each of 1 to 1,000,000 colonies at 0 to 11,000 m. A species has 1 to 1,000 ranges, and a revision up to 100 species on each side.

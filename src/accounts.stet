@@ -8,6 +8,7 @@ import server/row
 import server/verbs { Verbs }
 import ./access { Account, Reviewer, Role, User }
 import ./api { Added, Paging }
+import ./names
 
 pub fn add_routes(edit router: http.Router<User>) {
   router.read("GET /accounts", list_accounts)
@@ -21,7 +22,9 @@ fn list_accounts(reviewer: Reviewer, paging: Paging) -> Page<Account> {
   db.page<Account>(access.accounts(reviewer), "id", paging.page())
 }
 
-type Name = Text where 1 <= it.char_count() <= 100
+type Name = Text
+  where it.char_count() <= 100 and names.is_visible(it),
+    "must have 1 to 100 characters, and a visible one"
 
 data NewAccount is Json { name: Name, role: Role }
 

@@ -3,9 +3,15 @@ import error
 import json { Json }
 import sql { Row }
 import server/owned
+import ./names
 
 // Reads a list's `after` and `limit` from the query string.
 pub type Paging = owned.Wanted<100>
+
+// Says why something was done: a note, a revision's reference or a withdrawal's reason.
+pub type Explanation = Text
+  where it.char_count() <= 2000 and names.is_visible(it),
+    "must have 1 to 2,000 characters, and a visible one"
 
 pub data Added is Json, Row { id: Int }
 

@@ -4,7 +4,9 @@ import time { Date }
 import unicode
 
 pub type Name = Text
-  where it.char_count() <= 200 and not key(it).is_empty(), "must have 1 to 200 characters"
+  where it.char_count() <= 200 and is_visible(it), "must have 1 to 200 characters"
+
+pub fn is_visible(text: Str) -> Bool { not key(text).is_empty() }
 
 // Such as a soft hyphen or a byte order mark, which come along when a name is pasted.
 fn is_invisible(c: Char) -> Bool {

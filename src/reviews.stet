@@ -6,7 +6,7 @@ import server/db { Page, Tx }
 import server/http
 import server/verbs { Verbs }
 import ./access { Reviewer, User }
-import ./api { Paging }
+import ./api { Explanation, Paging }
 import ./ranges { Depth, Place }
 import ./reassign
 import ./sightings { Cause, Sighting }
@@ -35,11 +35,9 @@ fn list_undecided(
   Page { items: sightings.views(edit tx, page.items), next: page.next }
 }
 
-type Note = Text where 1 <= it.char_count() <= 2000
-
 // `version` is the one that the reviewer looked at. `overrule` lets them choose a species that
 // isn't a candidate, or correct a firm identification.
-data Decision is Json { species_id: Int, version: Int, note: Note, overrule: Bool = false }
+data Decision is Json { species_id: Int, version: Int, note: Explanation, overrule: Bool = false }
 
 type Refusal = stale | not_a_candidate | same_depth
 
@@ -89,7 +87,7 @@ fn decide(reviewer: Reviewer, edit tx: Tx, id: Int, decision: Decision) {
   sightings.identify_as(edit tx, turn, [id], :firm(decision.species_id), cause)
 }
 
-data Correction is Json { depth_m: Depth, version: Int, note: Note }
+data Correction is Json { depth_m: Depth, version: Int, note: Explanation }
 
 fn Correction.refusal(self, sighting: Sighting) -> Refusal? {
   claim (result is none) == (@version == sighting.version and @depth_m != sighting.place.depth_m)

@@ -8,7 +8,7 @@ import server/http { Created, SignedIn }
 import server/row
 import server/verbs { Verbs }
 import ./access { Taxonomist, User }
-import ./api { Paging }
+import ./api { Explanation, Paging }
 import ./reassign
 import ./species { NewSpecies }
 
@@ -72,13 +72,12 @@ fn list_revisions(_: SignedIn<User>, edit tx: Tx, paging: Paging) -> Page<Listed
   Page { items, next: page.next }
 }
 
-type Reference = Text where 1 <= it.char_count() <= 2000
 type RetiredIds = List<Int> where it.size <= 100
 type Successors = List<NewSpecies> where it.size <= 100
 
 data NewRevision is Json {
   kind: Kind,
-  reference: Reference,
+  reference: Explanation,
   retired_ids: RetiredIds,
   successors: Successors,
 }

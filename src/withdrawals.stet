@@ -7,7 +7,7 @@ import server/http
 import server/row
 import server/verbs { Verbs }
 import ./access { Taxonomist, User }
-import ./names
+import ./api { Explanation }
 import ./reassign
 import ./revisions
 import ./species
@@ -19,11 +19,7 @@ pub fn add_routes(edit router: http.Router<User>) {
   )
 }
 
-type Reason = Text
-  where it.char_count() <= 2000 and not names.key(it).is_empty(),
-    "must have 1 to 2,000 characters, and a visible one"
-
-data NewWithdrawal is Json { reason: Reason }
+data NewWithdrawal is Json { reason: Explanation }
 
 // How the sightings that changed have ended.
 data Withdrawn is Json { firm: Int, undecided: Int }
