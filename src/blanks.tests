@@ -101,3 +101,16 @@ test "no mix of blanks is enough for such a text, and one letter among them is" 
     }
   })
 }
+
+test "a species is listed without its stray blanks, and a diver's name keeps them" {
+  with_server(() => {
+    set_up()
+    pasted = "  Acropora\nnova "
+    _ = scenes.add_species(pasted, [range(1, 0, 30)])
+    expect admin().get("/regions/1/checklist").text_at("species.1.name") == "Acropora nova"
+
+    id = scenes.log(1, [seen(pasted, 5, 1)])
+    expect scenes.identified(id) == ["Acropora nova"]
+    expect admin().get("/surveys/{id}").text_at("sightings.0.written_name") == pasted
+  })
+}
