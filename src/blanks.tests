@@ -114,3 +114,35 @@ test "a species is listed without its stray blanks, and a diver's name keeps the
     expect admin().get("/surveys/{id}").text_at("sightings.0.written_name") == pasted
   })
 }
+
+// A run of blanks that has any invisible ones has a space at each end, to keep them out of a word.
+fn gap(blanks: [Blank]) -> Text {
+  if blanks.all(blank => blank.is_space) { text_of(blanks) } else { " {text_of(blanks)} " }
+}
+
+// The soft hyphen inside the last word is part of how it's spelled.
+test "a new name has one plain space between its words, and none around them" (runs: [Blanks; 4]) {
+  set_time_limit(2m)
+  pasted = "{gap(runs[0])}Ré{gap(runs[1])}\tVERA\n{gap(runs[2])}no\u{ad}va{gap(runs[3])}"
+  with_server(() => {
+    set_up()
+    _ = (scenes.add_region(pasted), scenes.add_site(pasted, 1))
+    body = species_body(pasted, [range(1, 0, 30)])
+    expect admin().post("/species", body).status() == 201
+    expect admin().post("/revisions", scenes.revision_body("redescription", [3], [body])).status()
+      == 201
+
+    for (path, field) in [
+      ("/regions", "items.1.name"),
+      ("/sites", "items.1.name"),
+      ("/species/3", "name"),
+      ("/species/4", "name"),
+    ] {
+      expect admin().get(path).text_at(field) == "Ré VERA no\u{ad}va"
+    }
+
+    survey = admin().get("/surveys/{scenes.log(1, [seen(pasted, 5, 1)])}")
+    expect survey.int_at("sightings.0.species.id") == 4
+    expect survey.text_at("sightings.0.written_name") == pasted
+  })
+}
