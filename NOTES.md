@@ -24,6 +24,7 @@
 - If no successor fits, the sighting goes to the reviewers with all of them as candidates. That holds for a lump too, though it has only one.
 - A range includes both of its depths, so a sighting where two successors' ranges meet is undecided. Depths are in meters, to one decimal place.
 - Names match whatever their case or spacing, so a no-break space counts as a space. Invisible characters, such as a soft hyphen, are ignored, and a name needs a visible one. A survey with a name that no species ever had is refused whole.
+- A new species, successor, region or site is stored with no spaces around its name, and one plain space for each run of any kind of space, tab or line break inside it. Invisible characters are dropped only where they aren't part of a word. A name's length is counted before that.
 - A note, a revision's reference, a withdrawal's reason and an account's name each need a visible character, and are kept with their spaces.
 - A name that means a current species on the survey's day is firm as the diver gave it, even outside the species' ranges. Ranges only decide revisions and checklists.
 - A survey with retired or withdrawn names, or with kept ones in their earlier sense (see README.md), goes through each revision and withdrawal since, in order. Its history leaves out a withdrawn revision, and has the withdrawal only where the diver's name led to one of the successors. One dated before a name was coined gets the first species of that name that hasn't lost it (rule 13).
@@ -39,6 +40,7 @@
 - Revisions and withdrawals are numbered together, so the revisions' ids skip one at each withdrawal.
 - Every successor is a new species with a new id. To lump one species into another, retire both and give the successor the name that stays.
 - No two current species share a name. Only a revision can give a retired or withdrawn one to another species. If an earlier release stored two at once that differ only in a kind of space or an invisible character, the name means the plainly written one, or else the one that it already meant, or else the older. The other is found by its id.
+- Stored records keep a date, a blank text or a name's spacing that would now be refused or tidied.
 - Regions and sites can't be edited, and nor can an account's role.
 
 ### Limits

@@ -24,6 +24,9 @@ expect key("  Acropora   FICTA ") == key("Acropora ficta")
 expect key("Acropora\u{a0}ficta") == key("Acropora ficta")
 expect key("Acropora ficta") != key("Acroporaficta")
 
+// How the name of a new species, region or site is stored. A diver's is stored as they wrote it.
+pub fn tidy(name: Str) -> Text { unicode.words(name).filter(is_visible).join(" ") }
+
 // A species that has or had some name. `since` is the UTC day of the revision that introduced it,
 // and `until` is that of the revision's withdrawal. Their ids give the order of all such changes.
 pub data Bearer is Row {

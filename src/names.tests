@@ -41,3 +41,8 @@ test "no invisible character makes a name different, or is a name by itself" {
     expect Name.of("{c} {c}") is none
   }
 }
+
+test "a tidied name is the same name" (words: List<Text>) {
+  name = words.join(each(" ", "\n\u{200b} "))
+  expect key(tidy(name)) == key(name)
+}

@@ -32,7 +32,7 @@ fn add_region(taxonomist: Taxonomist, edit tx: Tx, new: NewRegion) -> Created<Ad
   confirmed = access.confirm_token(edit tx, taxonomist.caller.id)
   added = tx.execute_one<Added>("""
     insert into {access.regions_to_write(taxonomist, confirmed)} (name, name_key)
-    values ({new.name}, {names.key(new.name)})
+    values ({names.tidy(new.name)}, {names.key(new.name)})
     on conflict (name_key) do nothing returning id
     """)
     else fail error.conflict("a region already has that name", code: "name_taken")
@@ -55,7 +55,7 @@ fn add_site(taxonomist: Taxonomist, edit tx: Tx, new: NewSite) -> Created<Added>
     else fail api.refused("region_id", "there's no such region", code: "unknown_region")
   added = tx.execute_one<Added>("""
     insert into {access.sites_to_write(taxonomist, confirmed)} (region_id, name, name_key)
-    values ({region.id}, {new.name}, {names.key(new.name)})
+    values ({region.id}, {names.tidy(new.name)}, {names.key(new.name)})
     on conflict (region_id, name_key) do nothing returning id
     """)
     else fail error.conflict("a site in that region already has that name", code: "name_taken")

@@ -207,7 +207,7 @@ pub fn insert(
   id = tx.execute_one<Int>("""
     insert into {access.species_to_write(taxonomist, turn)}
       (name, name_key, introduced_by, range_count)
-    values ({new.name}, {names.key(new.name)}, {introduced_by}, {new.ranges.size})
+    values ({names.tidy(new.name)}, {names.key(new.name)}, {introduced_by}, {new.ranges.size})
     on conflict do nothing returning id
     """)
     else fail error.conflict("a species already has that name", code: "name_taken")
