@@ -1,7 +1,7 @@
 # Notes
 
 ## Open questions about the spec
-- Should correcting a depth also change an identification that the wrong depth gave? The ticket on mistyped depths doesn't say, and none of its cases has that. It does here, since rules 2 and 4 would otherwise be false of the sighting's depth: one that a split made alta at 5 m becomes ima at 25 m, or goes to the reviewers at 12 m. A reviewer's decision stays, even if the wrong depth misled it.
+None.
 
 ## Rules that must always hold
 1. The name and the depth that I wrote on my slate are kept, exactly as I wrote them.
