@@ -96,6 +96,9 @@ pub fn take_turn(edit tx: Tx, user: User) -> Turn {
 
 // ## Tables
 
+// There are none. Saying so also keeps statements from the database's own views and functions.
+pub const plain_tables = tables.plain([])
+
 pub type Accounts {}
 Accounts is tables.Shared { name = "account" }
 

@@ -2,6 +2,7 @@
 import server/db
 import server/db_rules
 import server/idempotency_sql
+import ./access
 import ./rekeying
 import ./sighting_rules
 
@@ -11,6 +12,8 @@ pub type Migrations {}
 // at the end, and never edit one that has run. For a rule that spans rows, such as a total, add a
 // step from server/db_rules.
 pub Migrations is db.Schema {
+  plain = access.plain_tables
+
   steps = [
     // Another app has another id, so neither starts on the other's database. Only change it if you
     // copy this project to begin a new app.

@@ -53,7 +53,8 @@ pub fn main() {
 
   // Writes to species and sightings wait for one lock (access.take_turn). Under serializable, a
   // long revision would start again whenever a survey came in.
-  var opened = db.open_from_settings(db.all_read_committed())
+  var opened =
+    db.open_from_settings(db.all_read_committed(), plain: db.plain_of<database.Migrations>)
   opened.migrate<database.Migrations>()
 
   // Up to four cores serve requests. They share what's created above, and the database's
