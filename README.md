@@ -38,7 +38,7 @@ The old token stops working at once, without waiting for a revision or a withdra
 
 That serves http://127.0.0.1:8080 on a development database. `stet release` writes a build to out/, which needs `ADMIN_TOKEN` and `DATABASE_URL`, and also reads `HOST`, `PORT` and `HOSTS`. Several copies can share a database.
 
-To upgrade, stop the old copies first, since they read names differently and don't stop a replaced token's writes. Those from before corrected depths won't start on the new tables. A token that they handed out for account 1 stops working. Stored sightings stay as they are, even where a kept name was given its new sense a day sooner than it would be now. Coming from the first release, the first start checks the stored sightings against the rules below, which took 30 seconds for a million, and stops if one breaks them.
+To upgrade, stop the old copies first, since they read names differently and don't stop a replaced token's writes. Those from before corrected depths won't start on the new tables. A token that an early release handed out for account 1 stops working. Stored sightings stay as they are, even where a kept name was given its new sense a day sooner than it would be now. Coming from the first release, the first start checks the stored sightings against the rules below, which took 30 seconds for a million, and stops if one breaks them.
 
 With the same `ADMIN_TOKEN` and an empty database, this logs a survey and splits its species:
 
