@@ -1,8 +1,8 @@
 import json
 import keys
-import server/scenarios { Reply, anonymous, as_user }
+import server/scenarios { anonymous, as_user }
 import server/test_db
-import ./scenes { admin, hire, with_server }
+import ./scenes { admin, hire, ids, with_server }
 
 with scenarios
 with Keys, keys.KeyChecks = scenes.test_keys()
@@ -88,10 +88,6 @@ test "a reviewer sees whose each account is, and nothing more" {
     last = rae.get("/accounts?after={first.text_at("next")}")
     expect ids(first) == List.filled_by(100, i => i + 1) and ids(last) == [101, 102, 103]
   })
-}
-
-fn ids(page: Reply) -> List<Int> {
-  List.filled_by(page.int_at("items.size"), i => page.int_at("items.{i}.id"))
 }
 
 test "each account that a record names is on the list, for any role but a diver's" {

@@ -1,5 +1,6 @@
 import json
 import server/access_test { Customer }
+import server/db { Schema }
 import server/request_search
 import server/scenarios { anonymous }
 import server/test_db
@@ -7,6 +8,28 @@ import ./scenes { admin, hire, seen, species_body, with_server }
 
 with scenarios
 with Keys, KeyChecks = scenes.test_keys()
+
+test "only the health check needs no token" {
+  with_server(() => {
+    expect anonymous().get("/healthz").status() == 200
+    expect anonymous().get("/regions").status() == 401
+  })
+}
+
+test "it doesn't start without an ADMIN_TOKEN of 16 bytes" {
+  is_set = each(false, true)
+  test_db.run(main, database.Migrations.steps, autostart: false, () => {
+    _ = Keys.known.swap_remove("ADMIN_TOKEN")
+    if is_set { Keys.put("ADMIN_TOKEN", "x".repeat(15)) }
+    ended = scenarios.run_command("")
+    expect ended.exit_code == 2 and ended.stderr.contains("ADMIN_TOKEN")
+
+    Keys.put("ADMIN_TOKEN", "x".repeat(16))
+    scenarios.start([])
+    scenarios.wait_for(10s, () => anonymous().get("/healthz").end is :status(200))
+    expect scenes.with_token("admin", "x".repeat(16)).get("/regions").status() == 200
+  })
+}
 
 test "only an admin hands out tokens, and a new token ends the last one" {
   with_server(() => {

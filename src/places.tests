@@ -1,3 +1,4 @@
+import json
 import keys
 import server/scenarios
 import ./scenes { admin, hire, site_body, with_server }
@@ -13,6 +14,15 @@ test "a taxonomist adds a region once" {
     expect tam.post("/regions", `{"name":" NORTH"}`).text_at("code") == "name_taken"
     expect tam.post("/regions", `{"name":" "}`).status() == 400
     expect rae.get("/regions").json_at("items") == `[{"id":1,"name":"North"}]`
+  })
+}
+
+test "a name's 200 characters are counted before it's tidied" {
+  with_server(() => {
+    longest = "é".repeat(200)
+    for (name, status) in [(longest + " ", 400), (longest, 201)] {
+      expect admin().post("/regions", json.object().put("name", name).finish()).status() == status
+    }
   })
 }
 

@@ -3,6 +3,7 @@ import tasks
 import server/scenarios
 import ./scenes { Reef, admin, decision, hire, identified, log, range, revision_body, seen }
 import ./scenes { species_body, with_server }
+import ./small_reef { ficta, ima, ima_id, split, una, una_id, with_reef }
 
 with scenarios
 with Keys, keys.KeyChecks = scenes.test_keys()
@@ -41,6 +42,25 @@ test "a reviewer decides a sighting, which leaves the queue" {
   })
 }
 
+test "the queue's next page skips nothing, though the last one's sightings have been decided" {
+  with_reef(() => {
+    _ = log(1, List.filled(5, seen(ficta, 12, 1)), "2019-06-14")
+    _ = split()
+    rae = hire("rae", "reviewer")
+    first = rae.get("/reviews?limit=2")
+    expect scenes.ids(first) == [1, 2]
+    for id in [1, 2] {
+      expect rae.post("/sightings/{id}/decision", decision(ima_id, version: 2)).status() == 204
+    }
+
+    second = rae.get("/reviews?limit=2&after={first.text_at("next")}")
+    last = rae.get("/reviews?limit=2&after={second.text_at("next")}")
+    expect scenes.ids(second) == [3, 4] and scenes.ids(last) == [5]
+    expect not last.body.contains(`"next"`)
+    for limit in [0, 101] { expect rae.get("/reviews?limit={limit}").status() == 400 }
+  })
+}
+
 test "only overruling picks another species or corrects a firm one, and never to a retired one" {
   with_server(() => {
     _ = set_up()
@@ -60,6 +80,20 @@ test "only overruling picks another species or corrects a firm one, and never to
     }
 
     expect identified(1) == ["australis", "australis"]
+  })
+}
+
+test "confirming a firm sighting is a decision, so a withdrawal doesn't just put it back" {
+  with_reef(() => {
+    _ = log(1, [seen(una, 25, 1), seen(una, 25, 1)], "2019-06-14")
+    revision_id = split(una_id)
+    expect identified(1) == [ima, ima]
+    rae = hire("rae", "reviewer")
+    expect rae.post("/sightings/1/decision", decision(ima_id, version: 2)).status() == 204
+
+    expect scenes.withdraw(revision_id).body == `{"firm":1,"undecided":1}`
+    expect identified(1) == ["{una}?", una]
+    expect [1, 2].map(id => rae.get("/sightings/{id}").int_at("version")) == [4, 3]
   })
 }
 

@@ -3,6 +3,7 @@ import tasks
 import server/scenarios
 import ./scenes { admin, hire, identified, log, range, revision_body, seen, species_body }
 import ./scenes { Reef, with_server }
+import ./small_reef { ficta_id, split, una_id, with_reef }
 
 with scenarios
 with Keys, keys.KeyChecks = scenes.test_keys()
@@ -97,5 +98,14 @@ test "when two taxonomists split a species at once, only one does" {
     id = log(reef.north_site, [seen("ficta", 5, 1)])
     statuses = tasks.map_index(2, _ => reef.split_ficta().status())
     expect statuses.sorted() == [201, 409] and identified(id) == ["alta"]
+  })
+}
+
+test "the revisions' ids skip one at a withdrawal" {
+  with_reef(() => {
+    expect scenes.withdraw(split(una_id)).status() == 200
+    _ = split(ficta_id)
+    expect scenes.ids(admin().get("/revisions")) == [1, 3]
+    expect scenes.withdraw(2).status() == 404
   })
 }

@@ -77,6 +77,10 @@ pub fn withdraw(revision_id: Int, reason: Str = "A slip") -> Reply {
   admin().post("/revisions/{revision_id}/withdrawal", json.object().put("reason", reason).finish())
 }
 
+pub fn ids(page: Reply) -> List<Int> {
+  List.filled_by(page.int_at("items.size"), i => page.int_at("items.{i}.id"))
+}
+
 // Returns what each of a survey's sightings is now, as "alta" if it's firm or else "alta|ima?".
 pub fn identified(survey_id: Int) -> List<Text> {
   survey = admin().get("/surveys/{survey_id}")

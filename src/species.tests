@@ -1,6 +1,7 @@
 import keys
 import server/scenarios
 import ./scenes { admin, hire, range, species_body, with_server }
+import ./small_reef { ficta_id, split, una_id, with_reef }
 
 with scenarios
 with Keys, keys.KeyChecks = scenes.test_keys()
@@ -54,5 +55,17 @@ test "a species needs ranges that make sense" {
     }
 
     expect admin().get("/species").int_at("items.size") == 0
+  })
+}
+
+test "a name finds a withdrawn species that has lost it, beside the one that has it now" {
+  with_reef(() => {
+    expect scenes.withdraw(split(una_id)).status() == 200
+    _ = split(ficta_id)
+    found = admin().get("/species?name=acropora%20ima")
+    expect scenes.ids(found) == [4, 6]
+    expect found.json_at("items.0.withdrawn") == "true"
+    expect found.json_at("items.1.withdrawn") == "false"
+    expect scenes.ids(admin().get("/species?name=acropora%20ima&is_current=true")) == [6]
   })
 }

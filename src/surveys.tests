@@ -2,6 +2,7 @@ import keys
 import server/scenarios
 import ./scenes { admin, hire, log, range, seen, survey_body, with_server }
 import ./statements { broken_rule }
+import ./small_reef { ficta, split_body, with_reef }
 
 with scenarios
 with Keys, keys.KeyChecks = scenes.test_keys()
@@ -78,6 +79,44 @@ test "a retry doesn't count the colonies twice, even if a reply is lost" {
     _ = simulate(only: [:lost_reply], () => dee.post("/surveys", body))
     expect dee.post("/surveys", body).status() == 201
     expect dee.get("/surveys").int_at("items.size") == 1
+  })
+}
+
+test "an idempotency key is its diver's own, and is for one request" {
+  with_reef(() => {
+    dee = hire("dee", "diver").with_header("idempotency-key", "slate 1")
+    dan = hire("dan", "diver").with_header("idempotency-key", "slate 1")
+    for (diver, id) in [(dee, 1), (dan, 2), (dee, 1)] {
+      reply = diver.post("/surveys", survey_body(1, [seen(ficta, 5, 3)], "2019-06-14"))
+      expect reply.status() == 201 and reply.int_at("id") == id
+    }
+
+    other = dee.post("/surveys", survey_body(1, [seen(ficta, 5, 4)], "2019-06-14"))
+    expect other.status() == 409 and other.text_at("code") == "key_reused"
+    expect admin().get("/sites/1/species").int_at("colonies") == 6
+  })
+}
+
+test "a survey past a limit is refused, and one at every limit keeps its total through a split" {
+  set_time_limit(2m)
+  with_reef(() => {
+    most = seen(ficta, 11_000, 1_000_000)
+    for body in [
+      survey_body(1, List.filled(1001, most), "2019-06-14"),
+      survey_body(1, [seen(ficta, 11_000, 1_000_001)], "2019-06-14"),
+      survey_body(1, [most], "2019-06-14").replace("11000.0", "11000.1"),
+    ] {
+      expect admin().post("/surveys", body).status() == 400
+    }
+
+    expect admin().get("/surveys").int_at("items.size") == 0
+    largest = survey_body(1, List.filled(1000, most), "2019-06-14")
+    expect admin().post("/surveys", largest).status() == 201
+    revised = admin().post("/revisions", split_body())
+    expect revised.int_at("reassigned") == 0 and revised.int_at("undecided") == 1000
+    for path in ["/surveys/1", "/sites/1/species"] {
+      expect admin().get(path).int_at("colonies") == 1_000_000_000
+    }
   })
 }
 
