@@ -1,4 +1,4 @@
-// The reef has one region and one site. The slate is survey 1, and has sightings 1 to 3.
+// These are on the small reef. The slate is survey 1, and has sightings 1 to 3.
 import keys
 import sql
 import tasks
@@ -8,32 +8,18 @@ import server/test_db
 import ./database
 import ./main
 import ./ranges { Depth }
-import ./scenes { admin, correction, hire, identified, range, revision_body, seen, species_body }
+import ./scenes { admin, bodies, correction, hire, identified, of_each_sighting, revise }
+import ./small_reef { alta_id, ima_id, log_slate, redescribe, split, split_body, species_at }
 
 with scenarios
 with Keys, keys.KeyChecks = scenes.test_keys()
 
-// Ficta is species 1, and the scene is given a reviewer, who has account 2.
+// The scene is given a reviewer, who has account 2.
 fn with_slate(scene: fn(TestClient)) {
-  scenes.with_server(() => {
-    _ = scenes.add_site("Wall", scenes.add_region("North"))
-    _ = scenes.add_species("Acropora ficta", [range(1, 0, 30)])
-    name = "Acropora ficta"
-    _ = scenes.log(1, [seen(name, 5, 3), seen(name, 12, 4), seen(name, 25, 7)], "2019-06-14")
+  small_reef.with_reef(() => {
+    _ = log_slate()
     scene(hire("rae", "reviewer"))
   })
-}
-
-fn revise(kind: Str, retired_ids: [Int], successors: [Text]) -> Reply {
-  reply = admin().post("/revisions", revision_body(kind, retired_ids, successors))
-  expect reply.status() == 201
-  reply
-}
-
-// This is revision 1. Alta is species 2, and ima is 3.
-fn split() -> Reply {
-  (alta, ima) = ([range(1, 0, 15)], [range(1, 10, 30)])
-  revise("split", [1], [species_body("Acropora alta", alta), species_body("Acropora ima", ima)])
 }
 
 fn correct(by: TestClient, id: Int, depth_m: Depth, version: Int) -> Reply {
@@ -43,23 +29,18 @@ fn correct(by: TestClient, id: Int, depth_m: Depth, version: Int) -> Reply {
 // What the slate's sightings are now, without the genus.
 fn slate() -> List<Text> { identified(1).map(name => name.replace("Acropora ", "")) }
 
-fn of_each_sighting(field: Str) -> List<Text> {
-  survey = admin().get("/surveys/1")
-  List.filled_by(3, i => survey.json_at("sightings.{i}.{field}"))
-}
-
 test "a corrected depth is shown beside the diver's, and is in the history" {
   with_slate(rae => {
     paths = ["/sites/1/species", "/sightings/2", "/sightings/3"]
-    before = paths.map(path => admin().get(path).body)
+    before = bodies(paths)
     expect correct(rae, 1, 20, version: 1).status() == 204
-    expect paths.map(path => admin().get(path).body) == before
+    expect bodies(paths) == before
     expect admin().get("/sites/1/species").int_at("colonies") == 14
 
-    expect of_each_sighting("depth_m") == ["20.0", "12.0", "25.0"]
-    expect of_each_sighting("written_depth_m") == ["5.0", "12.0", "25.0"]
-    expect of_each_sighting("version") == ["2", "1", "1"]
-    expect of_each_sighting("colonies") == ["3", "4", "7"]
+    expect of_each_sighting(1, "depth_m") == ["20.0", "12.0", "25.0"]
+    expect of_each_sighting(1, "written_depth_m") == ["5.0", "12.0", "25.0"]
+    expect of_each_sighting(1, "version") == ["2", "1", "1"]
+    expect of_each_sighting(1, "colonies") == ["3", "4", "7"]
     expect slate() == ["ficta", "ficta", "ficta"]
 
     shown = admin().get("/sightings/1")
@@ -77,12 +58,13 @@ test "a corrected depth is shown beside the diver's, and is in the history" {
 test "a later split goes by the corrected depth" {
   with_slate(rae => {
     expect correct(rae, 1, 20, version: 1).status() == 204
-    revised = split()
+    revised = admin().post("/revisions", split_body())
+    expect revised.status() == 201
     expect revised.int_at("reassigned") == 2 and revised.int_at("undecided") == 1
 
     listed = admin().get("/sites/1/species")
     expect listed.int_at("firm.size") == 1 and listed.int_at("undecided.size") == 1
-    expect listed.int_at("firm.0.species.id") == 3 and listed.int_at("firm.0.colonies") == 10
+    expect listed.int_at("firm.0.species.id") == ima_id and listed.int_at("firm.0.colonies") == 10
     expect listed.int_at("undecided.0.colonies") == 4 and slate() == ["ima", "alta|ima?", "ima"]
 
     queue = rae.get("/reviews")
@@ -123,7 +105,7 @@ test "the diver's own species stays firm outside its ranges" {
 test "a reviewer's decision outlasts a correction, whatever the depth" {
   with_slate(rae => {
     _ = split()
-    expect rae.post("/sightings/2/decision", scenes.decision(3, version: 2)).status() == 204
+    expect rae.post("/sightings/2/decision", scenes.decision(ima_id, version: 2)).status() == 204
     expect correct(rae, 2, 13.5, version: 2).text_at("code") == "stale"
     expect correct(rae, 2, 13.5, version: 3).status() == 204
 
@@ -172,11 +154,11 @@ const last_release_steps = 58
 test "a sighting that the last release stored is corrected, and only once for one key" {
   steps = database.Migrations.steps[..last_release_steps]
   test_db.run(main.main, steps, inserts: [rows_with_the_slate], () => {
-    expect of_each_sighting("written_depth_m") == ["5.0", "12.0", "25.0"]
+    expect of_each_sighting(1, "written_depth_m") == ["5.0", "12.0", "25.0"]
     retrying = hire("rae", "reviewer").with_header("idempotency-key", "the correction")
     for _ in 0..2 { expect correct(retrying, 2, 21, version: 1).status() == 204 }
 
-    expect of_each_sighting("version") == ["1", "2", "1"]
+    expect of_each_sighting(1, "version") == ["1", "2", "1"]
   })
 }
 
@@ -193,14 +175,14 @@ test "a sighting that a split judged by the wrong depth is judged again, in the 
     queue = rae.get("/reviews")
     expect queue.json_at("items.0.depth_m") == "40.0"
     expect queue.json_at("items.0.candidates.0.fits") == "false"
-    expect of_each_sighting("version") == ["6", "2", "2"]
+    expect of_each_sighting(1, "version") == ["6", "2", "2"]
   })
 }
 
 test "a correction isn't a decision, so a withdrawal gives the diver's species back" {
   with_slate(rae => {
     _ = split()
-    expect rae.post("/sightings/2/decision", scenes.decision(3, version: 2)).status() == 204
+    expect rae.post("/sightings/2/decision", scenes.decision(ima_id, version: 2)).status() == 204
     expect correct(rae, 1, 40, version: 2).status() == 204
     expect correct(rae, 2, 40, version: 3).status() == 204
     expect scenes.withdraw(1).body == `{"firm":2,"undecided":1}`
@@ -214,7 +196,7 @@ test "a correction isn't a decision, so a withdrawal gives the diver's species b
 test "a withdrawal doesn't bring back what the wrong depth gave" {
   with_slate(rae => {
     _ = split()
-    _ = revise("lump", [2, 3], [species_body("Acropora lata", [range(1, 0, 30)])])
+    expect revise("lump", [alta_id, ima_id], [species_at("Acropora lata", 0, 30)]).status() == 201
     for (id, depth_m) in [(1, Depth(25)), (2, Depth(5)), (3, Depth(12))] {
       expect correct(rae, id, depth_m, version: 3).status() == 204
     }
@@ -227,7 +209,7 @@ test "a withdrawal doesn't bring back what the wrong depth gave" {
 test "a correction goes through revisions that the wrong depth avoided, which can be withdrawn" {
   with_slate(rae => {
     _ = split()
-    _ = revise("redescription", [2], [species_body("Acropora summa", [range(1, 0, 4)])])
+    expect redescribe(alta_id, "Acropora summa", 0, 4).status() == 201
     expect correct(rae, 3, 2.5, version: 2).status() == 204
     expect slate() == ["summa?", "ima|summa?", "summa"]
     expect scenes.withdraw(2).status() == 200 and slate() == ["alta", "alta|ima?", "alta"]
@@ -242,7 +224,7 @@ test "when two reviewers correct at once, the second is told" {
     }))
 
     expect statuses.sorted() == [204, 409]
-    expect of_each_sighting("depth_m")[1] == if statuses[0] == 204 { "5.0" } else { "25.0" }
+    expect of_each_sighting(1, "depth_m")[1] == if statuses[0] == 204 { "5.0" } else { "25.0" }
     expect slate()[1] == if statuses[0] == 204 { "alta" } else { "ima" }
   })
 }

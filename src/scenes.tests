@@ -73,12 +73,31 @@ pub fn revision_body(kind: Str, retired_ids: [Int], successors: [Text]) -> Text 
   "\{\"kind\":\"{kind}\",\"reference\":\"A paper\",\"retired_ids\":{retired},\"successors\":[{listed}]}"
 }
 
+pub fn revise(kind: Str, retired_ids: [Int], successors: [Text]) -> Reply {
+  admin().post("/revisions", revision_body(kind, retired_ids, successors))
+}
+
 pub fn withdraw(revision_id: Int, reason: Str = "A slip") -> Reply {
   admin().post("/revisions/{revision_id}/withdrawal", json.object().put("reason", reason).finish())
 }
 
+// Withdraws a revision, and returns how many sightings ended firm and how many undecided.
+pub fn take_back(revision_id: Int) -> (Int, Int) {
+  reply = withdraw(revision_id)
+  expect reply.status() == 200
+  (reply.int_at("firm"), reply.int_at("undecided"))
+}
+
+pub fn bodies(paths: [Str]) -> List<Text> { paths.map(path => admin().get(path).body) }
+
 pub fn ids(page: Reply) -> List<Int> {
   List.filled_by(page.int_at("items.size"), i => page.int_at("items.{i}.id"))
+}
+
+// Returns one field of each of a survey's sightings, as JSON.
+pub fn of_each_sighting(survey_id: Int, field: Str) -> List<Text> {
+  survey = admin().get("/surveys/{survey_id}")
+  List.filled_by(survey.int_at("sightings.size"), i => survey.json_at("sightings.{i}.{field}"))
 }
 
 // Returns what each of a survey's sightings is now, as "alta" if it's firm or else "alta|ima?".

@@ -1,10 +1,12 @@
 // The reef for tests that need only one place: region 1, site 1, and two species. For two regions,
 // use scenes.Reef.
+import server/scenarios { Reply }
 import ./ranges { Depth }
 import ./scenes { admin, range, seen }
 
 pub const ficta: Str = "Acropora ficta"
 pub const una: Str = "Porites una"
+pub const altera: Str = "Porites altera"
 pub const alta: Str = "Acropora alta"
 pub const ima: Str = "Acropora ima"
 
@@ -25,12 +27,17 @@ pub fn with_reef(scene: fn()) {
   })
 }
 
-pub fn successor(name: Str, min_depth_m: Depth, max_depth_m: Depth) -> Text {
+// Logs the slate, which has ficta at 5, 12 and 25 m, and returns the survey's id.
+pub fn log_slate(dated: Str = "2019-06-14") -> Int {
+  scenes.log(1, [seen(ficta, 5, 3), seen(ficta, 12, 4), seen(ficta, 25, 7)], dated)
+}
+
+pub fn species_at(name: Str, min_depth_m: Depth, max_depth_m: Depth) -> Text {
   scenes.species_body(name, [range(1, min_depth_m, max_depth_m)])
 }
 
 pub fn split_body(species_id: Int = ficta_id, shallow: Str = alta) -> Text {
-  scenes.revision_body("split", [species_id], [successor(shallow, 0, 15), successor(ima, 10, 30)])
+  scenes.revision_body("split", [species_id], [species_at(shallow, 0, 15), species_at(ima, 10, 30)])
 }
 
 // Splits a species into alta (0 to 15 m) and ima (10 to 30 m), and returns the revision's id.
@@ -39,4 +46,11 @@ pub fn split(species_id: Int = ficta_id, shallow: Str = alta) -> Int {
   reply = admin().post("/revisions", split_body(species_id, shallow))
   expect reply.status() == 201
   reply.int_at("id")
+}
+
+// Adds a third species to lump una with, and returns its id.
+pub fn add_altera() -> Int { scenes.add_species(altera, [range(1, 10, 30)]) }
+
+pub fn redescribe(species_id: Int, name: Str, min_depth_m: Depth, max_depth_m: Depth) -> Reply {
+  scenes.revise("redescription", [species_id], [species_at(name, min_depth_m, max_depth_m)])
 }

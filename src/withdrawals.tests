@@ -1,4 +1,4 @@
-// The reef has one region and one site, and the clock starts at 09:00 UTC on 1 March.
+// These are on the small reef, and the clock starts at 09:00 UTC on 1 March.
 import keys
 import sql
 import tasks
@@ -7,61 +7,12 @@ import server/scenarios { Reply }
 import server/test_db
 import ./database
 import ./main
-import ./ranges { Depth }
-import ./scenes { admin, hire, identified, range, revision_body, seen, species_body, with_server }
+import ./scenes { admin, bodies, hire, identified, of_each_sighting, revise, seen, take_back }
+import ./small_reef { alta, alta_id, altera, ficta, ficta_id, ima, ima_id, una, una_id }
+import ./small_reef { add_altera, log_slate, redescribe, split, species_at, with_reef }
 
 with scenarios
 with Keys, keys.KeyChecks = scenes.test_keys()
-
-const ficta: Str = "Acropora ficta"
-const alta: Str = "Acropora alta"
-const ima: Str = "Acropora ima"
-const una: Str = "Porites una"
-const altera: Str = "Porites altera"
-
-// Ficta is species 1, una is 2 and altera is 3.
-fn set_up() {
-  _ = scenes.add_site("Wall", scenes.add_region("North"))
-  _ = scenes.add_species(ficta, [range(1, 0, 30)])
-  _ = scenes.add_species(una, [range(1, 0, 20)])
-  _ = scenes.add_species(altera, [range(1, 10, 30)])
-}
-
-fn log_slate() -> Int {
-  scenes.log(1, [seen(ficta, 5, 3), seen(ficta, 12, 4), seen(ficta, 25, 7)], "2019-06-14")
-}
-
-fn revise(kind: Str, retired_ids: [Int], successors: [Text]) -> Reply {
-  admin().post("/revisions", revision_body(kind, retired_ids, successors))
-}
-
-// If this is the first revision, alta is species 4 and ima is 5.
-fn split(ima_from: Depth = 10) -> Int {
-  successors = [species_body(alta, [range(1, 0, 15)]), species_body(ima, [range(1, ima_from, 30)])]
-  revise("split", [1], successors).int_at("id")
-}
-
-fn lump() -> Int {
-  revise("lump", [2, 3], [species_body(una, [range(1, 0, 30)])]).int_at("id")
-}
-
-fn redescribe(id: Int, name: Str, min_depth_m: Depth, max_depth_m: Depth) -> Reply {
-  revise("redescription", [id], [species_body(name, [range(1, min_depth_m, max_depth_m)])])
-}
-
-// Withdraws a revision, and returns how many sightings ended firm and how many undecided.
-fn take_back(revision_id: Int) -> (Int, Int) {
-  reply = scenes.withdraw(revision_id)
-  expect reply.status() == 200
-  (reply.int_at("firm"), reply.int_at("undecided"))
-}
-
-fn of_each_sighting(survey_id: Int, field: Str) -> List<Int> {
-  survey = admin().get("/surveys/{survey_id}")
-  List.filled_by(survey.int_at("sightings.size"), i => survey.int_at("sightings.{i}.{field}"))
-}
-
-fn bodies(paths: [Str]) -> List<Text> { paths.map(path => admin().get(path).body) }
 
 // Expects a 409 that changes nothing, and returns its message.
 fn refusal(revision_id: Int, code: Str) -> Text {
@@ -74,15 +25,15 @@ fn refusal(revision_id: Int, code: Str) -> Text {
 }
 
 test "a mistyped split is withdrawn, and entered afresh" {
-  with_server(() => {
-    set_up()
+  with_reef(() => {
     slate = log_slate()
     paths = ["/sites/1/species", "/regions/1/checklist", "/species?is_current=true"]
     before = bodies(paths)
-    mistyped = split(ima_from: 20)
+    successors = [species_at(alta, 0, 15), species_at(ima, 20, 30)]
+    mistyped = revise("split", [ficta_id], successors).int_at("id")
     expect scenes.withdraw(mistyped).body == `{"firm":3,"undecided":0}`
-    expect of_each_sighting(slate, "species.id") == [1, 1, 1]
-    expect of_each_sighting(slate, "version") == [3, 3, 3]
+    expect of_each_sighting(slate, "species.id") == ["1", "1", "1"]
+    expect of_each_sighting(slate, "version") == ["3", "3", "3"]
     expect bodies(paths) == before
     _ = refusal(mistyped, "already_withdrawn")
 
@@ -91,17 +42,17 @@ test "a mistyped split is withdrawn, and entered afresh" {
     listed = admin().get("/revisions")
     expect listed.json_at("items.0.retired_ids") == "[1]"
     expect listed.json_at("items.1.retired_ids") == "[1]"
-    expect listed.json_at("items.0.successor_ids") == "[4,5]"
-    expect listed.json_at("items.1.successor_ids") == "[6,7]"
+    expect listed.json_at("items.0.successor_ids") == "[3,4]"
+    expect listed.json_at("items.1.successor_ids") == "[5,6]"
     expect listed.json_at("items.1.withdrawal") == "null"
   })
 }
 
 test "a withdrawn lump gives each sighting its own species back, even outside its ranges" {
-  with_server(() => {
-    set_up()
+  with_reef(() => {
+    altera_id = add_altera()
     id = scenes.log(1, [seen(una, 12, 2), seen(altera, 12, 5), seen(altera, 35, 1)], "2019-06-14")
-    lumped = lump()
+    lumped = revise("lump", [una_id, altera_id], [species_at(una, 0, 30)]).int_at("id")
     expect identified(id) == [una, una, "{una}?"]
     expect take_back(lumped) == (3, 0)
 
@@ -114,13 +65,12 @@ test "a withdrawn lump gives each sighting its own species back, even outside it
 }
 
 test "a name that a withdrawn lump kept has its sense on surveys from while it stood" {
-  with_server(() => {
-    set_up()
-    lumped = lump()
+  with_reef(() => {
+    lumped = revise("lump", [una_id, add_altera()], [species_at(una, 0, 30)]).int_at("id")
     scenarios.move_clock(scenarios.day * 4)
     slate = [seen(una, 5, 1), seen(una, 15, 1), seen(una, 35, 1)]
     in_time = scenes.log(1, slate, "2027-03-05")
-    expect of_each_sighting(in_time, "species.id") == [4, 4, 4]
+    expect of_each_sighting(in_time, "species.id") == ["4", "4", "4"]
     scenarios.move_clock(scenarios.day * 5)
     expect take_back(lumped) == (1, 2)
 
@@ -133,37 +83,35 @@ test "a name that a withdrawn lump kept has its sense on surveys from while it s
     }
 
     for dated in ["2027-03-02", "2027-03-12"] {
-      expect of_each_sighting(scenes.log(1, slate, dated), "species.id") == [2, 2, 2]
+      expect of_each_sighting(scenes.log(1, slate, dated), "species.id") == ["2", "2", "2"]
     }
   })
 }
 
 test "a decision for a successor ends with it, and any other stays" {
-  with_server(() => {
-    set_up()
+  with_reef(() => {
     (slate, revision_id) = (log_slate(), split())
-    expect admin().post("/sightings/2/decision", scenes.decision(5, 2)).status() == 204
-    expect admin().post("/sightings/3/decision", scenes.decision(3, 2, true)).status() == 204
+    expect admin().post("/sightings/2/decision", scenes.decision(ima_id, 2)).status() == 204
+    expect admin().post("/sightings/3/decision", scenes.decision(una_id, 2, true)).status() == 204
     expect take_back(revision_id) == (2, 0)
-    expect identified(slate) == [ficta, ficta, altera]
-    expect of_each_sighting(slate, "version") == [3, 4, 3]
+    expect identified(slate) == [ficta, ficta, una]
+    expect of_each_sighting(slate, "version") == ["3", "4", "3"]
 
     shown = admin().get("/sightings/2")
     expect shown.int_at("history.size") == 4 and shown.text_at("history.2.note") == "From the photo"
     expect shown.int_at("history.3.withdrawn_revision_id") == revision_id
     for (version, code) in [(3, "stale"), (4, "retired_species")] {
-      body = scenes.decision(5, version, overrule: true)
+      body = scenes.decision(ima_id, version, overrule: true)
       expect admin().post("/sightings/2/decision", body).text_at("code") == code
     }
   })
 }
 
 test "a revision can't be withdrawn until those that retired its successors are" {
-  with_server(() => {
-    set_up()
+  with_reef(() => {
     (slate, revision_id) = (log_slate(), split())
-    summa = redescribe(4, "Acropora summa", 0, 15).int_at("id")
-    profunda = redescribe(5, "Acropora profunda", 10, 30).int_at("id")
+    summa = redescribe(alta_id, "Acropora summa", 0, 15).int_at("id")
+    profunda = redescribe(ima_id, "Acropora profunda", 10, 30).int_at("id")
     expect refusal(revision_id, "depended_on").starts_with("revision {profunda} ")
 
     expect take_back(summa) == (1, 1)
@@ -176,11 +124,10 @@ test "a revision can't be withdrawn until those that retired its successors are"
 }
 
 test "a revision can't be withdrawn until one that reused a retired name is" {
-  with_server(() => {
-    set_up()
+  with_reef(() => {
     before = admin().get("/regions/1/checklist").body
     revision_id = split()
-    renaming = redescribe(3, ficta, 10, 30).int_at("id")
+    renaming = redescribe(una_id, ficta, 10, 30).int_at("id")
     expect refusal(revision_id, "depended_on").starts_with("revision {renaming} ")
     expect take_back(renaming) == (0, 0) and take_back(revision_id) == (0, 0)
     expect admin().get("/regions/1/checklist").body == before
@@ -188,8 +135,7 @@ test "a revision can't be withdrawn until one that reused a retired name is" {
 }
 
 test "a withdrawn name is still accepted, and goes by the restored species' ranges" {
-  with_server(() => {
-    set_up()
+  with_reef(() => {
     _ = take_back(split())
     id = scenes.log(1, [seen(ima, 25, 1), seen(ima, 40, 1)], "2027-03-01")
     expect identified(id) == [ficta, "{ficta}?"]
@@ -197,16 +143,14 @@ test "a withdrawn name is still accepted, and goes by the restored species' rang
       expect admin().get("/surveys/{id}").text_at("sightings.{i}.written_name") == ima
     }
 
-    expect admin().post("/species", species_body(ima, [range(1, 0, 30)])).text_at("code")
-      == "name_taken"
-    expect admin().get("/species/5").json_at("withdrawn") == "true"
+    expect admin().post("/species", species_at(ima, 0, 30)).text_at("code") == "name_taken"
+    expect admin().get("/species/{ima_id}").json_at("withdrawn") == "true"
     expect not admin().get("/species?is_current=true").contains(ima)
   })
 }
 
 test "a withdrawal is listed with its revision, whose successors are no longer current" {
-  with_server(() => {
-    set_up()
+  with_reef(() => {
     (revision_id, tam) = (split(), hire("tam", "taxonomist"))
     entered = admin().get("/revisions").body
     scenarios.move_clock(scenarios.day)
@@ -218,20 +162,19 @@ test "a withdrawal is listed with its revision, whose successors are no longer c
     expect listed.text_at("items.0.withdrawal.made_at").starts_with("2027-03-02T09:")
     expect listed.text_at("items.0.withdrawal.reason") == " Wrong id"
 
-    for (id, withdrawn) in [(1, "false"), (4, "true"), (5, "true")] {
+    for (id, withdrawn) in [(ficta_id, "false"), (alta_id, "true"), (ima_id, "true")] {
       shown = admin().get("/species/{id}")
       expect shown.json_at("withdrawn") == withdrawn and shown.json_at("retired_by") == "null"
     }
 
-    expect admin().get("/species/4").int_at("introduced_by") == revision_id
+    expect admin().get("/species/{alta_id}").int_at("introduced_by") == revision_id
     expect admin().get("/species?is_current=false").int_at("items.size") == 2
-    expect redescribe(4, "Acropora summa", 0, 15).text_at("code") == "retired_species"
+    expect redescribe(alta_id, "Acropora summa", 0, 15).text_at("code") == "retired_species"
   })
 }
 
 test "a reason has up to 2,000 characters, and a visible one" {
-  with_server(() => {
-    set_up()
+  with_reef(() => {
     revision_id = split()
     for reason in ["", " ", "\u{a0}\u{200b}\n", "é".repeat(2001)] {
       expect scenes.withdraw(revision_id, reason).text_at("field") == "reason"
@@ -250,13 +193,14 @@ const rows_after_the_split: Sql = """
   values ('split', 'A paper', 1, 1, 2);
   insert into species (name, name_key, introduced_by, retired_by, range_count)
   select name, lower(name), introduced_by, retired_by, 1 from (values
-    ('Acropora ficta', null, 1), ('Acropora alta', 1, null), ('Acropora ima', 1, null)
+    ('Acropora ficta', null, 1), ('Porites una', null, null),
+    ('Acropora alta', 1, null), ('Acropora ima', 1, null)
   ) as listed (name, introduced_by, retired_by);
-  insert into species_range values (1, 1, 0, 30), (2, 1, 0, 15), (3, 1, 10, 30);
+  insert into species_range values (1, 1, 0, 30), (2, 1, 0, 20), (3, 1, 0, 15), (4, 1, 10, 30);
   insert into survey (site_id, diver_id, surveyed_on, colonies) values (1, 1, '2019-06-14', 14);
   insert into sighting (survey_id, written_name, depth_m, colonies, version, is_firm, species_ids)
-  values (1, 'Acropora ficta', 5, 3, 2, true, array[2]),
-    (1, 'Acropora ficta', 12, 4, 2, false, array[2, 3]), (1, 'Acropora ficta', 25, 7, 2, true, array[3]);
+  values (1, 'Acropora ficta', 5, 3, 2, true, array[3]),
+    (1, 'Acropora ficta', 12, 4, 2, false, array[3, 4]), (1, 'Acropora ficta', 25, 7, 2, true, array[4]);
   insert into identification select id, 1, true, array[1] from sighting;
   insert into identification select id, 2, is_firm, species_ids, now(), 1 from sighting;
   end $$
@@ -271,20 +215,20 @@ test "a revision that the last release stored is withdrawn by a taxonomist, and 
     expect rae.post(path, body).status() == 403
     expect tam.post("/revisions/9/withdrawal", body).status() == 404
     expect tam.post(path, `{"reason":" "}`).status() == 400
-    expect of_each_sighting(1, "version") == [2, 2, 2]
+    expect of_each_sighting(1, "version") == ["2", "2", "2"]
 
     retrying = tam.with_header("idempotency-key", "the withdrawal")
     for _ in 0..2 {
       expect retrying.post(path, body).body == `{"firm":3,"undecided":0}`
     }
 
-    expect of_each_sighting(1, "version") == [3, 3, 3] and identified(1) == [ficta, ficta, ficta]
+    expect of_each_sighting(1, "version") == ["3", "3", "3"]
+      and identified(1) == [ficta, ficta, ficta]
   })
 }
 
 test "a withdrawal that's cut short is saved whole or not at all" {
-  with_server(() => {
-    set_up()
+  with_reef(() => {
     (slate, revision_id) = (log_slate(), split())
     _ = simulate(() => scenes.withdraw(revision_id))
     is_saved = admin().get("/revisions").json_at("items.0.withdrawal") != "null"
@@ -295,11 +239,10 @@ test "a withdrawal that's cut short is saved whole or not at all" {
 }
 
 test "surveys, a decision and a second withdrawal that race a withdrawal each take their turn" {
-  with_server(() => {
-    set_up()
+  with_reef(() => {
     (slate, revision_id) = (log_slate(), split())
     statuses = simulate(only: [], () => tasks.map_index(5, i => match i {
-      0 => admin().post("/sightings/2/decision", scenes.decision(5, 2)).status()
+      0 => admin().post("/sightings/2/decision", scenes.decision(ima_id, 2)).status()
       1 | 2 => scenes.withdraw(revision_id).status()
       else => admin()
         .post("/surveys", scenes.survey_body(1, [seen(ima, 40, 1), seen(ficta, 40, 1)]))
@@ -308,20 +251,19 @@ test "surveys, a decision and a second withdrawal that race a withdrawal each ta
 
     expect statuses[1..].sorted() == [200, 201, 201, 409]
     expect identified(slate) == [ficta, ficta, ficta]
-    expect (statuses[0], of_each_sighting(slate, "version")[1]) is (204, 4) | (409, 3)
+    expect (statuses[0], of_each_sighting(slate, "version")[1]) is (204, "4") | (409, "3")
     for id in [2, 3] { expect identified(id) == ["{ficta}?", ficta] }
   })
 }
 
 test "when a withdrawal races a revision of a successor, only one of them is saved" {
-  with_server(() => {
-    set_up()
+  with_reef(() => {
     (slate, revision_id) = (log_slate(), split())
     (withdrawal, redescription) = simulate(
       only: [],
       () => tasks.all(
         () => scenes.withdraw(revision_id),
-        () => redescribe(4, "Acropora summa", 0, 15),
+        () => redescribe(alta_id, "Acropora summa", 0, 15),
       ),
     )
 
