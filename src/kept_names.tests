@@ -1,5 +1,7 @@
 // What a name means on a survey, around a revision that gives it to a successor, and around its
-// withdrawal. The reef has one region and one site, and the clock starts at 09:00 UTC on 1 March.
+// withdrawal. These are on the small reef, and the clock starts at 09:00 UTC on 1 March.
+//
+// A split that keeps ficta's name gives it to species 3, in place of alta.
 import keys
 import sql
 import tasks
@@ -10,63 +12,24 @@ import server/test_db
 import ./access
 import ./database
 import ./main
-import ./scenes { admin, identified, range, revision_body, seen, species_body, with_server }
+import ./scenes { admin, histories, identified, revise, seen }
+import ./small_reef { ficta, ficta_id, ima, ima_id, una, una_id }
+import ./small_reef { add_altera, log_slate, redescribe, split, split_body, species_at, with_reef }
 
 with scenarios
 with Keys, keys.KeyChecks = scenes.test_keys()
-
-const ficta: Str = "Acropora ficta"
-const ima: Str = "Acropora ima"
-const una: Str = "Porites una"
-
-// These become species 1, 2 and so on, and live down to 30 m.
-fn set_up(names: [Str]) {
-  _ = scenes.add_site("Wall", scenes.add_region("North"))
-  for name in names { _ = scenes.add_species(name, [range(1, 0, 30)]) }
-}
-
-fn revise(kind: Str, retired_ids: [Int], successors: [Text]) {
-  expect admin().post("/revisions", revision_body(kind, retired_ids, successors)).status() == 201
-}
-
-// The new ficta is species 2, and ima is 3.
-fn split_body() -> Text {
-  successors = [species_body(ficta, [range(1, 0, 15)]), species_body(ima, [range(1, 10, 30)])]
-  revision_body("split", [1], successors)
-}
-
-fn split() {
-  expect admin().post("/revisions", split_body()).status() == 201
-}
 
 fn set_clock(to: Str) {
   move_clock((time.parse(to) else panic("that's a time")) - Clock.now())
 }
 
-fn log_slate(dated: Str) -> Int {
-  scenes.log(1, [seen(ficta, 5, 3), seen(ficta, 12, 4), seen(ficta, 25, 7)], dated)
-}
-
-// Returns each sighting's history. An entry is a species' id if it's firm, or else as in "2|3?".
-fn histories(survey_id: Int) -> List<Text> {
-  test_db.rows("""
-    select string_agg(
-      array_to_string(entry.species_ids, '|') || case when entry.is_firm then '' else '?' end,
-      ', then ' order by entry.version)
-    from identification entry join sighting on sighting.id = sighting_id
-    where survey_id = {survey_id} group by sighting_id order by sighting_id
-    """)
-    .map(row => row[0] else panic("every sighting has a history"))
-}
-
-const through_the_ranges: List<Text> = ["1, then 2", "1, then 2|3?", "1, then 3"]
-const firm_as_the_new_ficta: List<Text> = ["2", "2", "2"]
+const through_the_ranges: List<Text> = ["1, then 3", "1, then 3|4?", "1, then 4"]
+const firm_as_the_new_ficta: List<Text> = ["3", "3", "3"]
 
 test "a survey dated the day after a split ends the same, whichever is entered first" {
-  with_server(() => {
-    set_up([ficta])
+  with_reef(() => {
     before = log_slate("2027-03-02")
-    split()
+    _ = split(shallow: ficta)
     for id in [before, log_slate("2027-03-02")] {
       expect identified(id) == [ficta, "{ficta}|{ima}?", ima]
       expect histories(id) == through_the_ranges
@@ -74,8 +37,8 @@ test "a survey dated the day after a split ends the same, whichever is entered f
 
     listed = admin().get("/sites/1/species")
     expect listed.int_at("firm.size") == 2 and listed.int_at("undecided.size") == 1
-    expect listed.int_at("firm.0.species.id") == 3 and listed.int_at("firm.0.colonies") == 14
-    expect listed.int_at("firm.1.species.id") == 2 and listed.int_at("firm.1.colonies") == 6
+    expect listed.int_at("firm.0.species.id") == ima_id and listed.int_at("firm.0.colonies") == 14
+    expect listed.int_at("firm.1.species.id") == 3 and listed.int_at("firm.1.colonies") == 6
     expect listed.int_at("undecided.0.colonies") == 8 and listed.int_at("colonies") == 28
 
     queue = admin().get("/reviews")
@@ -85,19 +48,17 @@ test "a survey dated the day after a split ends the same, whichever is entered f
 }
 
 test "a kept name has its new sense on a survey dated two days after the split" {
-  with_server(() => {
-    set_up([ficta])
-    split()
+  with_reef(() => {
+    _ = split(shallow: ficta)
     move_clock(day)
     expect histories(log_slate("2027-03-03")) == firm_as_the_new_ficta
   })
 }
 
 test "a name that no species had before can be used at once" {
-  with_server(() => {
-    set_up([ficta])
-    split()
-    expect histories(scenes.log(1, [seen(ima, 5, 1)], "2027-03-02")) == ["3"]
+  with_reef(() => {
+    _ = split(shallow: ficta)
+    expect histories(scenes.log(1, [seen(ima, 5, 1)], "2027-03-02")) == ["4"]
   })
 }
 
@@ -105,10 +66,9 @@ test "a name that no species had before can be used at once" {
 // in July.
 test "a revision's day is its day in UTC, at whatever hour it was entered" {
   (month, hour) = (each("2027-03", "2027-07"), each("00:00", "00:30", "23:30", "23:59"))
-  with_server(() => {
-    set_up([ficta])
+  with_reef(() => {
     set_clock("{month}-01T{hour}:00Z")
-    split()
+    _ = split(shallow: ficta)
     set_clock("{month}-03T09:00:00Z")
     expect histories(log_slate("{month}-02")) == through_the_ranges
     expect histories(log_slate("{month}-03")) == firm_as_the_new_ficta
@@ -116,35 +76,32 @@ test "a revision's day is its day in UTC, at whatever hour it was entered" {
 }
 
 test "a name that a lump keeps has its earlier sense for a day" {
-  with_server(() => {
-    set_up([una, "Porites altera"])
-    revise("lump", [1, 2], [species_body(una, [range(1, 0, 20)])])
+  with_reef(() => {
+    expect revise("lump", [una_id, add_altera()], [species_at(una, 0, 20)]).status() == 201
     move_clock(day * 2)
-    expect histories(scenes.log(1, [seen(una, 25, 1)], "2027-03-02")) == ["1, then 3?"]
-    expect histories(scenes.log(1, [seen(una, 25, 1)], "2027-03-03")) == ["3"]
+    expect histories(scenes.log(1, [seen(una, 25, 1)], "2027-03-02")) == ["2, then 4?"]
+    expect histories(scenes.log(1, [seen(una, 25, 1)], "2027-03-03")) == ["4"]
   })
 }
 
 test "a name that's kept on two days running has each of its senses in turn" {
-  with_server(() => {
-    set_up([ficta])
-    split()
+  with_reef(() => {
+    _ = split(shallow: ficta)
     move_clock(day)
-    revise("redescription", [2], [species_body(ficta, [range(1, 0, 8)])])
+    expect redescribe(3, ficta, 0, 8).status() == 201
     move_clock(day * 2)
     slate = [seen(ficta, 12, 1)]
-    expect histories(scenes.log(1, slate, "2027-03-02")) == ["1, then 2|3?, then 3|4?"]
-    expect histories(scenes.log(1, slate, "2027-03-03")) == ["2, then 4?"]
-    expect histories(scenes.log(1, slate, "2027-03-04")) == ["4"]
+    expect histories(scenes.log(1, slate, "2027-03-02")) == ["1, then 3|4?, then 4|5?"]
+    expect histories(scenes.log(1, slate, "2027-03-03")) == ["3, then 5?"]
+    expect histories(scenes.log(1, slate, "2027-03-04")) == ["5"]
   })
 }
 
 test "a retired name that's brought back has its earlier sense for a day" {
-  with_server(() => {
-    set_up([ficta, una])
-    revise("redescription", [1], [species_body(ima, [range(1, 0, 30)])])
+  with_reef(() => {
+    expect redescribe(ficta_id, ima, 0, 30).status() == 201
     move_clock(day * 5)
-    revise("redescription", [2], [species_body(ficta, [range(1, 0, 30)])])
+    expect redescribe(una_id, ficta, 0, 30).status() == 201
     move_clock(day)
     expect histories(scenes.log(1, [seen(ficta, 5, 1)], "2027-03-07")) == ["1, then 3"]
     expect histories(scenes.log(1, [seen(ficta, 5, 1)], "2027-03-08")) == ["4"]
@@ -165,15 +122,14 @@ fn hold_the_turn(how_long: Duration) {
 // One of those could be a survey dated 3 March, which is allowed once it's past midnight. Without
 // the key, a scene's `now()` wouldn't be fixed until after the wait, though a real one is.
 test "a split that waits for its turn until after midnight dates from the new day" {
-  with_server(() => {
-    set_up([ficta])
+  with_reef(() => {
     set_clock("2027-03-01T23:59:59Z")
     taxonomist = admin().with_header("idempotency-key", "the split")
     _ = tasks.all(
       () => hold_the_turn(2s),
       () => {
         _ = tasks.sleep(200ms)
-        expect taxonomist.post("/revisions", split_body()).status() == 201
+        expect taxonomist.post("/revisions", split_body(shallow: ficta)).status() == 201
       },
     )
 
@@ -183,21 +139,19 @@ test "a split that waits for its turn until after midnight dates from the new da
 
 test "a withdrawal's day is its day in UTC, at whatever hour it was entered" {
   (month, hour) = (each("2027-03", "2027-07"), each("00:00", "00:30", "23:30", "23:59"))
-  with_server(() => {
-    set_up([ficta])
-    split()
+  with_reef(() => {
+    _ = split(shallow: ficta)
     set_clock("{month}-10T{hour}:00Z")
     expect scenes.withdraw(1).status() == 200
     set_clock("{month}-12T09:00:00Z")
-    expect histories(log_slate("{month}-11")) == List.filled(3, "2, then 1")
+    expect histories(log_slate("{month}-11")) == List.filled(3, "3, then 1")
     expect histories(log_slate("{month}-12")) == ["1", "1", "1"]
   })
 }
 
 test "a withdrawal that waits for its turn until after midnight dates from the new day" {
-  with_server(() => {
-    set_up([ficta])
-    split()
+  with_reef(() => {
+    _ = split(shallow: ficta)
     set_clock("2027-03-10T23:59:59Z")
     taxonomist = admin().with_header("idempotency-key", "the withdrawal")
     _ = tasks.all(
@@ -208,34 +162,33 @@ test "a withdrawal that waits for its turn until after midnight dates from the n
       },
     )
 
-    expect histories(log_slate("2027-03-12")) == List.filled(3, "2, then 1")
+    expect histories(log_slate("2027-03-12")) == List.filled(3, "3, then 1")
   })
 }
 
-// The second split's ficta is species 4, and its ima is 5. The redescription's ima is 6.
+// The second split's ficta is species 5, and its ima is 6. The redescription's ima is 7.
 test "a name that only withdrawn species have had means the first that hasn't lost it" {
-  with_server(() => {
-    set_up([ficta])
-    split()
+  with_reef(() => {
+    _ = split(shallow: ficta)
     expect scenes.withdraw(1).status() == 200
-    split()
+    _ = split(shallow: ficta)
     move_clock(day * 4)
     slate = [seen(ima, 20, 1)]
-    expect histories(scenes.log(1, slate, "2027-03-02")) == ["5"]
-    expect histories(scenes.log(1, slate, "2027-03-03")) == ["5"]
+    expect histories(scenes.log(1, slate, "2027-03-02")) == ["6"]
+    expect histories(scenes.log(1, slate, "2027-03-03")) == ["6"]
 
-    revise("redescription", [5], [species_body(ima, [range(1, 10, 30)])])
+    expect redescribe(6, ima, 10, 30).status() == 201
     move_clock(day * 3)
     for id in [4, 3] { expect scenes.withdraw(id).status() == 200 }
 
     move_clock(day)
     for (dated, history) in [
-      ("02", "5, then 1"),
-      ("03", "5, then 1"),
-      ("06", "5, then 1"),
-      ("07", "6, then 5, then 1"),
-      ("09", "6, then 5, then 1"),
-      ("10", "5, then 1"),
+      ("02", "6, then 1"),
+      ("03", "6, then 1"),
+      ("06", "6, then 1"),
+      ("07", "7, then 6, then 1"),
+      ("09", "7, then 6, then 1"),
+      ("10", "6, then 1"),
     ] {
       expect histories(scenes.log(1, slate, "2027-03-{dated}")) == [history]
     }
@@ -250,12 +203,12 @@ const rows_in_the_new_sense: Sql = """
   insert into revision (kind, reference, taxonomist_id, retired_count, successor_count)
   values ('split', 'A paper', 1, 1, 2);
   insert into species (name, name_key, introduced_by, retired_by, range_count)
-  values ('Acropora ficta', 'acropora ficta', null, 1, 1),
+  values ('Acropora ficta', 'acropora ficta', null, 1, 1), ('Porites una', 'porites una', null, null, 1),
     ('Acropora ficta', 'acropora ficta', 1, null, 1), ('Acropora ima', 'acropora ima', 1, null, 1);
-  insert into species_range values (1, 1, 0, 30), (2, 1, 0, 15), (3, 1, 10, 30);
+  insert into species_range values (1, 1, 0, 30), (2, 1, 0, 20), (3, 1, 0, 15), (4, 1, 10, 30);
   insert into survey (site_id, diver_id, surveyed_on, colonies) values (1, 1, '2027-03-02', 14);
   insert into sighting (survey_id, written_name, depth_m, colonies, is_firm, species_ids)
-  select 1, 'Acropora ficta', depth_m, colonies, true, array[2]
+  select 1, 'Acropora ficta', depth_m, colonies, true, array[3]
   from (values (5, 3), (12, 4), (25, 7)) as slate (depth_m, colonies);
   insert into identification select id, 1, true, species_ids from sighting;
   end $$

@@ -1,5 +1,5 @@
-// What a name means once a revision has taken it from withdrawn species. The reef has one region
-// and one site, and the clock starts at 09:00 UTC on 1 March.
+// What a name means once withdrawn species have lost it. These are on the small reef, and the clock
+// starts at 09:00 UTC on 1 March. The first split's ima is species 4, and the second's is 6.
 import keys
 import sql
 import server/db { Schema }
@@ -7,81 +7,42 @@ import server/scenarios { day, move_clock }
 import server/test_db
 import ./database
 import ./main
-import ./ranges { Depth }
-import ./scenes { admin, identified, range, revision_body, seen, species_body, with_server }
+import ./scenes { admin, histories, identified, log, seen, take_back }
+import ./small_reef { ficta, ficta_id, ima, split, una, una_id, with_reef }
 
 with scenarios
 with Keys, keys.KeyChecks = scenes.test_keys()
 
-const ficta: Str = "Acropora ficta"
-const alta: Str = "Acropora alta"
-const ima: Str = "Acropora ima"
-const una: Str = "Porites una"
-
-const ficta_id = 1
-const una_id = 2
-
-fn set_up() {
-  _ = scenes.add_site("Wall", scenes.add_region("North"))
-  _ = scenes.add_species(ficta, [range(1, 0, 30)])
-  _ = scenes.add_species(una, [range(1, 0, 20)])
-}
-
-// The first split's ima is species 4, the second's is 6, and the third's is 8.
-fn split(id: Int, shallow: Str = alta) -> Int {
-  successors = [species_body(shallow, [range(1, 0, 15)]), species_body(ima, [range(1, 10, 30)])]
-  admin().post("/revisions", revision_body("split", [id], successors)).int_at("id")
-}
-
-fn withdraw(revision_id: Int) { expect scenes.withdraw(revision_id).status() == 200 }
-
-fn log(name: Str, depths: [Depth], dated: Str) -> Int {
-  scenes.log(1, depths.map(depth => seen(name, depth, 1)), dated)
-}
-
-// Returns the species in each entry of each sighting's history, all of which have to be firm.
-fn histories(survey_id: Int) -> List<List<Int>> {
-  survey = admin().get("/surveys/{survey_id}")
-  List.filled_by(survey.int_at("sightings.size"), i => {
-    shown = admin().get("/sightings/{survey.int_at("sightings.{i}.id")}")
-    List.filled_by(shown.int_at("history.size"), at => {
-      expect shown.text_at("history.{at}.status") == "firm"
-      shown.int_at("history.{at}.possible_species.0.id")
-    })
-  })
-}
-
 test "a name from a withdrawn split means the right split's species, on a survey of any date" {
-  with_server(() => {
-    set_up()
-    withdraw(split(una_id))
+  with_reef(() => {
+    _ = take_back(split(una_id))
     right = split(ficta_id)
-    surveys = ["2019-06-14", "2027-03-01", "2027-03-02"].map(dated => log(ima, [5, 18, 25], dated))
-    for id in surveys { expect histories(id) == [[6], [6], [6]] }
+    slate = [seen(ima, 5, 1), seen(ima, 18, 1), seen(ima, 25, 1)]
+    surveys = ["2019-06-14", "2027-03-01", "2027-03-02"].map(dated => log(1, slate, dated))
+    for id in surveys { expect histories(id) == ["6", "6", "6"] }
 
     expect not admin().get("/sites/1/species").contains(una)
 
-    withdraw(right)
-    for id in surveys + [log(ima, [5, 18, 25], "2019-06-14")] {
-      expect histories(id) == [[6, ficta_id], [6, ficta_id], [6, ficta_id]]
+    _ = take_back(right)
+    for id in surveys + [log(1, slate, "2019-06-14")] {
+      expect histories(id) == List.filled(3, "6, then {ficta_id}")
     }
   })
 }
 
 test "a sighting that was logged before the name was given out again stays as it is" {
-  with_server(() => {
-    set_up()
+  with_reef(() => {
     wrong = split(una_id)
     move_clock(day * 9)
-    withdraw(wrong)
-    early = log(ima, [18], "2027-03-05")
+    _ = take_back(wrong)
+    early = log(1, [seen(ima, 18, 1)], "2027-03-05")
     expect identified(early) == [una]
     before = admin().get("/sightings/1").body
 
     move_clock(day)
     _ = split(ficta_id)
     expect admin().get("/sightings/1").body == before
-    expect histories(log(ima, [18], "2027-03-05")) == [[6]]
+    expect histories(log(1, [seen(ima, 18, 1)], "2027-03-05")) == ["6"]
 
     // A reviewer can put it right.
     overruling = scenes.decision(6, version: 2, overrule: true)
@@ -91,12 +52,11 @@ test "a sighting that was logged before the name was given out again stays as it
 }
 
 test "a split that's entered afresh has its new name at once, and its kept name after two days" {
-  with_server(() => {
-    set_up()
-    withdraw(split(ficta_id, shallow: ficta))
+  with_reef(() => {
+    _ = take_back(split(ficta_id, shallow: ficta))
     _ = split(ficta_id, shallow: ficta)
     id = scenes.log(1, [seen(ima, 5, 1), seen(ficta, 25, 1)], "2027-03-01")
-    expect histories(id) == [[6], [ficta_id, 6]]
+    expect histories(id) == ["6", "{ficta_id}, then 6"]
   })
 }
 
@@ -134,7 +94,7 @@ const earlier_release_steps = 64
 test "a stored revision has taken its names too, and what was logged since stays as it is" {
   steps = database.Migrations.steps[..earlier_release_steps]
   test_db.run(main.main, steps, inserts: [rows_with_a_captured_name], () => {
-    expect histories(1) == [[4, una_id, una_id]]
+    expect histories(1) == ["4, then {una_id}, then {una_id}"]
     expect admin().get("/surveys/1").text_at("surveyed_on") == "0219-06-14"
     expect admin().get("/sites/1/species").text_at("firm.0.last_seen_on") == "0219-06-14"
     shown = admin().get("/sightings/1")
@@ -142,6 +102,6 @@ test "a stored revision has taken its names too, and what was logged since stays
 
     expect admin().post("/sightings/1/depth", scenes.correction(16, version: 3)).status() == 204
     expect identified(1) == [una]
-    expect histories(log(ima, [18], "2019-06-14")) == [[6]]
+    expect histories(log(1, [seen(ima, 18, 1)], "2019-06-14")) == ["6"]
   })
 }

@@ -120,6 +120,22 @@ pub fn identified(survey_id: Int) -> List<Text> {
   found
 }
 
+// Returns the history of each of a survey's sightings, as in "1, then 3|4?". An entry is its
+// species' id if it's firm, and otherwise its candidates' ids and a question mark.
+pub fn histories(survey_id: Int) -> List<Text> {
+  of_each_sighting(survey_id, "id").map(id => {
+    shown = admin().get("/sightings/{id}")
+    entries = List.filled_by(shown.int_at("history.size"), index => {
+      at = "history.{index}"
+      count = shown.int_at("{at}.possible_species.size")
+      listed = List.filled_by(count, i => shown.json_at("{at}.possible_species.{i}.id")).join("|")
+      if shown.text_at("{at}.status") == "firm" { listed } else { listed + "?" }
+    })
+
+    entries.join(", then ")
+  })
+}
+
 // Two regions with a site in each, where ficta (species 1) and falsa (2) live down to 30 m.
 pub data Reef { north: Int, south: Int, north_site: Int, south_site: Int }
 
