@@ -1,21 +1,15 @@
-// Text that's blank, or has stray blanks in it.
+// Text that's blank, or has stray blanks in it. These are on the small reef.
 import json
 import keys
 import server/scenarios { Reply }
-import ./scenes { admin, range, seen, species_body, with_server }
+import ./scenes { admin, range, seen }
+import ./small_reef { ficta_id, species_at, una, with_reef }
 
 with scenarios
 with Keys, keys.KeyChecks = scenes.test_keys()
 
-// Ficta is species 1 and una is 2. Sighting 1 is of una.
-fn set_up() {
-  _ = scenes.add_site("Wall", scenes.add_region("North"))
-  _ = scenes.add_species("Acropora ficta", [range(1, 0, 30)])
-  _ = scenes.add_species("Porites una", [range(1, 0, 20)])
-  _ = scenes.log(1, [seen("Porites una", 5, 1)])
-}
-
-// Each text that a request has to have. One of each can be sent, in this order.
+// Each text that a request has to have. Once sighting 1 is logged as una, one of each can be sent,
+// in this order.
 type Field = correction_note | decision_note | reference | reason | account_name
 
 fn Field.send(self, text: Str) -> Reply {
@@ -25,8 +19,10 @@ fn Field.send(self, text: Str) -> Reply {
       admin().post("/sightings/1/depth", `{"depth_m":6,"version":1,"note":` + quoted + "}")
     :decision_note =>
       admin().post("/sightings/1/decision", `{"species_id":2,"version":2,"note":` + quoted + "}")
-    :reference =>
-      admin().post("/revisions", redescription("Acropora vera").replace(`"A paper"`, quoted))
+    :reference => {
+      body = scenes.revision_body("redescription", [ficta_id], [species_at("Acropora vera", 0, 30)])
+      admin().post("/revisions", body.replace(`"A paper"`, quoted))
+    }
     :reason => scenes.withdraw(1, text)
     :account_name => admin().post("/accounts", `{"role":"diver","name":` + quoted + "}")
   }
@@ -43,17 +39,13 @@ fn Field.stored(self) -> Text {
   }
 }
 
-fn redescription(name: Str) -> Text {
-  scenes.revision_body("redescription", [1], [species_body(name, [range(1, 0, 30)])])
-}
-
 fn records() -> List<Text> {
-  ["/sightings/1", "/revisions", "/species", "/accounts"].map(path => admin().get(path).body)
+  scenes.bodies(["/sightings/1", "/revisions", "/species", "/accounts"])
 }
 
 test "a note, a reference or an account's name needs a visible character, and keeps its spaces" {
-  with_server(() => {
-    set_up()
+  with_reef(() => {
+    _ = scenes.log(1, [seen(una, 5, 1)])
     for field in Field.all {
       before = records()
       for blank in [" ", "\n", "\u{200b}"] { expect field.send(blank).status() == 400 }
@@ -88,8 +80,8 @@ test "no mix of blanks is enough for such a text, and one letter among them is" 
   after: Blanks,
 ) {
   set_time_limit(2m)
-  with_server(() => {
-    set_up()
+  with_reef(() => {
+    _ = scenes.log(1, [seen(una, 5, 1)])
     for field in Field.all {
       expect field.send(text_of(before + after)).status() == 400
 
@@ -103,8 +95,7 @@ test "no mix of blanks is enough for such a text, and one letter among them is" 
 }
 
 test "a species is listed without its stray blanks, and a diver's name keeps them" {
-  with_server(() => {
-    set_up()
+  with_reef(() => {
     pasted = "  Acropora\nnova "
     _ = scenes.add_species(pasted, [range(1, 0, 30)])
     expect admin().get("/regions/1/checklist").text_at("species.1.name") == "Acropora nova"
@@ -124,13 +115,11 @@ fn gap(blanks: [Blank]) -> Text {
 test "a new name has one plain space between its words, and none around them" (runs: [Blanks; 4]) {
   set_time_limit(2m)
   pasted = "{gap(runs[0])}Ré{gap(runs[1])}\tVERA\n{gap(runs[2])}no\u{ad}va{gap(runs[3])}"
-  with_server(() => {
-    set_up()
+  with_reef(() => {
     _ = (scenes.add_region(pasted), scenes.add_site(pasted, 1))
-    body = species_body(pasted, [range(1, 0, 30)])
+    body = species_at(pasted, 0, 30)
     expect admin().post("/species", body).status() == 201
-    expect admin().post("/revisions", scenes.revision_body("redescription", [3], [body])).status()
-      == 201
+    expect scenes.revise("redescription", [3], [body]).status() == 201
 
     for (path, field) in [
       ("/regions", "items.1.name"),

@@ -9,12 +9,12 @@ import time
 import server/db { Schema }
 import server/scenarios { day, move_clock }
 import server/test_db
-import ./access
 import ./database
 import ./main
 import ./scenes { admin, histories, identified, revise, seen }
 import ./small_reef { ficta, ficta_id, ima, ima_id, una, una_id }
 import ./small_reef { add_altera, log_slate, redescribe, split, split_body, species_at, with_reef }
+import ./statements { hold, lock_the_turn }
 
 with scenarios
 with Keys, keys.KeyChecks = scenes.test_keys()
@@ -108,25 +108,14 @@ test "a retired name that's brought back has its earlier sense for a day" {
   })
 }
 
-// Stands in for the writes that get their turn first.
-fn hold_the_turn(how_long: Duration) {
-  with db.Pool = db.new_pool(), db.Db = test_db.of_scene() {
-    db.transaction_no_retry(tx => {
-      _ = tx.execute_and_count("set local idle_in_transaction_session_timeout = 0")
-      _ = access.take_turn(edit tx, access.first_admin())
-      _ = tasks.sleep(how_long)
-    })
-  }
-}
-
-// One of those could be a survey dated 3 March, which is allowed once it's past midnight. Without
-// the key, a scene's `now()` wouldn't be fixed until after the wait, though a real one is.
+// A write ahead of it could be a survey dated 3 March, which is allowed once it's past midnight.
+// Without the key, a scene's `now()` wouldn't be fixed until after the wait, though a real one is.
 test "a split that waits for its turn until after midnight dates from the new day" {
   with_reef(() => {
     set_clock("2027-03-01T23:59:59Z")
     taxonomist = admin().with_header("idempotency-key", "the split")
     _ = tasks.all(
-      () => hold_the_turn(2s),
+      () => hold(lock_the_turn(), seconds: 2),
       () => {
         _ = tasks.sleep(200ms)
         expect taxonomist.post("/revisions", split_body(shallow: ficta)).status() == 201
@@ -155,7 +144,7 @@ test "a withdrawal that waits for its turn until after midnight dates from the n
     set_clock("2027-03-10T23:59:59Z")
     taxonomist = admin().with_header("idempotency-key", "the withdrawal")
     _ = tasks.all(
-      () => hold_the_turn(2s),
+      () => hold(lock_the_turn(), seconds: 2),
       () => {
         _ = tasks.sleep(200ms)
         expect taxonomist.post("/revisions/1/withdrawal", `{"reason":"A slip"}`).status() == 200

@@ -1,6 +1,8 @@
-// Helpers for the tests that write to a scene's database directly, to try its rules.
+// Helpers for the tests that write to a scene's database directly, to try its rules or to hold
+// its locks.
 import error
 import sql { Statement }
+import tasks
 import server/db
 import server/test_db
 
@@ -19,6 +21,22 @@ pub fn broken_rule(statements: [Statement]) -> Text? {
 
   none
 }
+
+// A scene's statements take no time. So to keep a write running, this holds a lock that it needs.
+// It asks again every second, since a transaction that's idle for longer is ended.
+pub fn hold(lock: Statement, seconds: Int) {
+  with db.Pool = db.new_pool(), db.Db = test_db.of_scene() {
+    db.transaction_no_retry(tx => {
+      for _ in 0..seconds {
+        _ = tx.execute_and_count(lock)
+        _ = tasks.sleep(1s)
+      }
+    })
+  }
+}
+
+// Holding this stands in for the writes that get their turn first.
+pub fn lock_the_turn() -> Statement { "select from turn for update" }
 
 pub fn add_revision(id: Int, kind: Str, retired: Int, successors: Int, by: Int = 1) -> Statement {
   """

@@ -1,51 +1,20 @@
-// What replacing a token does to the writes that were sent with it.
+// What replacing a token does to the writes that were sent with it. These are on the small reef.
 import keys
-import sql
 import tasks
-import server/db
 import server/scenarios { Reply, TestClient }
 import server/test_db
-import ./scenes { admin, hire, range, revision_body, seen, species_body, with_server }
-import ./statements
+import ./scenes { admin, hire, seen }
+import ./small_reef { alta_id, ficta, split, split_body, species_at, una, una_id, with_reef }
+import ./statements { hold }
 
 with scenarios
 with Keys, keys.KeyChecks = scenes.test_keys()
 
-// Ficta is species 1 and una is 2. Sighting 1 is of ficta.
-fn set_up() {
-  _ = scenes.add_site("Wall", scenes.add_region("North"))
-  _ = scenes.add_species("Acropora ficta", [range(1, 0, 30)])
-  _ = scenes.add_species("Porites una", [range(1, 0, 20)])
-  _ = scenes.log(1, [seen("Acropora ficta", 5, 1)])
+fn a_redescription() -> Text {
+  scenes.revision_body("redescription", [una_id], [species_at(una, 0, 25)])
 }
 
-fn split_body() -> Text {
-  (alta, ima) = ([range(1, 0, 15)], [range(1, 10, 30)])
-  revision_body(
-    "split",
-    [1],
-    [species_body("Acropora alta", alta), species_body("Acropora ima", ima)],
-  )
-}
-
-fn redescription_body() -> Text {
-  revision_body("redescription", [2], [species_body("Porites una", [range(1, 0, 25)])])
-}
-
-fn survey_body() -> Text { scenes.survey_body(1, [seen("Porites una", 5, 1)]) }
-
-// A scene's statements take no time. So to keep a write running, this holds a lock that it needs.
-// It asks again every second, since a transaction that's idle for longer is ended.
-fn hold(lock: sql.Statement, seconds: Int) {
-  with db.Pool = db.new_pool(), db.Db = test_db.of_scene() {
-    db.transaction_no_retry(tx => {
-      for _ in 0..seconds {
-        _ = tx.execute_and_count(lock)
-        _ = tasks.sleep(1s)
-      }
-    })
-  }
-}
+fn a_survey() -> Text { scenes.survey_body(1, [seen(una, 5, 1)]) }
 
 fn post_after(delay: Duration, caller: TestClient, path: Str, body: Str) -> Reply {
   _ = tasks.sleep(delay)
@@ -62,8 +31,8 @@ fn replace(id: Int, old_client: TestClient) -> TestClient {
 }
 
 test "tokens are replaced during a split, which finishes, and their waiting writes are refused" {
-  with_server(() => {
-    set_up()
+  with_reef(() => {
+    _ = scenes.log(1, [seen(ficta, 5, 1)])
     (tam, tia) = (hire("tam", "taxonomist"), hire("tia", "taxonomist"))
     (dee, dan) = (hire("dee", "diver"), hire("dan", "diver"))
     (renewed, _, split, redescription, refused, saved) = tasks.all(
@@ -75,9 +44,9 @@ test "tokens are replaced during a split, which finishes, and their waiting writ
       },
       () => hold("select from sighting for update", seconds: 10),
       () => post_after(1s, tam, "/revisions", split_body()),
-      () => post_after(2s, tia, "/revisions", redescription_body()),
-      () => post_after(2s, dee, "/surveys", survey_body()),
-      () => post_after(2s, dan, "/surveys", survey_body()),
+      () => post_after(2s, tia, "/revisions", a_redescription()),
+      () => post_after(2s, dee, "/surveys", a_survey()),
+      () => post_after(2s, dan, "/surveys", a_survey()),
     )
 
     expect split.status() == 201 and saved.status() == 201
@@ -87,19 +56,19 @@ test "tokens are replaced during a split, which finishes, and their waiting writ
     surveys = admin().get("/surveys")
     expect surveys.int_at("items.size") == 2 and surveys.int_at("items.1.diver_id") == 5
 
-    expect renewed[1].post("/revisions", redescription_body()).status() == 201
-    expect renewed[2].post("/surveys", survey_body()).status() == 201
+    expect renewed[1].post("/revisions", a_redescription()).status() == 201
+    expect renewed[2].post("/surveys", a_survey()).status() == 201
   })
 }
 
 // A valid request for each route that writes, once `with_ada` has set the scene.
 fn writes() -> List<(Text, Text)> {
   [
-    ("/surveys", survey_body()),
-    ("/sightings/1/decision", scenes.decision(3, version: 2)),
+    ("/surveys", a_survey()),
+    ("/sightings/1/decision", scenes.decision(alta_id, version: 2)),
     ("/sightings/1/depth", scenes.correction(7, version: 2)),
-    ("/species", species_body("Acropora nova", [range(1, 0, 5)])),
-    ("/revisions", redescription_body()),
+    ("/species", species_at("Acropora nova", 0, 5)),
+    ("/revisions", a_redescription()),
     ("/revisions/1/withdrawal", `{"reason":"A slip"}`),
     ("/regions", `{"name":"South"}`),
     ("/sites", scenes.site_body("Lagoon", 1)),
@@ -113,9 +82,9 @@ const turn_takers = 6
 
 // Ficta has been split. Ada is an admin with account 2, and account 3 is a diver's.
 fn with_ada(scene: fn(TestClient)) {
-  with_server(() => {
-    set_up()
-    expect admin().post("/revisions", split_body()).status() == 201
+  with_reef(() => {
+    _ = scenes.log(1, [seen(ficta, 5, 1)])
+    _ = split()
     ada = hire("ada", "admin")
     _ = hire("dee", "diver")
     scene(ada)
@@ -155,7 +124,7 @@ test "a write that's waiting when its token is replaced gets 401, and any other 
     before = stored()
     (reply, _, _, _) = tasks.all(
       () => post_after(1s, ada, path, body),
-      () => hold("select from turn for update", seconds: 3),
+      () => hold(statements.lock_the_turn(), seconds: 3),
       () => if waits_for_a_connection { fill_the_connections() },
       () => {
         _ = tasks.sleep(2s)
@@ -190,12 +159,12 @@ test "a write whose token is replaced while its body arrives is refused" {
 // Each of these has saved a row that names ada's account by the time that it's held up.
 test "replacing a token doesn't wait for a write that's under way with it, which finishes" {
   (path, body, status) = each(
-    ("/surveys", survey_body(), 201),
-    ("/revisions", redescription_body(), 201),
+    ("/surveys", a_survey(), 201),
+    ("/revisions", a_redescription(), 201),
     ("/revisions/1/withdrawal", `{"reason":"A slip"}`, 200),
   )
   with_ada(ada => {
-    _ = scenes.log(1, [seen("Porites una", 5, 1)])
+    _ = scenes.log(1, [seen(una, 5, 1)])
     (reply, _, _) = tasks.all(
       () => post_after(1s, ada.with_header("idempotency-key", "once"), path, body),
       () => hold("lock table identification in share mode", seconds: 5),
@@ -211,9 +180,9 @@ test "replacing a token doesn't wait for a write that's under way with it, which
 
 test "a retry with a new token is still the same write" {
   with_ada(ada => {
-    first = ada.with_header("idempotency-key", "slate 1").post("/surveys", survey_body())
+    first = ada.with_header("idempotency-key", "slate 1").post("/surveys", a_survey())
     renewed = replace(2, ada).with_header("idempotency-key", "slate 1")
-    expect first.status() == 201 and renewed.post("/surveys", survey_body()).body == first.body
+    expect first.status() == 201 and renewed.post("/surveys", a_survey()).body == first.body
     expect admin().get("/surveys").int_at("items.size") == 2
   })
 }
