@@ -2,12 +2,9 @@
 import keys
 import sql
 import tasks
-import server/db { Schema }
 import server/scenarios { Reply, TestClient }
-import server/test_db
-import ./database
-import ./main
 import ./ranges { Depth }
+import ./releases { with_upgrade_from }
 import ./scenes { admin, bodies, correction, hire, identified, of_each_sighting, revise }
 import ./small_reef { alta_id, ima_id, log_slate, redescribe, split, split_body, species_at }
 
@@ -135,7 +132,7 @@ test "a correction needs a reviewer, a sighting, a depth that a survey could hav
   })
 }
 
-// The last release's rows, after the slate.
+// Ficta and the slate, as they were stored before there were corrections.
 const rows_with_the_slate: Sql = """
   do $$ begin
   insert into region values (1, 'North', 'north');
@@ -149,11 +146,9 @@ const rows_with_the_slate: Sql = """
   insert into identification select id, 1, true, array[1] from sighting;
   end $$
   """
-const last_release_steps = 58
 
-test "a sighting that the last release stored is corrected, and only once for one key" {
-  steps = database.Migrations.steps[..last_release_steps]
-  test_db.run(main.main, steps, inserts: [rows_with_the_slate], () => {
+test "a sighting from before corrections is corrected, and only once for one key" {
+  with_upgrade_from(:before_corrections, rows_with_the_slate, () => {
     expect of_each_sighting(1, "written_depth_m") == ["5.0", "12.0", "25.0"]
     retrying = hire("rae", "reviewer").with_header("idempotency-key", "the correction")
     for _ in 0..2 { expect correct(retrying, 2, 21, version: 1).status() == 204 }

@@ -1,12 +1,11 @@
 // Each rule has to refuse a bad write that no route would send, and to be the rule that refuses it.
 import keys
 import sql
-import server/db { Schema }
 import server/scenarios
 import server/test_db
-import ./main
 import ./names
 import ./statements { add_range, add_revision, add_species, broken_rule, retire, withdraw }
+import ./releases { with_upgrade_from }
 import ./scenes { Reef, admin, hire, with_server }
 
 with scenarios
@@ -155,11 +154,9 @@ const first_release_rows: Sql = """
   values (1, 1, true, array[1], null), (1, 2, false, array[2, 3], 1);
   end $$
   """
-const first_release_steps = 17
 
 test "the first release's database is brought under the later rules" {
-  steps = Migrations.steps[..first_release_steps]
-  test_db.run(main.main, steps, inserts: [first_release_rows], () => {
+  with_upgrade_from(:first, first_release_rows, () => {
     expect broken_rule([add_range(2)]) == "species_is_whole"
     lata = scenes.species_body("lata", [scenes.range(1, 0, 30)])
     expect admin().post("/revisions", scenes.revision_body("lump", [2, 3], [lata])).status() == 201
@@ -178,8 +175,7 @@ const rows_with_odd_spaces: Sql = """
   """
 
 test "names that the first release stored with other kinds of space are still found" {
-  steps = Migrations.steps[..first_release_steps]
-  test_db.run(main.main, steps, inserts: [rows_with_odd_spaces], () => {
+  with_upgrade_from(:first, rows_with_odd_spaces, () => {
     slate = ["A. ficta", "A.\u{a0}ficta", "A.\u{a0}ima"].map(name => scenes.seen(name, 5, 1))
     expect scenes.identified(scenes.log(1, slate)) == ["one", "one", "three"]
     expect admin().post("/regions", `{"name":"North Bank"}`).status() == 409
@@ -206,8 +202,7 @@ const rows_with_look_alikes: Sql = """
   """
 
 test "a look-alike doesn't take a name over just because one of the two is retired" {
-  steps = Migrations.steps[..first_release_steps]
-  test_db.run(main.main, steps, inserts: [rows_with_look_alikes], () => {
+  with_upgrade_from(:first, rows_with_look_alikes, () => {
     slate = ["A. ima", "A. ficta", "A. alta"].map(name => scenes.seen(name, 5, 1))
     expect scenes.identified(scenes.log(1, slate)) == ["a. ima", "lata", "a.\u{a0}alta"]
     expect admin().get("/species?name=a.%20alta").int_at("items.size") == 2
@@ -225,8 +220,7 @@ const rows_with_invisible_characters: Sql = """
   """
 
 test "names that were stored with invisible characters are still found" {
-  steps = Migrations.steps[..first_release_steps]
-  test_db.run(main.main, steps, inserts: [rows_with_invisible_characters], () => {
+  with_upgrade_from(:first, rows_with_invisible_characters, () => {
     slate = ["Véra", "Ima", "I\u{ad}ma"].map(name => scenes.seen(name, 5, 1))
     survey = admin().get("/surveys/{scenes.log(1, slate)}")
     expect List.filled_by(3, i => survey.int_at("sightings.{i}.species.id")) == [1, 3, 3]
@@ -244,8 +238,7 @@ const a_region_for_each_character: Sql = """
 
 test "the migration drops just the characters that a key does" {
   set_time_limit(2m)
-  steps = Migrations.steps[..first_release_steps]
-  test_db.run(main.main, steps, inserts: [a_region_for_each_character], () => {
+  with_upgrade_from(:first, a_region_for_each_character, () => {
     var dropped = List<List<Text?>>()
     for code in u32(1)..=0x10ffff {
       if Char.of(code) is some(c) and names.key("1{c}x") == "1x" { dropped.push(["{code}"]) }
@@ -256,8 +249,7 @@ test "the migration drops just the characters that a key does" {
 }
 
 test "the first admin has no stored token, even if an earlier release gave it one" {
-  steps = Migrations.steps[..first_release_steps]
-  test_db.run(main.main, steps, inserts: ["update account set token_hash = 'old'"], () => {
+  with_upgrade_from(:first, "update account set token_hash = 'old'", () => {
     expect test_db.rows("select id from account where token_hash is not null").is_empty()
     expect broken_rule(["update account set token_hash = 'new'"]) == "account_has_one_token"
   })

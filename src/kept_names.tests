@@ -6,11 +6,8 @@ import keys
 import sql
 import tasks
 import time
-import server/db { Schema }
 import server/scenarios { day, move_clock }
-import server/test_db
-import ./database
-import ./main
+import ./releases { with_upgrade_from }
 import ./scenes { admin, histories, identified, revise, seen }
 import ./small_reef { ficta, ficta_id, ima, ima_id, una, una_id }
 import ./small_reef { add_altera, log_slate, redescribe, split, split_body, species_at, with_reef }
@@ -203,12 +200,8 @@ const rows_in_the_new_sense: Sql = """
   end $$
   """
 
-// A step that's added later runs after those rows are in.
-const earlier_release_steps = 41
-
 test "sightings that were stored in the new sense stay as they are" {
-  steps = database.Migrations.steps[..earlier_release_steps]
-  test_db.run(main.main, steps, inserts: [rows_in_the_new_sense], () => {
+  with_upgrade_from(:before_a_kept_names_extra_day, rows_in_the_new_sense, () => {
     expect histories(log_slate("2027-03-02")) == through_the_ranges
     expect identified(1) == [ficta, ficta, ficta]
     expect histories(1) == firm_as_the_new_ficta

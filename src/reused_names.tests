@@ -2,11 +2,8 @@
 // starts at 09:00 UTC on 1 March. The first split's ima is species 4, and the second's is 6.
 import keys
 import sql
-import server/db { Schema }
 import server/scenarios { day, move_clock }
-import server/test_db
-import ./database
-import ./main
+import ./releases { with_upgrade_from }
 import ./scenes { admin, histories, identified, log, seen, take_back }
 import ./small_reef { ficta, ficta_id, ima, split, una, una_id, with_reef }
 
@@ -89,11 +86,9 @@ const rows_with_a_captured_name: Sql = """
   values (1, 3, true, array[2], 1, ' ', 18, 17);
   end $$
   """
-const earlier_release_steps = 64
 
 test "a stored revision has taken its names too, and what was logged since stays as it is" {
-  steps = database.Migrations.steps[..earlier_release_steps]
-  test_db.run(main.main, steps, inserts: [rows_with_a_captured_name], () => {
+  with_upgrade_from(:before_lost_names, rows_with_a_captured_name, () => {
     expect histories(1) == ["4, then {una_id}, then {una_id}"]
     expect admin().get("/surveys/1").text_at("surveyed_on") == "0219-06-14"
     expect admin().get("/sites/1/species").text_at("firm.0.last_seen_on") == "0219-06-14"

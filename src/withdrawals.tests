@@ -2,11 +2,8 @@
 import keys
 import sql
 import tasks
-import server/db { Schema }
 import server/scenarios { Reply }
-import server/test_db
-import ./database
-import ./main
+import ./releases { with_upgrade_from }
 import ./scenes { admin, bodies, hire, identified, of_each_sighting, revise, seen, take_back }
 import ./small_reef { alta, alta_id, altera, ficta, ficta_id, ima, ima_id, una, una_id }
 import ./small_reef { add_altera, log_slate, redescribe, split, species_at, with_reef }
@@ -184,7 +181,7 @@ test "a reason has up to 2,000 characters, and a visible one" {
   })
 }
 
-// The last release's rows, after the slate and the split.
+// The small reef after the slate and the split, as it was stored before there were withdrawals.
 const rows_after_the_split: Sql = """
   do $$ begin
   insert into region values (1, 'North', 'north');
@@ -205,11 +202,9 @@ const rows_after_the_split: Sql = """
   insert into identification select id, 2, is_firm, species_ids, now(), 1 from sighting;
   end $$
   """
-const last_release_steps = 42
 
-test "a revision that the last release stored is withdrawn by a taxonomist, and only once" {
-  steps = database.Migrations.steps[..last_release_steps]
-  test_db.run(main.main, steps, inserts: [rows_after_the_split], () => {
+test "a revision from before withdrawals is withdrawn by a taxonomist, and only once" {
+  with_upgrade_from(:before_withdrawals, rows_after_the_split, () => {
     (rae, tam) = (hire("rae", "reviewer"), hire("tam", "taxonomist"))
     (path, body) = ("/revisions/1/withdrawal", `{"reason":"A slip"}`)
     expect rae.post(path, body).status() == 403
