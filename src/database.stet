@@ -4,6 +4,7 @@ import server/db_rules
 import server/idempotency_sql
 import ./access
 import ./rekeying
+import ./replaced_rules
 import ./sighting_rules
 
 pub type Migrations {}
@@ -251,11 +252,11 @@ pub Migrations is db.Schema {
         drop index range_by_species
         """,
     ),
-    db.step("create_break_rule", sighting_rules.create_break_rule),
-    db.step("create_check_sightings", sighting_rules.create_check_sightings),
-    db.step("create_reidentified", sighting_rules.create_reidentified),
-    db.step("create_check_entries", sighting_rules.create_check_entries),
-    db.step("create_sighting_triggers", sighting_rules.create_triggers),
+    db.step("create_break_rule", sighting_rules.break_rule),
+    db.step("create_check_sightings", replaced_rules.check_sightings_before_withdrawals),
+    db.step("create_reidentified", sighting_rules.reidentified),
+    db.step("create_check_entries", replaced_rules.check_entries_before_withdrawals),
+    db.step("create_sighting_triggers", sighting_rules.triggers),
     db.step("check_stored_sightings", "select check_sightings(array(select id from sighting))"),
     db.step(
       "check_stored_entries",
@@ -409,9 +410,9 @@ pub Migrations is db.Schema {
       "identification",
       "new.is_firm or new.revision_id is not null or new.withdrawn_revision_id is not null",
     ),
-    db.step("replace_check_sightings", sighting_rules.replace_check_sightings),
-    db.step("create_restored", sighting_rules.create_restored),
-    db.step("replace_check_entries", sighting_rules.replace_check_entries),
+    db.step("replace_check_sightings", replaced_rules.check_sightings_before_corrections),
+    db.step("create_restored", sighting_rules.restored),
+    db.step("replace_check_entries", replaced_rules.check_entries_before_corrections),
 
     // A sighting's depth_m stays as its diver gave it. An older build would go by that depth, and
     // would take a correction for a decision.
@@ -430,7 +431,7 @@ pub Migrations is db.Schema {
           where new_depth_m is not null
         """,
     ).block_rollback(),
-    db.step("check_corrected_sightings", sighting_rules.check_corrected_sightings),
+    db.step("check_corrected_sightings", sighting_rules.check_sightings),
 
     // A corrected depth may fit several successors, or none. Otherwise this is the same rule.
     db_rules.drop("only_a_taxonomist_leaves_doubt"),
@@ -439,8 +440,8 @@ pub Migrations is db.Schema {
       "identification",
       "new.is_firm or num_nonnulls(new.revision_id, new.withdrawn_revision_id, new.new_depth_m) > 0",
     ),
-    db.step("create_identified_afresh", sighting_rules.create_identified_afresh),
-    db.step("check_corrected_entries", sighting_rules.check_corrected_entries),
+    db.step("create_identified_afresh", sighting_rules.identified_afresh),
+    db.step("check_corrected_entries", sighting_rules.check_entries),
 
     // Postgres takes a unique column for a key, and changing one waits for any transaction that has
     // referred to its row, as a revision does to its taxonomist. A partial index doesn't count.
