@@ -1,17 +1,21 @@
-// The tables. Every statement in the program is checked against them when it's tested.
+// The migrations that make the tables, oldest first. Every statement in the program is checked
+// against the tables when it's tested.
+//
+// The rules that are in force are in row_rules.stet and sighting_rules.stet, apart from the tables'
+// own keys and constraints, which are here. Nothing in replaced_rules.stet is in force.
 import server/db
 import server/db_rules
 import server/idempotency_sql
 import ./access
 import ./rekeying
 import ./replaced_rules
+import ./row_rules
 import ./sighting_rules
 
 pub type Migrations {}
 
 // At startup the server runs any of these that it hasn't run before. To change a table, add a step
-// at the end, and never edit one that has run. For a rule that spans rows, such as a total, add a
-// step from server/db_rules.
+// at the end, and never edit one that has run. That includes its name, which the database records.
 pub Migrations is db.Schema {
   plain = access.plain_tables
 
@@ -51,6 +55,8 @@ pub Migrations is db.Schema {
           unique (region_id, name_key))
         """,
     ),
+
+    // The species_name_is_unique that's in force is in create_withdrawal.
     db.step(
       "create_species",
       """
@@ -92,24 +98,13 @@ pub Migrations is db.Schema {
         create index sighting_by_survey on sighting (survey_id, id)
         """,
     ),
-    db_rules.on_update("survey_is_final", "survey", "false"),
-    db_rules.on_delete("survey_is_kept", "survey", "false"),
-    db_rules.on_delete("sighting_is_kept", "sighting", "false"),
-    db_rules.on_update(
-      "divers_record_is_final",
-      "sighting",
-      """
-        new.survey_id = old.survey_id and new.written_name = old.written_name
-          and new.depth_m = old.depth_m and new.colonies = old.colonies
-        """,
-    ),
-    db_rules.always(
-      "colonies_add_up",
-      "survey",
-      """
-        colonies = (select coalesce(sum(colonies), 0) from sighting where survey_id = survey.id)
-        """,
-    ),
+    row_rules.survey_is_final,
+    row_rules.survey_is_kept,
+    row_rules.sighting_is_kept,
+    row_rules.divers_record_is_final,
+    row_rules.colonies_add_up,
+
+    // The species_name_is_unique that's in force is in create_withdrawal.
     db.step(
       "create_revision",
       """
@@ -146,8 +141,10 @@ pub Migrations is db.Schema {
           primary key (sighting_id, version))
         """,
     ),
-    db_rules.on_update("history_is_final", "identification", "false"),
-    db_rules.on_delete("history_is_kept", "identification", "false"),
+    row_rules.history_is_final,
+    row_rules.history_is_kept,
+
+    // The change_has_one_cause that's in force is in add_withdrawn_entries.
     db.step(
       "add_reviews",
       """
@@ -210,40 +207,14 @@ pub Migrations is db.Schema {
               in (('split', 1, 2), ('lump', 2, 1), ('redescription', 1, 1)))
         """,
     ).block_rollback(),
-    db_rules.always(
-      "species_is_whole",
-      "species",
-      "range_count = (select count(*) from species_range where species_id = species.id)",
-    ),
-    db_rules.always(
-      "revision_is_whole",
-      "revision",
-      """
-        retired_count = (select count(*) from species where retired_by = revision.id)
-          and successor_count = (select count(*) from species where introduced_by = revision.id)
-        """,
-    ),
-
-    // A reassignment is judged by its site's region, its revision and the successors' ranges, so
-    // none of those may change. Foreign keys stop a species or a revision from being deleted.
-    db_rules.on_update("site_keeps_its_region", "site", "new.region_id = old.region_id"),
-    db_rules.on_update("revision_is_final", "revision", "false"),
-    db_rules.on_update("range_is_final", "species_range", "false"),
-    db_rules.on_delete("range_is_kept", "species_range", "false"),
-    db_rules.on_update(
-      "species_is_only_ever_retired",
-      "species",
-      """
-        old.retired_by is null and new.name = old.name and new.name_key = old.name_key
-          and new.introduced_by is not distinct from old.introduced_by
-          and new.range_count = old.range_count
-        """,
-    ),
-    db_rules.on_insert(
-      "revision_is_a_taxonomists",
-      "revision",
-      "(select role from account where id = new.taxonomist_id) in ('taxonomist', 'admin')",
-    ),
+    row_rules.species_is_whole,
+    replaced_rules.revision_is_whole,
+    row_rules.site_keeps_its_region,
+    row_rules.revision_is_final,
+    row_rules.range_is_final,
+    row_rules.range_is_kept,
+    replaced_rules.species_is_only_ever_retired,
+    row_rules.revision_is_a_taxonomists,
 
     db.step(
       "index_range_by_place",
@@ -265,25 +236,10 @@ pub Migrations is db.Schema {
         from identification where version > 1
         """,
     ),
-    db_rules.on_insert(
-      "only_a_revision_leaves_doubt",
-      "identification",
-      "new.is_firm or new.revision_id is not null",
-    ),
+    replaced_rules.only_a_revision_leaves_doubt,
 
     db.step("rekey_names", rekeying.rekey_names).block_rollback(),
-
-    // names.meaning relies on this: a name only passes on once its last bearer has been retired.
-    db_rules.always(
-      "name_has_one_bearer_at_a_time",
-      "species",
-      """
-        not exists (
-          select 1 from species earlier
-          where earlier.name_key = species.name_key and earlier.id < species.id
-            and not coalesce(earlier.retired_by <= species.introduced_by, false))
-        """,
-    ),
+    replaced_rules.name_has_one_bearer_at_a_time,
 
     // Given a sorted index, Postgres looks for the first revision that retired one of a few species
     // by walking through all of the retired ones.
@@ -340,59 +296,15 @@ pub Migrations is db.Schema {
           where retired_by is null and withdrawn_by is null
         """,
     ).block_rollback(),
-    db_rules.on_update("withdrawal_is_final", "withdrawal", "false"),
-    db_rules.on_insert(
-      "withdrawal_is_a_taxonomists",
-      "withdrawal",
-      "(select role from account where id = new.taxonomist_id) in ('taxonomist', 'admin')",
-    ),
-    db_rules.always(
-      "withdrawal_is_whole",
-      "withdrawal",
-      """
-        not exists (select 1 from species where retired_by = withdrawal.revision_id)
-          and not exists (
-            select 1 from species where introduced_by = withdrawal.revision_id and withdrawn_by is null)
-        """,
-    ),
-
-    // These three take the place of earlier rules, and differ only where there's a withdrawal.
+    row_rules.withdrawal_is_final,
+    row_rules.withdrawal_is_a_taxonomists,
+    row_rules.withdrawal_is_whole,
     db_rules.drop("revision_is_whole"),
-    db_rules.always(
-      "revision_stays_whole",
-      "revision",
-      """
-        retired_count = coalesce(
-            (select cardinality(restored_ids) from withdrawal where revision_id = revision.id),
-            (select count(*) from species where retired_by = revision.id))
-          and successor_count = (select count(*) from species where introduced_by = revision.id)
-        """,
-    ),
+    row_rules.revision_stays_whole,
     db_rules.drop("species_is_only_ever_retired"),
-    db_rules.on_update(
-      "species_only_ends_or_is_restored",
-      "species",
-      """
-        old.withdrawn_by is null and new.name = old.name and new.name_key = old.name_key
-          and new.introduced_by is not distinct from old.introduced_by
-          and new.range_count = old.range_count
-          and (old.retired_by is null or (new.retired_by is null and exists (
-            select 1 from withdrawal
-            where revision_id = old.retired_by and old.id = any(restored_ids))))
-        """,
-    ),
+    row_rules.species_only_ends_or_is_restored,
     db_rules.drop("name_has_one_bearer_at_a_time"),
-    db_rules.always(
-      "name_has_one_standing_bearer",
-      "species",
-      """
-        withdrawn_by is not null or not exists (
-          select 1 from species earlier
-          where earlier.name_key = species.name_key and earlier.id < species.id
-            and not coalesce(earlier.retired_by <= species.introduced_by, false)
-            and not (earlier.withdrawn_by is not null and species.introduced_by is not null))
-        """,
-    ),
+    row_rules.name_has_one_standing_bearer,
 
     db.step(
       "add_withdrawn_entries",
@@ -405,11 +317,7 @@ pub Migrations is db.Schema {
         """,
     ),
     db_rules.drop("only_a_revision_leaves_doubt"),
-    db_rules.on_insert(
-      "only_a_taxonomist_leaves_doubt",
-      "identification",
-      "new.is_firm or new.revision_id is not null or new.withdrawn_revision_id is not null",
-    ),
+    replaced_rules.only_a_taxonomist_leaves_doubt,
     db.step("replace_check_sightings", replaced_rules.check_sightings_before_corrections),
     db.step("create_restored", sighting_rules.restored),
     db.step("replace_check_entries", replaced_rules.check_entries_before_corrections),
@@ -432,14 +340,8 @@ pub Migrations is db.Schema {
         """,
     ).block_rollback(),
     db.step("check_corrected_sightings", sighting_rules.check_sightings),
-
-    // A corrected depth may fit several successors, or none. Otherwise this is the same rule.
     db_rules.drop("only_a_taxonomist_leaves_doubt"),
-    db_rules.on_insert(
-      "a_choice_is_firm",
-      "identification",
-      "new.is_firm or num_nonnulls(new.revision_id, new.withdrawn_revision_id, new.new_depth_m) > 0",
-    ),
+    row_rules.a_choice_is_firm,
     db.step("create_identified_afresh", sighting_rules.identified_afresh),
     db.step("check_corrected_entries", sighting_rules.check_entries),
 

@@ -1,6 +1,52 @@
 // Rules that are no longer in force. They're here only because they're migrations, which a new
 // database still runs before the steps that replace them. Never edit one.
 import sql
+import server/db { Step }
+import server/db_rules
+
+// ## Dropped rules, which those in row_rules.stet have replaced
+
+pub const revision_is_whole: Step = db_rules.always(
+  "revision_is_whole",
+  "revision",
+  """
+    retired_count = (select count(*) from species where retired_by = revision.id)
+      and successor_count = (select count(*) from species where introduced_by = revision.id)
+    """,
+)
+
+pub const species_is_only_ever_retired: Step = db_rules.on_update(
+  "species_is_only_ever_retired",
+  "species",
+  """
+    old.retired_by is null and new.name = old.name and new.name_key = old.name_key
+      and new.introduced_by is not distinct from old.introduced_by
+      and new.range_count = old.range_count
+    """,
+)
+
+pub const name_has_one_bearer_at_a_time: Step = db_rules.always(
+  "name_has_one_bearer_at_a_time",
+  "species",
+  """
+    not exists (
+      select 1 from species earlier
+      where earlier.name_key = species.name_key and earlier.id < species.id
+        and not coalesce(earlier.retired_by <= species.introduced_by, false))
+    """,
+)
+
+pub const only_a_revision_leaves_doubt: Step = db_rules.on_insert(
+  "only_a_revision_leaves_doubt",
+  "identification",
+  "new.is_firm or new.revision_id is not null",
+)
+
+pub const only_a_taxonomist_leaves_doubt: Step = db_rules.on_insert(
+  "only_a_taxonomist_leaves_doubt",
+  "identification",
+  "new.is_firm or new.revision_id is not null or new.withdrawn_revision_id is not null",
+)
 
 // ## Earlier versions of the functions in sighting_rules.stet
 
