@@ -7,12 +7,12 @@ import server/db { Tx }
 import server/http { SignedIn }
 import server/verbs { Verbs }
 import ./access { User }
-import ./sightings { Cause, Identified, Sighting, Status }
+import ./sightings { CauseColumns, Identified, Sighting, Status }
 import ./species { Named }
 
 pub fn add_routes(edit router: http.Router<User>) { router.query("GET /sightings/:id", show) }
 
-data EntryRow is Row { version: Int, made_at: Moment, identified: Identified, cause: Cause }
+data EntryRow is Row { version: Int, made_at: Moment, identified: Identified, cause: CauseColumns }
 
 // The first version, which is the diver's, has an empty cause.
 data Entry is Json {
@@ -20,7 +20,7 @@ data Entry is Json {
   made_at: Moment,
   status: Status,
   possible_species: List<Named>,
-  cause: format.Flat<Cause>,
+  cause: format.Flat<CauseColumns>,
 }
 
 data WithHistory is Json { sighting: format.Flat<sightings.View>, history: List<Entry> }

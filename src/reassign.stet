@@ -22,7 +22,7 @@ pub fn apply(edit tx: Tx, turn: Turn, revision_id: Int) -> Counts {
   var counts = Counts {}
   for batch in sightings_of(edit tx, revision.retired).chunks(batch_size) {
     seen = load(edit tx, batch)
-    change_each(edit tx, turn, seen, Cause { revision_id }, edit counts, sighting => {
+    change_each(edit tx, turn, seen, :revision(revision_id), edit counts, sighting => {
       revision.reidentify(sighting.identified.identification(), sighting.place)
     })
   }
@@ -33,7 +33,6 @@ pub fn apply(edit tx: Tx, turn: Turn, revision_id: Int) -> Counts {
 // Does the same for each sighting that may be a successor of a revision that's just been withdrawn.
 pub fn take_back(edit tx: Tx, turn: Turn, revision_id: Int) -> Counts {
   withdrawal = species.withdrawal(edit tx, revision_id)
-  cause = Cause { withdrawn_revision_id: revision_id }
   var counts = Counts {}
   for batch in sightings_of(edit tx, withdrawal.reversal.retired).chunks(batch_size) {
     seen = load(edit tx, batch)
@@ -41,7 +40,7 @@ pub fn take_back(edit tx: Tx, turn: Turn, revision_id: Int) -> Counts {
 
     // A corrected sighting can't go back to an earlier entry, which another depth may have given.
     corrected = afresh(edit tx, seen.filter(sighting => sighting.is_corrected))
-    change_each(edit tx, turn, seen, cause, edit counts, sighting => {
+    change_each(edit tx, turn, seen, :withdrawal(revision_id), edit counts, sighting => {
       corrected.get(sighting.id) else withdrawal.reidentify(
         sighting.identified.identification(),
         sighting.place,
@@ -116,7 +115,7 @@ pub fn catch_up(edit tx: Tx, turn: Turn, survey_id: Int) {
       sighting_id: sighting.id,
       version: sighting.version,
       identified: sighting.identified,
-      cause,
+      cause: cause.columns(),
     })
   })
 
@@ -151,9 +150,9 @@ fn bring_up_to_date(edit tx: Tx, edit seen: [Sighting], on_change: fn(Sighting, 
   var endings = species.endings(edit tx, seen.flat_map(one => one.identified.species_ids))
   while first_missed(seen, endings) is some(missed) {
     (revision, cause) = if missed.withdrawn_revision_id is some(id) {
-      (species.withdrawal(edit tx, id).reversal, Cause { withdrawn_revision_id: id })
+      (species.withdrawal(edit tx, id).reversal, Cause.withdrawal(id))
     } else {
-      (species.revision(edit tx, missed.id), Cause { revision_id: missed.id })
+      (species.revision(edit tx, missed.id), Cause.revision(missed.id))
     }
 
     for edit sighting in seen {

@@ -9,7 +9,7 @@ import ./access { Reviewer, User }
 import ./api { Explanation, Paging }
 import ./ranges { Depth, Place }
 import ./reassign
-import ./sightings { Cause, Sighting }
+import ./sightings { Correction, Review, Sighting }
 import ./species
 
 pub fn add_routes(edit router: http.Router<User>) {
@@ -37,11 +37,16 @@ fn list_undecided(
 
 // `version` is the one that the reviewer looked at. `overrule` lets them choose a species that
 // isn't a candidate, or correct a firm identification.
-data Decision is Json { species_id: Int, version: Int, note: Explanation, overrule: Bool = false }
+data NewDecision is Json {
+  species_id: Int,
+  version: Int,
+  note: Explanation,
+  overrule: Bool = false,
+}
 
 type Refusal = stale | not_a_candidate | same_depth
 
-fn Decision.refusal(self, sighting: Sighting) -> Refusal? {
+fn NewDecision.refusal(self, sighting: Sighting) -> Refusal? {
   claim (result is none)
     == (@version == sighting.version
       and (@overrule or sighting.identified.species_ids.has(@species_id)))
@@ -64,11 +69,11 @@ fn Refusal.as_error(self) -> error.Error {
   }
 }
 
-fn decide(reviewer: Reviewer, edit tx: Tx, id: Int, decision: Decision) {
+fn decide(reviewer: Reviewer, edit tx: Tx, id: Int, decision: NewDecision) {
   // The reviewer's own choice is saved, on that sighting alone, and only if they saw the version
   // that it has during this turn.
   claim before Tx.find(_, _, _) { access.take_turn returned _ }
-  claim before sightings.identify_as(_, _, ids, identification, _) {
+  claim before sightings.add_entries(_, _, ids, identification, _) {
     ids == [id]
       and identification == :firm(decision.species_id)
       and any Tx.find<Sighting, sql.Rows<Sighting>, Int>(_, _, wanted) returned some(seen) {
@@ -83,13 +88,13 @@ fn decide(reviewer: Reviewer, edit tx: Tx, id: Int, decision: Decision) {
   if decision.refusal(sighting) is some(refusal) { fail refusal.as_error() }
   species.check_current(edit tx, decision.species_id, "species_id")
 
-  cause = Cause { reviewer_id: access.account_id(reviewer.caller), note: decision.note }
-  sightings.identify_as(edit tx, turn, [id], :firm(decision.species_id), cause)
+  review = Review { reviewer_id: access.account_id(reviewer.caller), note: decision.note }
+  sightings.identify_as(edit tx, turn, [id], :firm(decision.species_id), :decision(review))
 }
 
-data Correction is Json { depth_m: Depth, version: Int, note: Explanation }
+data NewCorrection is Json { depth_m: Depth, version: Int, note: Explanation }
 
-fn Correction.refusal(self, sighting: Sighting) -> Refusal? {
+fn NewCorrection.refusal(self, sighting: Sighting) -> Refusal? {
   claim (result is none) == (@version == sighting.version and @depth_m != sighting.place.depth_m)
   claim (result == :stale) == (@version != sighting.version)
   claim (result == :same_depth)
@@ -100,46 +105,46 @@ fn Correction.refusal(self, sighting: Sighting) -> Refusal? {
   none
 }
 
-fn correct_depth(reviewer: Reviewer, edit tx: Tx, id: Int, correction: Correction) {
+fn correct_depth(reviewer: Reviewer, edit tx: Tx, id: Int, new: NewCorrection) {
   // No other sighting is changed, and this one only if the reviewer saw the version that it has
   // during this turn. The entry says what the depth was and is, and why.
   claim before Tx.find(_, _, _) { access.take_turn returned _ }
-  claim before sightings.identify_as(_, _, ids, _, cause) {
+  claim before sightings.add_entries(_, _, ids, _, cause) {
     ids == [id]
-      and cause.new_depth_m == some(correction.depth_m)
-      and cause.note == some(correction.note)
+      and cause.new_depth_m == some(new.depth_m)
+      and cause.note == some(new.note)
       and any Tx.find<Sighting, sql.Rows<Sighting>, Int>(_, _, wanted) returned some(seen) {
         wanted == id
-          and seen.version == correction.version
-          and seen.place.depth_m != correction.depth_m
+          and seen.version == new.version
+          and seen.place.depth_m != new.depth_m
           and cause.old_depth_m == some(seen.place.depth_m)
       }
   }
 
-  claim if succeeds { sightings.identify_as.calls.size == 1 }
+  claim if succeeds { sightings.add_entries.calls.size == 1 }
 
   // What the wrong depth made of it is never carried over.
-  claim before sightings.identify_as(_, _, _, identification, _) {
+  claim before sightings.add_entries(_, _, _, identification, _) {
     any reassign.afresh(_, judged) returned outcomes {
       judged.size == 1
-        and judged[0].place.depth_m == correction.depth_m
+        and judged[0].place.depth_m == new.depth_m
         and outcomes.get(id) == some(identification)
     }
   }
 
   turn = access.take_turn(edit tx, reviewer.caller.id)
   sighting = error.found(tx.find<Sighting>(sightings.all(), id))
-  if correction.refusal(sighting) is some(refusal) { fail refusal.as_error() }
-
-  cause = Cause {
-    reviewer_id: access.account_id(reviewer.caller),
-    note: correction.note,
-    old_depth_m: sighting.place.depth_m,
-    new_depth_m: correction.depth_m,
-  }
+  if new.refusal(sighting) is some(refusal) { fail refusal.as_error() }
 
   // Revisions may have judged it by the wrong depth.
-  place = Place { ..sighting.place, depth_m: correction.depth_m }
+  place = Place { ..sighting.place, depth_m: new.depth_m }
   outcomes = reassign.afresh(edit tx, [Sighting { ..sighting, place }])
-  sightings.identify_as(edit tx, turn, [id], outcomes[id], cause)
+  correction = Correction {
+    review: Review { reviewer_id: access.account_id(reviewer.caller), note: new.note },
+    old_depth_m: sighting.place.depth_m,
+    new_depth_m: new.depth_m,
+    outcome: outcomes[id],
+  }
+
+  sightings.save_correction(edit tx, turn, id, correction)
 }

@@ -56,6 +56,8 @@ pub fn all() -> sql.Rows<Sighting> {
     """
 }
 
+// ## Writing
+
 pub data New is Row {
   survey_id: Int,
   written_name: Text,
@@ -64,7 +66,7 @@ pub data New is Row {
   identified: Identified,
 }
 
-// Adds all of one survey's sightings.
+// Adds all of one survey's sightings, and the first entry of each history, which has no cause.
 pub fn add(edit tx: Tx, turn: Turn, survey_id: Int, new: [New]) {
   _ = tx.insert_all(access.sightings_to_write(turn), new)
   tx.execute("""
@@ -73,24 +75,72 @@ pub fn add(edit tx: Tx, turn: Turn, survey_id: Int, new: [New]) {
     """)
 }
 
-// Why a sighting changed: a revision, the withdrawal of one, or else a reviewer with their note. A
-// reviewer's correction has both depths, and their decision has neither.
-pub data Cause is Json, Row {
-  revision_id: Int? = none,
-  withdrawn_revision_id: Int? = none,
-  reviewer_id: Int? = none,
-  note: Text? = none,
-  old_depth_m: Depth? = none,
-  new_depth_m: Depth? = none,
+// Who decided or corrected a sighting, and why.
+pub data Review { reviewer_id: Int, note: Text }
+
+// Why a sighting got a new identification, at the same depth.
+pub type Cause = revision(id: Int) | withdrawal(revision_id: Int) | decision(Review)
+
+// A change of a sighting's depth. `outcome` is what the sighting is at the new one.
+pub data Correction {
+  review: Review,
+  old_depth_m: Depth,
+  new_depth_m: Depth,
+  outcome: Identification,
 }
 
-// Apart from `replay`, this is the only change that's ever made to a sighting.
+// How an entry of a history stores and shows its Cause or its Correction. Only this file can make
+// one, so no other mix of the columns can be written.
+pub type CauseColumns {
+  pub readonly revision_id: Int? = none,
+  pub readonly withdrawn_revision_id: Int? = none,
+  pub readonly reviewer_id: Int? = none,
+  pub readonly note: Text? = none,
+  pub readonly old_depth_m: Depth? = none,
+  pub readonly new_depth_m: Depth? = none,
+}
+
+pub CauseColumns is Json
+pub CauseColumns is Row
+
+pub fn Cause.columns(self) -> CauseColumns {
+  match self {
+    :revision(id) => CauseColumns { revision_id: id }
+    :withdrawal(revision_id) => CauseColumns { withdrawn_revision_id: revision_id }
+    :decision(review) => CauseColumns { reviewer_id: review.reviewer_id, note: review.note }
+  }
+}
+
 pub fn identify_as(
   edit tx: Tx,
   turn: Turn,
   ids: [Int],
   identification: Identification,
   cause: Cause,
+) {
+  add_entries(edit tx, turn, ids, identification, cause.columns())
+}
+
+// Gives a sighting its new depth and the identification that follows from it, in one entry.
+pub fn save_correction(edit tx: Tx, turn: Turn, id: Int, correction: Correction) {
+  columns = CauseColumns {
+    reviewer_id: correction.review.reviewer_id,
+    note: correction.review.note,
+    old_depth_m: correction.old_depth_m,
+    new_depth_m: correction.new_depth_m,
+  }
+
+  add_entries(edit tx, turn, [id], correction.outcome, columns)
+}
+
+// Adds the same entry to each of these sightings' histories, and leaves each sighting as that says.
+// Apart from `replay`, this is the only change that's ever made to a sighting.
+fn add_entries(
+  edit tx: Tx,
+  turn: Turn,
+  ids: [Int],
+  identification: Identification,
+  cause: CauseColumns,
 ) {
   new = Identified.of(identification)
   tx.must_change("""
@@ -113,7 +163,7 @@ pub data Reassignment is Row {
   sighting_id: Int,
   version: Int,
   identified: Identified,
-  cause: Cause,
+  cause: CauseColumns,
 }
 
 // Adds these entries to the sightings' histories, and leaves each sighting as its last entry says.
@@ -127,6 +177,8 @@ pub fn replay(edit tx: Tx, turn: Turn, entries: [Reassignment]) {
     where id = any({Set.of(entries.map(entry => entry.sighting_id)).keys()})
     """)
 }
+
+// ## Showing
 
 // `fits` says whether its ranges cover the sighting's region and depth.
 data Candidate { id: Int, name: Text, fits: Bool }
