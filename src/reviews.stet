@@ -35,6 +35,12 @@ fn list_undecided(
   Page { items: sightings.views(edit tx, page.items), next: page.next }
 }
 
+fn stale_error() -> error.Error {
+  error.conflict("the sighting has changed since that version", code: "stale")
+}
+
+// ## Decisions
+
 // `version` is the one that the reviewer looked at. `overrule` lets them choose a species that
 // isn't a candidate, or correct a firm identification.
 data NewDecision is Json {
@@ -44,9 +50,9 @@ data NewDecision is Json {
   overrule: Bool = false,
 }
 
-type Refusal = stale | not_a_candidate | same_depth
+type DecisionRefusal = stale | not_a_candidate
 
-fn NewDecision.refusal(self, sighting: Sighting) -> Refusal? {
+fn NewDecision.refusal(self, sighting: Sighting) -> DecisionRefusal? {
   claim (result is none)
     == (@version == sighting.version
       and (@overrule or sighting.identified.species_ids.has(@species_id)))
@@ -57,15 +63,14 @@ fn NewDecision.refusal(self, sighting: Sighting) -> Refusal? {
   :not_a_candidate
 }
 
-fn Refusal.as_error(self) -> error.Error {
+fn DecisionRefusal.as_error(self) -> error.Error {
   match self {
-    :stale => error.conflict("the sighting has changed since that version", code: "stale")
+    :stale => stale_error()
     :not_a_candidate => api.refused(
       "species_id",
       "that species isn't a candidate, so choosing it needs overrule",
       code: "not_a_candidate",
     )
-    :same_depth => api.refused("depth_m", "the sighting already has that depth", code: "same_depth")
   }
 }
 
@@ -92,9 +97,13 @@ fn decide(reviewer: Reviewer, edit tx: Tx, id: Int, decision: NewDecision) {
   sightings.identify_as(edit tx, turn, [id], :firm(decision.species_id), :decision(review))
 }
 
+// ## Corrections
+
 data NewCorrection is Json { depth_m: Depth, version: Int, note: Explanation }
 
-fn NewCorrection.refusal(self, sighting: Sighting) -> Refusal? {
+type CorrectionRefusal = stale | same_depth
+
+fn NewCorrection.refusal(self, sighting: Sighting) -> CorrectionRefusal? {
   claim (result is none) == (@version == sighting.version and @depth_m != sighting.place.depth_m)
   claim (result == :stale) == (@version != sighting.version)
   claim (result == :same_depth)
@@ -103,6 +112,13 @@ fn NewCorrection.refusal(self, sighting: Sighting) -> Refusal? {
   if @version != sighting.version { return :stale }
   if @depth_m == sighting.place.depth_m { return :same_depth }
   none
+}
+
+fn CorrectionRefusal.as_error(self) -> error.Error {
+  match self {
+    :stale => stale_error()
+    :same_depth => api.refused("depth_m", "the sighting already has that depth", code: "same_depth")
+  }
 }
 
 fn correct_depth(reviewer: Reviewer, edit tx: Tx, id: Int, new: NewCorrection) {
