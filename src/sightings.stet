@@ -31,6 +31,8 @@ pub fn Identified.status(self) -> Status {
   if @is_firm { :firm } else { :undecided }
 }
 
+// In each of this file's types, `written_depth_m` is the diver's depth, and `depth_m` is the one
+// that the sighting has now, after any correction.
 pub data Sighting is Row {
   id: Int,
   survey_id: Int,
@@ -44,7 +46,7 @@ pub data Sighting is Row {
   identified: Identified,
 }
 
-// The table's depth_m is the diver's, so take a sighting's depth from here.
+// The table's own depth_m column is the diver's, so take a sighting's depth from here.
 pub fn all() -> sql.Rows<Sighting> {
   """
     select sighting.id, survey_id, site_id, written_name, depth_m as written_depth_m,
@@ -58,13 +60,15 @@ pub fn all() -> sql.Rows<Sighting> {
 
 // ## Writing
 
-pub data New is Row {
+pub data New {
   survey_id: Int,
   written_name: Text,
-  depth_m: Depth,
+  written_depth_m: Depth,
   colonies: Colonies,
   identified: Identified,
 }
+
+pub New is Row { written_depth_m as "depth_m" }
 
 // Adds all of one survey's sightings, and the first entry of each history, which has no cause.
 pub fn add(edit tx: Tx, turn: Turn, survey_id: Int, new: [New]) {

@@ -96,7 +96,7 @@ fn log_survey(diver: SignedIn<User>, edit tx: Tx, new: NewSurvey) -> Created<Add
   claim before sightings.add(_, _, _, rows) {
     rows.size == new.sightings.size and every i, seen in new.sightings {
       rows[i].written_name == seen.name
-        and rows[i].depth_m == seen.depth_m
+        and rows[i].written_depth_m == seen.depth_m
         and rows[i].colonies == seen.colonies
     }
   }
@@ -146,7 +146,7 @@ fn log_survey(diver: SignedIn<User>, edit tx: Tx, new: NewSurvey) -> Created<Add
     rows.push(sightings.New {
       survey_id,
       written_name: seen.name,
-      depth_m: seen.depth_m,
+      written_depth_m: seen.depth_m,
       colonies: seen.colonies,
       identified: Identified.of(:firm(species_id)),
     })
