@@ -13,5 +13,5 @@ limits src/main.stet
   only src/sightings may use src/access.sightings_to_write, src/access.history_to_write
   only src/reassign, src/reviews may use src/sightings.identify_as
   only src/reviews may use src/sightings.save_correction
-  only src/reassign may use src/sightings.replay
+  only src/catch_up may use src/sightings.replay
   nobody may use db.unchecked

@@ -78,7 +78,7 @@ pub data Withdrawal { reversal: Revision }
 
 // `moved_from` is what the sighting was before the revision, if that moved it to its successors and
 // there has been no decision since. Other revisions may have changed its other candidates. This
-// isn't for a sighting whose depth has been corrected (see reassign.afresh).
+// isn't for a sighting whose depth has been corrected (see reassign.take_back).
 pub fn Withdrawal.reidentify(
   self,
   current: Identification,

@@ -1,11 +1,13 @@
-// Applies a revision or a withdrawal to stored sightings, as identify.stet decides.
+// Applies a revision or a withdrawal that's just been entered to the stored sightings, as
+// identify.stet decides.
 import sql { Row }
 import server/db { Tx }
 import server/row
 import ./access { Turn }
+import ./catch_up
 import ./identify { Identification }
 import ./sightings { Cause, Identified, Sighting }
-import ./species { Ending }
+import ./species
 
 pub data Counts { firm: Int = 0, undecided: Int = 0 }
 
@@ -31,15 +33,18 @@ pub fn apply(edit tx: Tx, turn: Turn, revision_id: Int) -> Counts {
 }
 
 // Does the same for each sighting that may be a successor of a revision that's just been withdrawn.
+//
+// Most are undone in one step, from their entry before the revision. A corrected sighting can't be,
+// since another depth may have given that entry, so it's worked out afresh. Doing that for all of
+// them would give the same answers, but each batch would go through every revision since its oldest
+// choice, while other writes wait. The one step is also the part that's proved.
 pub fn take_back(edit tx: Tx, turn: Turn, revision_id: Int) -> Counts {
   withdrawal = species.withdrawal(edit tx, revision_id)
   var counts = Counts {}
   for batch in sightings_of(edit tx, withdrawal.reversal.retired).chunks(batch_size) {
     seen = load(edit tx, batch)
     originals = moved_from(edit tx, batch, revision_id)
-
-    // A corrected sighting can't go back to an earlier entry, which another depth may have given.
-    corrected = afresh(edit tx, seen.filter(sighting => sighting.is_corrected))
+    corrected = catch_up.afresh(edit tx, seen.filter(sighting => sighting.is_corrected))
     change_each(edit tx, turn, seen, :withdrawal(revision_id), edit counts, sighting => {
       corrected.get(sighting.id) else withdrawal.reidentify(
         sighting.identified.identification(),
@@ -85,12 +90,12 @@ fn change_each(
   }
 }
 
-data Original is Row { sighting_id: Int, identified: Identified }
+data EntryBeforeRevision is Row { sighting_id: Int, identified: Identified }
 
 // Returns what these sightings were just before the revision moved them. It leaves out those that
 // it never moved, and those that a reviewer has decided or corrected since.
 fn moved_from(edit tx: Tx, ids: [Int], revision_id: Int) -> Map<Int, Identification> {
-  rows = tx.all<Original>("""
+  rows = tx.all<EntryBeforeRevision>("""
     select original.* from unnest({ids}::bigint[]) as wanted (id)
     join lateral (
       select version, revision_id from {access.history()}
@@ -101,76 +106,4 @@ fn moved_from(edit tx: Tx, ids: [Int], revision_id: Int) -> Map<Int, Identificat
       where sighting_id = wanted.id and version = latest.version - 1 limit 1) original on true
     """)
   Map.of(rows, original => (original.sighting_id, original.identified.identification()))
-}
-
-// Takes a survey that was logged with old names through the revisions and withdrawals that it
-// missed, so that it ends as it would have if it had been logged in time.
-pub fn catch_up(edit tx: Tx, turn: Turn, survey_id: Int) {
-  var seen = tx.all<Sighting>("select * from {sightings.all()} where survey_id = {survey_id}")
-
-  // There may be hundreds of revisions, so nothing is saved until the last.
-  var entries = List<sightings.Reassignment>()
-  bring_up_to_date(edit tx, edit seen, (sighting, cause) => {
-    entries.push(sightings.Reassignment {
-      sighting_id: sighting.id,
-      version: sighting.version,
-      identified: sighting.identified,
-      cause: cause.columns(),
-    })
-  })
-
-  if not entries.is_empty() { sightings.replay(edit tx, turn, entries) }
-}
-
-// Returns what each of these sightings would be now if it had always had the depth that it's given
-// with. Each starts again from the species that its diver or a reviewer last chose.
-pub fn afresh(edit tx: Tx, take seen: List<Sighting>) -> Map<Int, Identification> {
-  if seen.is_empty() { return Map() }
-
-  rows = tx.all<Original>("""
-    select chosen.* from unnest({seen.map(one => one.id)}::bigint[]) as wanted (id)
-    join lateral (
-      select sighting_id, is_firm, species_ids from {access.history()}
-      where sighting_id = wanted.id
-        and (version = 1 or (reviewer_id is not null and new_depth_m is null))
-      order by version desc limit 1) chosen on true
-    """)
-  choices = Map.of(rows, chosen => (chosen.sighting_id, chosen.identified))
-  for edit sighting in seen {
-    sighting.identified = choices.get(sighting.id) else panic("every history has a first entry")
-  }
-
-  bring_up_to_date(edit tx, edit seen, (_, _) => {})
-  Map.of(seen, one => (one.id, one.identified.identification()))
-}
-
-// Takes sightings through the revisions and withdrawals that ended their species, in order, and
-// saves nothing. A withdrawn revision no longer retires anything, so it moves none of them.
-fn bring_up_to_date(edit tx: Tx, edit seen: [Sighting], on_change: fn(Sighting, Cause)) {
-  var endings = species.endings(edit tx, seen.flat_map(one => one.identified.species_ids))
-  while first_missed(seen, endings) is some(missed) {
-    (revision, cause) = if missed.withdrawn_revision_id is some(id) {
-      (species.withdrawal(edit tx, id).reversal, Cause.withdrawal(id))
-    } else {
-      (species.revision(edit tx, missed.id), Cause.revision(missed.id))
-    }
-
-    for edit sighting in seen {
-      before = sighting.identified.identification()
-      outcome = revision.reidentify(before, sighting.place)
-      if outcome == before { continue }
-      sighting.version += 1
-      sighting.identified = Identified.of(outcome)
-      on_change(sighting, cause)
-    }
-
-    for id, later in species.endings(edit tx, revision.successors.map(new => new.id)) {
-      endings[id] = later
-    }
-  }
-}
-
-fn first_missed(seen: [Sighting], endings: Map<Int, Ending>) -> Ending? {
-  missed = seen.flat_map(one => one.identified.species_ids.filter_map(id => endings.get(id)))
-  missed.min_by(ending => ending.id)
 }

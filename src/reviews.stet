@@ -7,6 +7,7 @@ import server/http
 import server/verbs { Verbs }
 import ./access { Reviewer, User }
 import ./api { Explanation, Paging }
+import ./catch_up
 import ./ranges { Depth, Place }
 import ./reassign
 import ./sightings { Correction, Review, Sighting }
@@ -141,7 +142,7 @@ fn correct_depth(reviewer: Reviewer, edit tx: Tx, id: Int, new: NewCorrection) {
 
   // What the wrong depth made of it is never carried over.
   claim before sightings.add_entries(_, _, _, identification, _) {
-    any reassign.afresh(_, judged) returned outcomes {
+    any catch_up.afresh(_, judged) returned outcomes {
       judged.size == 1
         and judged[0].place.depth_m == new.depth_m
         and outcomes.get(id) == some(identification)
@@ -154,7 +155,7 @@ fn correct_depth(reviewer: Reviewer, edit tx: Tx, id: Int, new: NewCorrection) {
 
   // Revisions may have judged it by the wrong depth.
   place = Place { ..sighting.place, depth_m: new.depth_m }
-  outcomes = reassign.afresh(edit tx, [Sighting { ..sighting, place }])
+  outcomes = catch_up.afresh(edit tx, [Sighting { ..sighting, place }])
   correction = Correction {
     review: Review { reviewer_id: access.account_id(reviewer.caller), note: new.note },
     old_depth_m: sighting.place.depth_m,

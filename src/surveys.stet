@@ -9,6 +9,7 @@ import server/http { Created, SignedIn }
 import server/row
 import server/verbs { Verbs }
 import ./api { Added, Paging }
+import ./catch_up
 import ./names { Bearer, Name }
 import ./ranges { Depth }
 import ./reassign
@@ -111,7 +112,7 @@ fn log_survey(diver: SignedIn<User>, edit tx: Tx, new: NewSurvey) -> Created<Add
   }
 
   claim after sightings.add(_, _, added, _) returned _ {
-    reassign.catch_up(survey_id: added) called
+    catch_up.late_survey(survey_id: added) called
   }
 
   site = places.find_site(edit tx, new.site_id)
@@ -153,6 +154,6 @@ fn log_survey(diver: SignedIn<User>, edit tx: Tx, new: NewSurvey) -> Created<Add
   }
 
   sightings.add(edit tx, turn, survey_id, rows)
-  reassign.catch_up(edit tx, turn, survey_id)
+  catch_up.late_survey(edit tx, turn, survey_id)
   Created(Added { id: survey_id })
 }
