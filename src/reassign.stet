@@ -1,5 +1,6 @@
 // Applies a revision or a withdrawal that's just been entered to the stored sightings, as
 // identify.stet decides.
+import json { Json }
 import sql { Row }
 import server/db { Tx }
 import server/row
@@ -9,14 +10,11 @@ import ./identify { Identification }
 import ./sightings { Cause, Identified, Sighting }
 import ./species
 
-pub data Counts { firm: Int = 0, undecided: Int = 0 }
+// How the sightings that changed have ended.
+pub data Counts is Json { firm: Int = 0, undecided: Int = 0 }
 
 // A common species can have more sightings than a request has memory for.
 const batch_size = 2000
-
-// A withdrawal may restore 100 species with 1,000 ranges each, which is more than one revision can
-// introduce. Trying a batch or a survey against those takes longer than a request's usual 250 ms.
-pub const withdrawal_cpu = 3s
 
 // Gives a new identification to each sighting that may be a species which the revision retired.
 pub fn apply(edit tx: Tx, turn: Turn, revision_id: Int) -> Counts {

@@ -9,7 +9,6 @@ import ./access { Reviewer, User }
 import ./api { Explanation, Paging }
 import ./catch_up
 import ./ranges { Depth, Place }
-import ./reassign
 import ./sightings { Correction, Review, Sighting }
 import ./species
 
@@ -17,7 +16,7 @@ pub fn add_routes(edit router: http.Router<User>) {
   router.query("GET /reviews", list_undecided)
   router.change("POST /sightings/:id/decision", decide)
   router.with(
-    http.Options { cpu: reassign.withdrawal_cpu },
+    http.Options { cpu: api.range_matching_cpu },
     slow => slow.change("POST /sightings/:id/depth", correct_depth),
   )
 }

@@ -42,11 +42,11 @@ data Entered is Json, Row {
   successor_ids: List<Int>,
 }
 
-data Withdrawal is Json, Row { taxonomist_id: Int, made_at: Moment, reason: Text }
-data Listed { revision: format.Flat<Entered>, withdrawal: Withdrawal? }
+data ListedWithdrawal is Json, Row { taxonomist_id: Int, made_at: Moment, reason: Text }
+data Listed { revision: format.Flat<Entered>, withdrawal: ListedWithdrawal? }
 Listed is Json { writes_null = true }
 
-data WithdrawalRow is Row { revision_id: Int, withdrawal: Withdrawal }
+data WithdrawalRow is Row { revision_id: Int, withdrawal: ListedWithdrawal }
 
 fn list_revisions(_: SignedIn<User>, edit tx: Tx, paging: Paging) -> Page<Listed> {
   rows: sql.Rows<Entered> = """

@@ -12,7 +12,6 @@ import ./api { Added, Paging }
 import ./catch_up
 import ./names { Bearer, Name }
 import ./ranges { Depth }
-import ./reassign
 import ./sightings { Colonies, Identified, Sighting }
 import ./access { User }
 import ./places
@@ -22,7 +21,7 @@ pub fn add_routes(edit router: http.Router<User>) {
   router.read("GET /surveys", list_surveys)
   router.query("GET /surveys/:id", show_survey)
   router.with(
-    http.Options { cpu: reassign.withdrawal_cpu },
+    http.Options { cpu: api.range_matching_cpu },
     slow => slow.change("POST /surveys", log_survey),
   )
 }

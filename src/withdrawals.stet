@@ -8,23 +8,20 @@ import server/row
 import server/verbs { Verbs }
 import ./access { Taxonomist, User }
 import ./api { Explanation }
-import ./reassign
+import ./reassign { Counts }
 import ./revisions
 import ./species
 
 pub fn add_routes(edit router: http.Router<User>) {
   router.with(
-    http.Options { time_limit: revisions.time_limit, cpu: reassign.withdrawal_cpu },
+    http.Options { time_limit: revisions.time_limit, cpu: api.range_matching_cpu },
     slow => slow.change("POST /revisions/:id/withdrawal", withdraw),
   )
 }
 
 data NewWithdrawal is Json { reason: Explanation }
 
-// How the sightings that changed have ended.
-data Withdrawn is Json { firm: Int, undecided: Int }
-
-fn withdraw(taxonomist: Taxonomist, edit tx: Tx, id: Int, new: NewWithdrawal) -> Withdrawn {
+fn withdraw(taxonomist: Taxonomist, edit tx: Tx, id: Int, new: NewWithdrawal) -> Counts {
   // No revision can come to depend on this one between the check and the change.
   claim before check_withdrawable(_, _) { access.take_turn returned _ }
   claim before species.restore(_, _, _, restoring, _) {
@@ -43,8 +40,7 @@ fn withdraw(taxonomist: Taxonomist, edit tx: Tx, id: Int, new: NewWithdrawal) ->
     """))
 
   species.restore(edit tx, taxonomist, turn, revision_id: id, withdrawal_id)
-  counts = reassign.take_back(edit tx, turn, revision_id: id)
-  Withdrawn { firm: counts.firm, undecided: counts.undecided }
+  reassign.take_back(edit tx, turn, revision_id: id)
 }
 
 fn check_withdrawable(edit tx: Tx, id: Int) {
