@@ -78,7 +78,7 @@ pub const species_only_ends_or_is_restored: Step = db_rules.on_update(
 )
 
 // A name passes on only by a revision, and only once each earlier bearer is retired or withdrawn.
-// names.meaning relies on this.
+// meanings.meaning relies on this.
 pub const name_has_one_standing_bearer: Step = db_rules.always(
   "name_has_one_standing_bearer",
   "species",

@@ -3,7 +3,6 @@
 import error
 import json { Json }
 import sql { Row }
-import time { Date }
 import server/db { Page, Tx }
 import server/http { Created, SignedIn }
 import server/row
@@ -11,7 +10,7 @@ import server/verbs { Verbs }
 import ./access { Taxonomist, Turn, User }
 import ./api { Added, Paging }
 import ./identify { Revision, Successor, Withdrawal }
-import ./names { Bearer, Name }
+import ./names { Name }
 import ./ranges { Range }
 
 pub fn add_routes(edit router: http.Router<User>) {
@@ -101,26 +100,6 @@ pub fn find_all(edit tx: Tx, ids: [Int]) -> ById {
   wanted = Set.of(ids).keys()
   rows = tx.all<SpeciesRow>("select * from {access.species()} where id = any({wanted})")
   ById { species: Map.of(rows, species => (species.id, species)) }
-}
-
-data Keyed is Row { name_key: Text, bearer: Bearer }
-
-// Returns the species that each of these names' keys meant on `day`, which may since have been
-// retired or withdrawn. Unknown names are left out.
-pub fn meanings(edit tx: Tx, keys: [Text], day: Date) -> Map<Text, Int> {
-  rows = tx.all<Keyed>("""
-    select name_key, species.id as species_id, (revision.made_at at time zone 'UTC')::date as since,
-      (withdrawal.made_at at time zone 'UTC')::date as until, introduced_by, withdrawn_by
-    from {access.species()} left join {access.revisions()} on revision.id = species.introduced_by
-    left join {access.withdrawals()} on withdrawal.id = species.withdrawn_by
-    where name_key = any({keys}) order by species.id
-    """)
-  var bearers_by_key = Map<Text, List<Bearer>>()
-  for keyed in rows {
-    bearers_by_key.get_or_insert(keyed.name_key, []).push(keyed.bearer)
-  }
-
-  Map.of_pairs(bearers_by_key.filter_map((key, bearers) => (key, try names.meaning(bearers, day))))
 }
 
 pub fn revision(edit tx: Tx, id: Int) -> Revision {

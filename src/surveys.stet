@@ -10,12 +10,13 @@ import server/row
 import server/verbs { Verbs }
 import ./api { Added, Paging }
 import ./catch_up
-import ./names { Bearer, Name }
+import ./meanings
+import ./names { Name }
 import ./ranges { Depth }
 import ./sightings { Colonies, Identified, Sighting }
 import ./access { User }
 import ./places
-import ./species
+import ./survey_days
 
 pub fn add_routes(edit router: http.Router<User>) {
   router.read("GET /surveys", list_surveys)
@@ -47,50 +48,6 @@ data NewSighting is Json { name: Name, depth_m: Depth, colonies: Colonies }
 type NewSightings = List<NewSighting> where it.size <= 1000
 data NewSurvey is Json { site_id: Int, surveyed_on: Date, sightings: NewSightings }
 
-// `today` is in UTC, so it may already be tomorrow on the reef.
-fn is_possible_day(day: Date, today: Date) -> Bool {
-  day.year >= 1800 and time.days_between(today, day) <= 1
-}
-
-// If a survey could be logged `today`, no revision from then on changes what its names mean, unless
-// it takes one from withdrawn species. So it starts from the same species, whether it's entered
-// before those revisions or after them.
-pub proof fn later_revisions_keep_a_surveys_meaning(
-  bearers: [Bearer],
-  so_far: Int,
-  surveyed_on: Date,
-  today: Date,
-) {
-  require is_possible_day(surveyed_on, today) and 1 <= so_far <= bearers.size
-  require every later in bearers[so_far..] {
-    later.since is some(since) and time.days_between(today, since) >= 0
-  }
-
-  require every later in so_far..bearers.size { not names.is_fresh_start(bearers, later) }
-
-  claim names.meaning(bearers, surveyed_on) == names.meaning(bearers[..so_far], surveyed_on)
-}
-
-// Nor does any withdrawal from then on, which has a higher id than the revisions before it.
-pub proof fn later_withdrawals_keep_a_surveys_meaning(
-  before: [Bearer],
-  after: [Bearer],
-  surveyed_on: Date,
-  today: Date,
-) {
-  require is_possible_day(surveyed_on, today) and after.size == before.size
-  require every i, bearer in after {
-    bearer == before[i]
-      or (before[i] == Bearer { ..bearer, until: none, withdrawn_by: none }
-        and bearer.until is some(until)
-        and time.days_between(today, until) >= 0
-        and bearer.withdrawn_by is some(withdrawal)
-        and every other in before { (other.introduced_by else withdrawal) <= withdrawal })
-  }
-
-  claim names.meaning(after, surveyed_on) == names.meaning(before, surveyed_on)
-}
-
 fn log_survey(diver: SignedIn<User>, edit tx: Tx, new: NewSurvey) -> Created<Added> {
   // What's sent to be saved is just what the diver wrote.
   claim before sightings.add(_, _, _, rows) {
@@ -106,7 +63,7 @@ fn log_survey(diver: SignedIn<User>, edit tx: Tx, new: NewSurvey) -> Created<Add
 
   // No revision can come between reading the names and saving them, and none that came before is
   // skipped.
-  claim before species.meanings(_, _, day) {
+  claim before meanings.look_up(_, _, day) {
     day == new.surveyed_on and access.take_turn returned _
   }
 
@@ -118,7 +75,7 @@ fn log_survey(diver: SignedIn<User>, edit tx: Tx, new: NewSurvey) -> Created<Add
     else fail api.refused("site_id", "there's no such site", code: "unknown_site")
 
   today = time.date(row.required(tx.one<Moment>("select now()")))
-  if not is_possible_day(new.surveyed_on, today) {
+  if not survey_days.is_possible(new.surveyed_on, today) {
     fail api.refused(
       "surveyed_on",
       "that day has to be from 1800-01-01 through tomorrow (UTC)",
@@ -135,7 +92,7 @@ fn log_survey(diver: SignedIn<User>, edit tx: Tx, new: NewSurvey) -> Created<Add
     """))
 
   meant =
-    species.meanings(edit tx, new.sightings.map(seen => names.key(seen.name)), new.surveyed_on)
+    meanings.look_up(edit tx, new.sightings.map(seen => names.key(seen.name)), new.surveyed_on)
   var rows = List<sightings.New>()
   for index, seen in new.sightings {
     species_id = meant.get(names.key(seen.name)) else fail api.refused(
