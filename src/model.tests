@@ -79,11 +79,11 @@ data Record {
   chosen_at: Int,
 }
 
-// `nameless` has the withdrawn species whose names a revision has since given to others.
+// `lost_their_names` has the withdrawn species whose names a revision has since given to others.
 data Model {
   today: Int = 0,
   species: Map<Int, Species> = Map(),
-  nameless: Set<Int> = Set(),
+  lost_their_names: Set<Int> = Set(),
   changes: List<Change> = [],
   surveys: List<Survey> = [],
   records: List<Record> = [],
@@ -138,7 +138,7 @@ fn Model.fits(self, id: Int, record: Record) -> Bool {
 }
 
 fn Model.bearers(self, name: Str) -> List<Int> {
-  @species.keys().filter(id => @name(id) == name and not @nameless.has(id))
+  @species.keys().filter(id => @name(id) == name and not @lost_their_names.has(id))
 }
 
 // A name keeps its earlier sense up to and including the day after the revision that passes it on,
@@ -298,7 +298,7 @@ fn Model.revise(edit self, kind: Str, from: List<Int>, naming: Naming, habitats:
   expect revised.successor_ids.size == successors.size
   for i, id in revised.successor_ids {
     earlier = @bearers(successors[i].name)
-    if earlier.all(other => @is_withdrawn(other)) { @nameless.extend(earlier) }
+    if earlier.all(other => @is_withdrawn(other)) { @lost_their_names.extend(earlier) }
     @species[id] = successors[i]
   }
 

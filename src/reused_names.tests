@@ -59,7 +59,7 @@ test "a split that's entered afresh has its new name at once, and its kept name 
 
 // An earlier release stored the wrong split, its withdrawal and the right split. It then took ima
 // for una on a survey with a mistyped year, and accepted a correction with a blank note.
-const rows_with_a_captured_name: Sql = """
+const rows_with_a_lost_name: Sql = """
   do $$ begin
   insert into region values (1, 'North', 'north');
   insert into site values (1, 1, 'Wall', 'wall');
@@ -87,8 +87,8 @@ const rows_with_a_captured_name: Sql = """
   end $$
   """
 
-test "a stored revision has taken its names too, and what was logged since stays as it is" {
-  with_upgrade_from(:before_lost_names, rows_with_a_captured_name, () => {
+test "names are lost to a stored revision too, and what was logged since stays as it is" {
+  with_upgrade_from(:before_lost_names, rows_with_a_lost_name, () => {
     expect histories(1) == ["4, then {una_id}, then {una_id}"]
     expect admin().get("/surveys/1").text_at("surveyed_on") == "0219-06-14"
     expect admin().get("/sites/1/species").text_at("firm.0.last_seen_on") == "0219-06-14"
