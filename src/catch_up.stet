@@ -5,7 +5,7 @@ import server/db { Tx }
 import ./access { Turn }
 import ./identify { Identification }
 import ./sightings { Cause, Identified, Sighting }
-import ./species { Ending }
+import ./successions { Ending }
 
 // Takes a survey that was logged with old names through the revisions and withdrawals that it
 // missed, so that it ends as it would have if it had been logged in time.
@@ -53,12 +53,12 @@ pub fn afresh(edit tx: Tx, take seen: List<Sighting>) -> Map<Int, Identification
 // Takes sightings through the revisions and withdrawals that ended their species, in order, and
 // saves nothing. A withdrawn revision no longer retires anything, so it moves none of them.
 fn bring_up_to_date(edit tx: Tx, edit seen: [Sighting], on_change: fn(Sighting, Cause)) {
-  var endings = species.endings(edit tx, seen.flat_map(one => one.identified.species_ids))
+  var endings = successions.endings(edit tx, seen.flat_map(one => one.identified.species_ids))
   while first_missed(seen, endings) is some(missed) {
     (revision, cause) = if missed.withdrawn_revision_id is some(id) {
-      (species.withdrawal(edit tx, id).reversal, Cause.withdrawal(id))
+      (successions.withdrawal(edit tx, id).reversal, Cause.withdrawal(id))
     } else {
-      (species.revision(edit tx, missed.id), Cause.revision(missed.id))
+      (successions.revision(edit tx, missed.id), Cause.revision(missed.id))
     }
 
     for edit sighting in seen {
@@ -70,7 +70,7 @@ fn bring_up_to_date(edit tx: Tx, edit seen: [Sighting], on_change: fn(Sighting, 
       on_change(sighting, cause)
     }
 
-    for id, later in species.endings(edit tx, revision.successors.map(new => new.id)) {
+    for id, later in successions.endings(edit tx, revision.successors.map(new => new.id)) {
       endings[id] = later
     }
   }

@@ -8,7 +8,7 @@ import ./access { Turn }
 import ./catch_up
 import ./identify { Identification }
 import ./sightings { Cause, Identified, Sighting }
-import ./species
+import ./successions
 
 // How the sightings that changed have ended.
 pub data Counts is Json { firm: Int = 0, undecided: Int = 0 }
@@ -18,7 +18,7 @@ const batch_size = 2000
 
 // Gives a new identification to each sighting that may be a species which the revision retired.
 pub fn apply(edit tx: Tx, turn: Turn, revision_id: Int) -> Counts {
-  revision = species.revision(edit tx, revision_id)
+  revision = successions.revision(edit tx, revision_id)
   var counts = Counts {}
   for batch in sightings_of(edit tx, revision.retired).chunks(batch_size) {
     seen = load(edit tx, batch)
@@ -37,7 +37,7 @@ pub fn apply(edit tx: Tx, turn: Turn, revision_id: Int) -> Counts {
 // them would give the same answers, but each batch would go through every revision since its oldest
 // choice, while other writes wait. The one step is also the part that's proved.
 pub fn take_back(edit tx: Tx, turn: Turn, revision_id: Int) -> Counts {
-  withdrawal = species.withdrawal(edit tx, revision_id)
+  withdrawal = successions.withdrawal(edit tx, revision_id)
   var counts = Counts {}
   for batch in sightings_of(edit tx, withdrawal.reversal.retired).chunks(batch_size) {
     seen = load(edit tx, batch)

@@ -5,6 +5,7 @@ import server/db { Tx }
 import ./identify { Identification }
 import ./ranges { Depth, Place, Range }
 import ./species { Named }
+import ./species_ranges
 import ./access { Turn }
 
 pub type Colonies = Int where 1 <= it <= 1_000_000
@@ -205,7 +206,7 @@ pub View is Json { writes_null = true }
 
 pub fn views(edit tx: Tx, sightings: [Sighting]) -> List<View> {
   // Their species can have more ranges, the world over, than a request has memory for.
-  claim species.with_ranges never called
+  claim species_ranges.everywhere never called
 
   ids = sightings.flat_map(sighting => sighting.identified.species_ids)
   known = species.find_all(edit tx, ids)
@@ -214,7 +215,7 @@ pub fn views(edit tx: Tx, sightings: [Sighting]) -> List<View> {
     sighting.identified.species_ids.map(id => (id, sighting.place.region_id))
   })
 
-  local_ranges = species.ranges_in(edit tx, candidates)
+  local_ranges = species_ranges.in_regions(edit tx, candidates)
   sightings.map(sighting => sighting.view(known, local_ranges))
 }
 

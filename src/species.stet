@@ -9,9 +9,9 @@ import server/row
 import server/verbs { Verbs }
 import ./access { Taxonomist, Turn, User }
 import ./api { Added, Paging }
-import ./identify { Revision, Successor, Withdrawal }
 import ./names { Name }
 import ./ranges { Range }
+import ./species_ranges
 
 pub fn add_routes(edit router: http.Router<User>) {
   router.query("GET /species", list_species)
@@ -40,32 +40,8 @@ data SpeciesRow is Row {
   withdrawn_by: Int?,
 }
 
-data RangeRow is Row { species_id: Int, range: Range }
-
-fn by_species(rows: [RangeRow]) -> Map<Int, List<Range>> {
-  var found = Map<Int, List<Range>>()
-  for each_row in rows {
-    found.get_or_insert(each_row.species_id, []).push(each_row.range)
-  }
-
-  found
-}
-
-// Each pair is a species and a region. A species with no range in its regions is left out.
-pub fn ranges_in(edit tx: Tx, pairs: [(Int, Int)]) -> Map<Int, List<Range>> {
-  wanted = Set.of(pairs).keys()
-  by_species(tx.all<RangeRow>("""
-    select * from {access.ranges()} where (species_id, region_id) in (
-      select * from unnest({wanted.map(pair => pair.0)}::bigint[], {wanted.map(pair => pair.1)}::bigint[]))
-    """))
-}
-
 fn with_ranges(edit tx: Tx, rows: [SpeciesRow]) -> List<Species> {
-  ranges_by_species = by_species(tx.all<RangeRow>("""
-    select * from {access.ranges()} where species_id = any({rows.map(each_row => each_row.id)})
-    order by region_id, min_depth_m, max_depth_m
-    """))
-
+  ranges_by_species = species_ranges.everywhere(edit tx, rows.map(species => species.id))
   rows.map(species => Species {
     id: species.id,
     name: species.name,
@@ -100,41 +76,6 @@ pub fn find_all(edit tx: Tx, ids: [Int]) -> ById {
   wanted = Set.of(ids).keys()
   rows = tx.all<SpeciesRow>("select * from {access.species()} where id = any({wanted})")
   ById { species: Map.of(rows, species => (species.id, species)) }
-}
-
-pub fn revision(edit tx: Tx, id: Int) -> Revision {
-  retired = tx.all<Int>("select id from {access.species()} where retired_by = {id}")
-  rows =
-    tx.all<SpeciesRow>("select * from {access.species()} where introduced_by = {id} order by id")
-  Revision { retired, successors: as_successors(edit tx, rows) }
-}
-
-pub fn withdrawal(edit tx: Tx, revision_id: Int) -> Withdrawal {
-  retired = tx.all<Int>("select id from {access.species()} where introduced_by = {revision_id}")
-  rows = tx.all<SpeciesRow>("""
-    select * from {access.species()} where id = any(
-      (select restored_ids from {access.withdrawals()} where revision_id = {revision_id})::bigint[])
-    """)
-  Withdrawal { reversal: Revision { retired, successors: as_successors(edit tx, rows) } }
-}
-
-fn as_successors(edit tx: Tx, rows: [SpeciesRow]) -> List<Successor> {
-  with_ranges(edit tx, rows).map(new => Successor { id: new.id, ranges: new.ranges })
-}
-
-// The revision that retired a species, or else the withdrawal of the one that introduced it. The
-// two kinds are numbered together, so `id` gives their order.
-pub data Ending { id: Int, withdrawn_revision_id: Int? = none }
-
-fn SpeciesRow.ending(self) -> Ending? {
-  if @withdrawn_by is some(id) { return Ending { id, withdrawn_revision_id: @introduced_by } }
-  Ending { id: try @retired_by }
-}
-
-// Returns what ended each of these species, and leaves out those that are current.
-pub fn endings(edit tx: Tx, ids: [Int]) -> Map<Int, Ending> {
-  known = find_all(edit tx, ids)
-  Map.of_pairs(known.species.filter_map((id, species) => (id, try species.ending())))
 }
 
 fn show_species(_: SignedIn<User>, edit tx: Tx, id: Int) -> Species {
@@ -190,8 +131,7 @@ pub fn insert(
     on conflict do nothing returning id
     """)
     else fail error.conflict("a species already has that name", code: "name_taken")
-  rows = new.ranges.map(range => RangeRow { species_id: id, range })
-  _ = tx.insert_all(access.ranges_to_write(taxonomist, turn), rows)
+  species_ranges.insert(edit tx, taxonomist, turn, id, new.ranges)
   id
 }
 
