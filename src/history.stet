@@ -8,7 +8,7 @@ import server/http { SignedIn }
 import server/verbs { Verbs }
 import ./access { User }
 import ./sightings { CauseColumns, Identified, Sighting, Status }
-import ./species { Named }
+import ./species_by_id { Named }
 
 pub fn add_routes(edit router: http.Router<User>) { router.query("GET /sightings/:id", show) }
 
@@ -30,7 +30,7 @@ fn show(_: SignedIn<User>, edit tx: Tx, id: Int) -> WithHistory {
   rows = tx.all<EntryRow>("""
     select * from {access.history()} where sighting_id = {id} order by version
     """)
-  known = species.find_all(edit tx, rows.flat_map(entry => entry.identified.species_ids))
+  known = species_by_id.load(edit tx, rows.flat_map(entry => entry.identified.species_ids))
   history = rows.map(entry => Entry {
     version: entry.version,
     made_at: entry.made_at,

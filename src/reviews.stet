@@ -10,7 +10,7 @@ import ./api { Explanation, Paging }
 import ./catch_up
 import ./ranges { Depth, Place }
 import ./sightings { Correction, Review, Sighting }
-import ./species
+import ./species_changes
 
 pub fn add_routes(edit router: http.Router<User>) {
   router.query("GET /reviews", list_undecided)
@@ -91,7 +91,7 @@ fn decide(reviewer: Reviewer, edit tx: Tx, id: Int, decision: NewDecision) {
   turn = access.take_turn(edit tx, reviewer.caller.id)
   sighting = error.found(tx.find<Sighting>(sightings.all(), id))
   if decision.refusal(sighting) is some(refusal) { fail refusal.as_error() }
-  species.check_current(edit tx, decision.species_id, "species_id")
+  species_changes.check_current(edit tx, decision.species_id, "species_id")
 
   review = Review { reviewer_id: access.account_id(reviewer.caller), note: decision.note }
   sightings.identify_as(edit tx, turn, [id], :firm(decision.species_id), :decision(review))

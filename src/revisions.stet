@@ -10,7 +10,7 @@ import server/verbs { Verbs }
 import ./access { Taxonomist, User }
 import ./api { Explanation, Paging }
 import ./reassign
-import ./species { NewSpecies }
+import ./species_changes { NewSpecies }
 
 pub const time_limit = 10m
 
@@ -104,10 +104,12 @@ fn revise(taxonomist: Taxonomist, edit tx: Tx, new: NewRevision) -> Created<Revi
     """))
 
   // Retiring comes first, so that a successor can keep an old name.
-  species.retire(edit tx, taxonomist, turn, new.retired_ids, revision_id: id)
+  species_changes.retire(edit tx, taxonomist, turn, new.retired_ids, revision_id: id)
   var successor_ids = List<Int>()
   for successor in new.successors {
-    successor_ids.push(species.insert(edit tx, taxonomist, turn, successor, introduced_by: id))
+    successor_ids.push(
+      species_changes.insert(edit tx, taxonomist, turn, successor, introduced_by: id)
+    )
   }
 
   counts = reassign.apply(edit tx, turn, id)

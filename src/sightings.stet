@@ -4,7 +4,7 @@ import sql { Row }
 import server/db { Tx }
 import ./identify { Identification }
 import ./ranges { Depth, Place, Range }
-import ./species { Named }
+import ./species_by_id { ById, Named }
 import ./species_ranges
 import ./access { Turn }
 
@@ -209,7 +209,7 @@ pub fn views(edit tx: Tx, sightings: [Sighting]) -> List<View> {
   claim species_ranges.everywhere never called
 
   ids = sightings.flat_map(sighting => sighting.identified.species_ids)
-  known = species.find_all(edit tx, ids)
+  known = species_by_id.load(edit tx, ids)
   undecided = sightings.filter(sighting => not sighting.identified.is_firm)
   candidates = undecided.flat_map(sighting => {
     sighting.identified.species_ids.map(id => (id, sighting.place.region_id))
@@ -219,7 +219,7 @@ pub fn views(edit tx: Tx, sightings: [Sighting]) -> List<View> {
   sightings.map(sighting => sighting.view(known, local_ranges))
 }
 
-fn Sighting.view(self, known: species.ById, local_ranges: Map<Int, List<Range>>) -> View {
+fn Sighting.view(self, known: ById, local_ranges: Map<Int, List<Range>>) -> View {
   claim result.id == @id and result.version == @version
   claim result.written_name == @written_name and result.colonies == @colonies
   claim result.written_depth_m == @written_depth_m and result.depth_m == @place.depth_m

@@ -9,7 +9,7 @@ import server/http { SignedIn }
 import server/verbs { Verbs }
 import ./places { Site }
 import ./sightings { Identified }
-import ./species { Named }
+import ./species_by_id { ById, Named }
 import ./access { User }
 
 pub fn add_routes(edit router: http.Router<User>) { router.query("GET /sites/:id/species", show) }
@@ -38,7 +38,7 @@ fn show(_: SignedIn<User>, edit tx: Tx, id: Int) -> SiteList {
     where site_id = {id} group by is_firm, species_ids
     order by colonies desc, species_ids
     """)
-  known = species.find_all(edit tx, groups.flat_map(group => group.identified.species_ids))
+  known = species_by_id.load(edit tx, groups.flat_map(group => group.identified.species_ids))
   SiteList.of(site, groups, known)
 }
 
@@ -46,13 +46,13 @@ spec fn colonies_in(groups: [Group], is_firm: Bool) -> Int {
   groups.sum(group => if group.identified.is_firm == is_firm { group.totals.colonies } else { 0 })
 }
 
-spec fn shows(named: [Named], ids: [Int], known: species.ById) -> Bool {
+spec fn shows(named: [Named], ids: [Int], known: ById) -> Bool {
   named.size == ids.size and every i in 0..ids.size {
     named[i].id == ids[i] and known.has_name(ids[i], named[i].name)
   }
 }
 
-fn SiteList.of(site: Site, groups: [Group], known: species.ById) -> SiteList {
+fn SiteList.of(site: Site, groups: [Group], known: ById) -> SiteList {
   spec firm_colonies = result.firm.sum(line => line.totals.value.colonies)
   spec undecided_colonies = result.undecided.sum(line => line.totals.value.colonies)
   claim firm_colonies == colonies_in(groups, is_firm: true)

@@ -10,7 +10,7 @@ import ./access { Taxonomist, User }
 import ./api { Explanation }
 import ./reassign { Counts }
 import ./revisions
-import ./species
+import ./species_changes
 
 pub fn add_routes(edit router: http.Router<User>) {
   router.with(
@@ -24,7 +24,7 @@ data NewWithdrawal is Json { reason: Explanation }
 fn withdraw(taxonomist: Taxonomist, edit tx: Tx, id: Int, new: NewWithdrawal) -> Counts {
   // No revision can come to depend on this one between the check and the change.
   claim before check_withdrawable(_, _) { access.take_turn returned _ }
-  claim before species.restore(_, _, _, restoring, _) {
+  claim before species_changes.restore(_, _, _, restoring, _) {
     restoring == id and check_withdrawable(id: restoring) returned _
   }
 
@@ -39,7 +39,7 @@ fn withdraw(taxonomist: Taxonomist, edit tx: Tx, id: Int, new: NewWithdrawal) ->
     returning id
     """))
 
-  species.restore(edit tx, taxonomist, turn, revision_id: id, withdrawal_id)
+  species_changes.restore(edit tx, taxonomist, turn, revision_id: id, withdrawal_id)
   reassign.take_back(edit tx, turn, revision_id: id)
 }
 
