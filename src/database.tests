@@ -137,7 +137,7 @@ test "a revision can't be withdrawn from under one that depends on it" {
   })
 }
 
-// The first release's rows, after it split ficta (1) into alta (2) and ima (3). The block makes
+// The first release's rows, after it split ficta (1) into alta (3) and ima (4). The block makes
 // them one transaction.
 const first_release_rows: Sql = """
   do $$ begin
@@ -145,21 +145,23 @@ const first_release_rows: Sql = """
   insert into site values (1, 1, 'Wall', 'wall');
   insert into revision (kind, reference, taxonomist_id) values ('split', 'A paper', 1);
   insert into species (name, name_key, introduced_by, retired_by)
-  values ('ficta', 'ficta', null, 1), ('alta', 'alta', 1, null), ('ima', 'ima', 1, null);
-  insert into species_range values (1, 1, 0, 30), (2, 1, 0, 5), (2, 1, 8, 15), (3, 1, 10, 30);
+  values ('ficta', 'ficta', null, 1), ('falsa', 'falsa', null, null),
+    ('alta', 'alta', 1, null), ('ima', 'ima', 1, null);
+  insert into species_range
+  values (1, 1, 0, 30), (2, 1, 0, 30), (3, 1, 0, 5), (3, 1, 8, 15), (4, 1, 10, 30);
   insert into survey (site_id, diver_id, surveyed_on, colonies) values (1, 1, '2020-01-01', 3);
   insert into sighting (survey_id, written_name, depth_m, colonies, version, is_firm, species_ids)
-  values (1, 'ficta', 12, 3, 2, false, array[2, 3]);
+  values (1, 'ficta', 12, 3, 2, false, array[3, 4]);
   insert into identification (sighting_id, version, is_firm, species_ids, revision_id)
-  values (1, 1, true, array[1], null), (1, 2, false, array[2, 3], 1);
+  values (1, 1, true, array[1], null), (1, 2, false, array[3, 4], 1);
   end $$
   """
 
 test "the first release's database is brought under the later rules" {
   with_upgrade_from(:first, first_release_rows, () => {
-    expect broken_rule([add_range(2)]) == "species_is_whole"
+    expect broken_rule([add_range(3)]) == "species_is_whole"
     lata = scenes.species_body("lata", [scenes.range(1, 0, 30)])
-    expect admin().post("/revisions", scenes.revision_body("lump", [2, 3], [lata])).status() == 201
+    expect scenes.revise("lump", [3, 4], [lata]).status() == 201
     expect scenes.identified(1) == ["lata"]
   })
 }

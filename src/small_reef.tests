@@ -32,6 +32,7 @@ pub fn log_slate(dated: Str = "2019-06-14") -> Int {
   scenes.log(1, [seen(ficta, 5, 3), seen(ficta, 12, 4), seen(ficta, 25, 7)], dated)
 }
 
+// The body of a new species or a successor, with one range in the reef's region.
 pub fn species_at(name: Str, min_depth_m: Depth, max_depth_m: Depth) -> Text {
   scenes.species_body(name, [range(1, min_depth_m, max_depth_m)])
 }

@@ -1,23 +1,16 @@
 import keys
 import server/scenarios
-import ./scenes { admin, hire, log, range, seen, survey_body, with_server }
+import ./scenes { admin, hire, log, seen, survey_body }
 import ./statements { broken_rule }
 import ./small_reef { ficta, split_body, with_reef }
 
 with scenarios
 with Keys, keys.KeyChecks = scenes.test_keys()
 
-// Returns a site in the one region, where Acropora ficta lives down to 30 m.
-fn set_up() -> Int {
-  north = scenes.add_region("North")
-  _ = scenes.add_species("Acropora ficta", [range(north, 0, 30)])
-  scenes.add_site("The Wall", north)
-}
-
 test "a survey keeps each name as it was written, and is firm even outside the known range" {
-  with_server(() => {
-    (site, dee) = (set_up(), hire("dee", "diver"))
-    body = survey_body(site, [seen(" acropora  FICTA", 4.5, 7), seen("Acropora ficta", 45, 2)])
+  with_reef(() => {
+    dee = hire("dee", "diver")
+    body = survey_body(1, [seen(" acropora  FICTA", 4.5, 7), seen(ficta, 45, 2)])
     survey = dee.get("/surveys/{dee.post("/surveys", body).int_at("id")}")
     expect survey.int_at("colonies") == 9 and survey.int_at("diver_id") == 2
     expect survey.text_at("sightings.0.written_name") == " acropora  FICTA"
@@ -28,9 +21,9 @@ test "a survey keeps each name as it was written, and is firm even outside the k
 }
 
 test "a survey that found nothing is kept too, and surveys are listed by site" {
-  with_server(() => {
-    (wall, lagoon) = (set_up(), scenes.add_site("Lagoon", 1))
-    _ = log(wall, [seen("Acropora ficta", 3, 1)])
+  with_reef(() => {
+    lagoon = scenes.add_site("Lagoon", 1)
+    _ = log(1, [seen(ficta, 3, 1)])
     expect admin().get("/surveys/{log(lagoon, [])}").int_at("colonies") == 0
     expect admin().get("/surveys").int_at("items.size") == 2
     expect admin().get("/surveys?site_id={lagoon}").int_at("items.size") == 1
@@ -39,42 +32,42 @@ test "a survey that found nothing is kept too, and surveys are listed by site" {
 }
 
 test "a survey with a mistake is refused whole" {
-  with_server(() => {
-    (site, good) = (set_up(), seen("Acropora ficta", 3, 1))
+  with_reef(() => {
+    good = seen(ficta, 3, 1)
     for (body, field) in [
-      (survey_body(site, [good, seen("Acropora vera", 3, 1)]), "sightings[1].name"),
-      (survey_body(site, [good, seen("Acropora ficta", 3, 0)]), "sightings[1].colonies"),
+      (survey_body(1, [good, seen("Acropora vera", 3, 1)]), "sightings[1].name"),
+      (survey_body(1, [good, seen(ficta, 3, 0)]), "sightings[1].colonies"),
       (survey_body(99, [good]), "site_id"),
-      (survey_body(site, [good], "2027-03-03"), "surveyed_on"),
-      (survey_body(site, [good], "0000-01-01"), "surveyed_on"),
+      (survey_body(1, [good], "2027-03-03"), "surveyed_on"),
+      (survey_body(1, [good], "0000-01-01"), "surveyed_on"),
     ] {
       expect admin().post("/surveys", body).text_at("field") == field
     }
 
     expect admin().get("/surveys").int_at("items.size") == 0
-    expect admin().post("/surveys", survey_body(site, [good], "2027-03-02")).status() == 201
+    expect admin().post("/surveys", survey_body(1, [good], "2027-03-02")).status() == 201
   })
 }
 
 test "a survey is dated from 1800 through tomorrow, and a refusal says so" {
-  with_server(() => {
-    (site, slate) = (set_up(), [seen("Acropora ficta", 3, 1)])
+  with_reef(() => {
+    slate = [seen(ficta, 3, 1)]
     for day in ["0219-06-14", "1799-12-31", "2027-03-03"] {
-      refusal = admin().post("/surveys", survey_body(site, slate, day))
+      refusal = admin().post("/surveys", survey_body(1, slate, day))
       expect refusal.status() == 422 and refusal.text_at("code") == "bad_date"
       expect refusal.text_at("field") == "surveyed_on"
       expect refusal.text_at("error").contains("from 1800-01-01 through tomorrow (UTC)")
     }
 
     expect admin().get("/surveys").int_at("items.size") == 0
-    expect admin().post("/surveys", survey_body(site, slate, "1800-01-01")).status() == 201
-    expect admin().get("/sites/{site}/species").text_at("firm.0.last_seen_on") == "1800-01-01"
+    expect admin().post("/surveys", survey_body(1, slate, "1800-01-01")).status() == 201
+    expect admin().get("/sites/1/species").text_at("firm.0.last_seen_on") == "1800-01-01"
   })
 }
 
 test "a retry doesn't count the colonies twice, even if a reply is lost" {
-  with_server(() => {
-    body = survey_body(set_up(), [seen("Acropora ficta", 3, 5)])
+  with_reef(() => {
+    body = survey_body(1, [seen(ficta, 3, 5)])
     dee = hire("dee", "diver").with_header("idempotency-key", "slate 1")
     _ = simulate(only: [:lost_reply], () => dee.post("/surveys", body))
     expect dee.post("/surveys", body).status() == 201
@@ -121,8 +114,8 @@ test "a survey past a limit is refused, and one at every limit keeps its total t
 }
 
 test "the database refuses to change what a diver recorded" {
-  with_server(() => {
-    _ = log(set_up(), [seen("Acropora ficta", 3, 5), seen("Acropora ficta", 4, 2)])
+  with_reef(() => {
+    _ = log(1, [seen(ficta, 3, 5), seen(ficta, 4, 2)])
     before = admin().get("/surveys/1").body
     rule = "divers_record_is_final"
     expect broken_rule(["update sighting set written_name = 'Porites falsa'"]) == rule
