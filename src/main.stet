@@ -1,6 +1,5 @@
 // A reef survey database that lumps and splits species names. Any number of copies can share the
-// database. database.stet has the tables, access.stet says who may do what, and NOTES.md lists the
-// rules that must always hold.
+// database. AGENTS.md says where things are, and NOTES.md lists the rules that must always hold.
 
 import cores
 import keys

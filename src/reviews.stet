@@ -42,7 +42,7 @@ fn stale_error() -> error.Error {
 // ## Decisions
 
 // `version` is the one that the reviewer looked at. `overrule` lets them choose a species that
-// isn't a candidate, or correct a firm identification.
+// isn't a candidate, or change a firm identification.
 data NewDecision is Json {
   species_id: Int,
   version: Int,

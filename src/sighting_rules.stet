@@ -63,6 +63,8 @@ pub const check_sightings: Sql = """
 // Each entry is judged by the depth that its sighting had then, which is `depth_at`. Entries that
 // are alike are checked once. `execute` plans the join for the number that there are, which may be
 // one or a million.
+//
+// This step also creates `depth_at`, so its replacement should `create or replace` both.
 pub const check_entries: Sql = """
   create function depth_at(wanted_id bigint, at_version bigint) returns numeric
   language plpgsql stable
