@@ -4,7 +4,8 @@ import sql
 import server/scenarios
 import server/test_db
 import ./names
-import ./statements { add_range, add_revision, add_species, broken_rule, retire, withdraw }
+import ./statements { broken_rule, insert_range, insert_revision, insert_species, retire }
+import ./statements { withdraw_directly }
 import ./releases { with_upgrade_from }
 import ./scenes { Reef, admin, hire, with_server }
 
@@ -17,12 +18,13 @@ test "nothing that a reassignment was judged by can be rewritten" {
     expect broken_rule(["update site set region_id = 2 where id = 1"]) == "site_keeps_its_region"
     expect broken_rule(["update revision set reference = 'Another'"]) == "revision_is_final"
     expect broken_rule(["update species_range set max_depth_m = 99"]) == "range_is_final"
-    expect broken_rule([add_range(3)]) == "species_is_whole"
-    expect broken_rule(["delete from species_range where species_id = 3", add_range(3)])
+    expect broken_rule([insert_range(3)]) == "species_is_whole"
+    expect broken_rule(["delete from species_range where species_id = 3", insert_range(3)])
       == "range_is_kept"
 
     // These would give the split another successor, or another species to retire.
-    expect broken_rule([add_species(6, introduced_by: 1), add_range(6)]) == "revision_stays_whole"
+    expect broken_rule([insert_species(6, introduced_by: 1), insert_range(6)])
+      == "revision_stays_whole"
     expect broken_rule([retire(2, revision_id: 1)]) == "revision_stays_whole"
 
     expect broken_rule(["delete from species where id = 3"]) == "species_range_species_id_fkey"
@@ -36,7 +38,7 @@ test "while revisions stand, a species changes only by being retired, and only o
     rule = "species_only_ends_or_is_restored"
     expect broken_rule(["update species set name = 'vera' where id = 3"]) == rule
     expect broken_rule(["update species set name_key = 'vera' where id = 3"]) == rule
-    expect broken_rule(["update species set range_count = 2 where id = 3", add_range(3)]) == rule
+    expect broken_rule(["update species set range_count = 2 where id = 3", insert_range(3)]) == rule
 
     // These trade one species for another, so the split's counts stay right.
     expect broken_rule(["update species set retired_by = null where id = 1", retire(2, 1)]) == rule
@@ -51,35 +53,35 @@ test "a revision is saved whole, and by a taxonomist" {
   with_server(() => {
     _ = Reef.set_up()
     _ = (hire("rae", "reviewer"), hire("tam", "taxonomist"))
-    one_for_one = [retire(1, revision_id: 1), add_species(3, introduced_by: 1), add_range(3)]
+    one_for_one = [retire(1, revision_id: 1), insert_species(3, introduced_by: 1), insert_range(3)]
     for kind in ["split", "lump", "rumor"] {
-      expect broken_rule([add_revision(1, kind, 1, 1)] + one_for_one) == "revision_has_its_shape"
+      expect broken_rule([insert_revision(1, kind, 1, 1)] + one_for_one) == "revision_has_its_shape"
     }
 
-    expect broken_rule([add_revision(1, "split", 1, 2)] + one_for_one) == "revision_stays_whole"
-    expect broken_rule([add_species(3, none, range_count: 0)]) == "species_has_a_range"
-    expect broken_rule([add_revision(1, "redescription", 1, 1, by: 2)] + one_for_one)
+    expect broken_rule([insert_revision(1, "split", 1, 2)] + one_for_one) == "revision_stays_whole"
+    expect broken_rule([insert_species(3, none, range_count: 0)]) == "species_has_a_range"
+    expect broken_rule([insert_revision(1, "redescription", 1, 1, by: 2)] + one_for_one)
       == "revision_is_a_taxonomists"
-    expect broken_rule([add_revision(1, "redescription", 1, 1, by: 3)] + one_for_one) is none
+    expect broken_rule([insert_revision(1, "redescription", 1, 1, by: 3)] + one_for_one) is none
   })
 }
 
 test "a name passes on only by a revision, once its last bearer is retired" {
   with_server(() => {
     _ = Reef.set_up()
-    expect broken_rule([add_species(3, introduced_by: none), add_range(3)]) is none
+    expect broken_rule([insert_species(3, introduced_by: none), insert_range(3)]) is none
     renamed: List<sql.Statement> = [
-      add_revision(1, "redescription", 1, 1),
+      insert_revision(1, "redescription", 1, 1),
       retire(3, revision_id: 1),
       "insert into species values (4, 'vera', 'vera', 1, null, 1)",
-      add_range(4),
+      insert_range(4),
     ]
     expect broken_rule(renamed) is none
-    expect broken_rule([add_species(5, introduced_by: none), add_range(5)])
+    expect broken_rule([insert_species(5, introduced_by: none), insert_range(5)])
       == "name_has_one_standing_bearer"
 
-    brought_back = [retire(4, revision_id: 2), add_species(5, introduced_by: 2), add_range(5)]
-    expect broken_rule([add_revision(2, "redescription", 1, 1)] + brought_back) is none
+    brought_back = [retire(4, revision_id: 2), insert_species(5, introduced_by: 2), insert_range(5)]
+    expect broken_rule([insert_revision(2, "redescription", 1, 1)] + brought_back) is none
   })
 }
 
@@ -87,34 +89,34 @@ test "a withdrawal is saved whole, by a taxonomist, and with just the species th
   with_server(() => {
     _ = Reef.set_up().split_ficta()
     _ = (hire("rae", "reviewer"), hire("tam", "taxonomist"))
-    whole = withdraw(2, 1, [1])
+    whole = withdraw_directly(2, 1, [1])
     expect broken_rule([whole[0], whole[1]]) == "withdrawal_is_whole"
     expect broken_rule([whole[0], whole[2]]) == "withdrawal_is_whole"
     expect broken_rule([whole[1]]) == "withdrawn_with_its_revision"
     expect broken_rule(whole + ["update species set withdrawn_by = 2 where id = 2"])
       == "withdrawn_while_current"
-    expect broken_rule(withdraw(2, 1, [1, 2])) == "revision_stays_whole"
-    expect broken_rule(withdraw(2, 1, [2])) == "species_only_ends_or_is_restored"
-    expect broken_rule(withdraw(2, 1, [1], by: 2)) == "withdrawal_is_a_taxonomists"
-    expect broken_rule(withdraw(2, 1, [1], by: 3)) is none
+    expect broken_rule(withdraw_directly(2, 1, [1, 2])) == "revision_stays_whole"
+    expect broken_rule(withdraw_directly(2, 1, [2])) == "species_only_ends_or_is_restored"
+    expect broken_rule(withdraw_directly(2, 1, [1], by: 2)) == "withdrawal_is_a_taxonomists"
+    expect broken_rule(withdraw_directly(2, 1, [1], by: 3)) is none
   })
 }
 
 test "a withdrawal is final" {
   with_server(() => {
     _ = Reef.set_up().split_ficta()
-    expect broken_rule(withdraw(2, 1, [1])) is none
-    expect broken_rule(withdraw(3, 1, [1])) == "withdrawal_revision_id_key"
+    expect broken_rule(withdraw_directly(2, 1, [1])) is none
+    expect broken_rule(withdraw_directly(3, 1, [1])) == "withdrawal_revision_id_key"
     expect broken_rule(["update withdrawal set reason = 'Another'"]) == "withdrawal_is_final"
     expect broken_rule(["delete from withdrawal"]) == "withdrawn_with_its_revision"
     expect broken_rule(["update species set withdrawn_by = null where id = 3"])
       == "withdrawal_is_whole"
     expect broken_rule([retire(1, revision_id: 1)]) == "withdrawal_is_whole"
-    expect broken_rule([add_revision(3, "redescription", 1, 1), retire(3, revision_id: 3)])
+    expect broken_rule([insert_revision(3, "redescription", 1, 1), retire(3, revision_id: 3)])
       == "withdrawn_while_current"
     expect broken_rule([
       "insert into species values (6, 'ima', 'ima', null, null, 1)",
-      add_range(6),
+      insert_range(6),
     ]) == "name_has_one_standing_bearer"
   })
 }
@@ -130,10 +132,12 @@ test "a revision can't be withdrawn from under one that depends on it" {
       expect admin().post("/revisions", body).status() == 201
     }
 
-    expect broken_rule(withdraw(5, 1, [1])) == "withdrawn_while_current"
-    expect broken_rule(withdraw(5, 4, [3])) is none
-    expect broken_rule(withdraw(6, 1, [1])) == "name_has_one_standing_bearer"
-    expect broken_rule(withdraw(6, 3, [6]) + withdraw(7, 2, [2]) + withdraw(8, 1, [1])) is none
+    expect broken_rule(withdraw_directly(5, 1, [1])) == "withdrawn_while_current"
+    expect broken_rule(withdraw_directly(5, 4, [3])) is none
+    expect broken_rule(withdraw_directly(6, 1, [1])) == "name_has_one_standing_bearer"
+    expect broken_rule(
+      withdraw_directly(6, 3, [6]) + withdraw_directly(7, 2, [2]) + withdraw_directly(8, 1, [1])
+    ) is none
   })
 }
 
@@ -159,7 +163,7 @@ const first_release_rows: Sql = """
 
 test "the first release's database is brought under the later rules" {
   with_upgrade_from(:first, first_release_rows, () => {
-    expect broken_rule([add_range(3)]) == "species_is_whole"
+    expect broken_rule([insert_range(3)]) == "species_is_whole"
     lata = scenes.species_body("lata", [scenes.range(1, 0, 30)])
     expect scenes.revise("lump", [3, 4], [lata]).status() == 201
     expect scenes.identified(1) == ["lata"]

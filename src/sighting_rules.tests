@@ -4,7 +4,8 @@ import server/scenarios
 import server/test_db
 import ./identify { Identification }
 import ./scenes { Reef, admin, hire, identified, log, seen, with_server }
-import ./statements { add_range, add_revision, add_species, broken_rule, retire, withdraw }
+import ./statements { broken_rule, insert_range, insert_revision, insert_species, retire }
+import ./statements { withdraw_directly }
 
 with scenarios
 with Keys, keys.KeyChecks = scenes.test_keys()
@@ -72,8 +73,13 @@ fn log_directly(species_id: Int, site_id: Int = 1, depth_m: Int = 5) -> List<Sta
 }
 
 // Replaces a species with number 6, and leaves its sightings as they are.
-fn redescribe(species_id: Int) -> List<Statement> {
-  [add_revision(2, "redescription", 1, 1), retire(species_id, 2), add_species(6, 2), add_range(6)]
+fn redescribe_directly(species_id: Int) -> List<Statement> {
+  [
+    insert_revision(2, "redescription", 1, 1),
+    retire(species_id, 2),
+    insert_species(6, 2),
+    insert_range(6),
+  ]
 }
 
 test "a sighting is always what the last entry of its history says" {
@@ -101,9 +107,9 @@ test "no sighting rests under a retired species, or has one as a candidate" {
     expect broken_rule(log_directly(1)) == rule
     expect broken_rule(log_directly(99)) == rule
     expect broken_rule(decide(1, 3, 1)) == rule
-    expect broken_rule(redescribe(4)) == rule
-    expect broken_rule(redescribe(3) + decide(1, 3, 4)) == rule
-    expect broken_rule(redescribe(3) + decide(1, 3, 4) + decide(2, 3, 6)) is none
+    expect broken_rule(redescribe_directly(4)) == rule
+    expect broken_rule(redescribe_directly(3) + decide(1, 3, 4)) == rule
+    expect broken_rule(redescribe_directly(3) + decide(1, 3, 4) + decide(2, 3, 6)) is none
     expect broken_rule(log_directly(2)) is none
     expect test_db.rows("select id from unchecked_write").is_empty()
   })
@@ -118,9 +124,9 @@ test "a writer that skips its turn is made to take it" {
     has_turn: List<Statement> = [
       "select break_rule('has_turn') from turn where xmax = pg_current_xact_id()::xid",
     ]
-    expect broken_rule([add_revision(2, "redescription", 1, 1)] + has_turn)
+    expect broken_rule([insert_revision(2, "redescription", 1, 1)] + has_turn)
       == "revision_stays_whole"
-    expect broken_rule(redescribe(2) + has_turn) == "has_turn"
+    expect broken_rule(redescribe_directly(2) + has_turn) == "has_turn"
     expect broken_rule(log_directly(2)[..2] + has_turn) == "has_turn"
     expect broken_rule([set_sighting(1, 3, true, [4])] + has_turn) == "has_turn"
   })
@@ -161,9 +167,9 @@ test "a revision can't settle a sighting that may still be another species" {
   with_server(() => {
     set_up()
     rule = "reassignment_follows_the_ranges"
-    expect broken_rule(redescribe(4) + reassign(1, 3, 2, :firm(6))) == rule
-    expect broken_rule(redescribe(4) + reassign(1, 3, 2, :undecided([6]))) == rule
-    expect broken_rule(redescribe(4) + reassign(1, 3, 2, :undecided([3, 6]))) is none
+    expect broken_rule(redescribe_directly(4) + reassign(1, 3, 2, :firm(6))) == rule
+    expect broken_rule(redescribe_directly(4) + reassign(1, 3, 2, :undecided([6]))) == rule
+    expect broken_rule(redescribe_directly(4) + reassign(1, 3, 2, :undecided([3, 6]))) is none
   })
 }
 
@@ -172,7 +178,7 @@ test "a revision changes only its own species' sightings, and in its turn" {
     set_up()
     rule = "revisions_apply_in_order"
     expect broken_rule(reassign(1, 3, 1, :firm(3))) == rule
-    expect broken_rule(redescribe(2) + reassign(2, 3, 2, :undecided([3, 6]))) == rule
+    expect broken_rule(redescribe_directly(2) + reassign(2, 3, 2, :undecided([3, 6]))) == rule
 
     for (id, name) in [(3, "lata"), (4, "vera")] {
       body = scenes.revision_body(
@@ -211,7 +217,7 @@ test "a commit marks the turn, so that a writer with an older snapshot can't tak
   with_server(() => {
     set_up()
     before = test_db.rows("select xmin::text from turn")
-    expect broken_rule(redescribe(2)) is none
+    expect broken_rule(redescribe_directly(2)) is none
     expect test_db.rows("select xmin::text from turn") != before
   })
 }
@@ -221,9 +227,9 @@ test "no sighting rests under a withdrawn species, or has one as a candidate" {
     set_up()
     rule = "sighting_has_current_species"
     (first, second) = (restore(1, 3, 1, :firm(1)), restore(2, 3, 1, :firm(1)))
-    expect broken_rule(withdraw(2, 1, [1]) + first) == rule
-    expect broken_rule(withdraw(2, 1, [1]) + second) == rule
-    expect broken_rule(withdraw(2, 1, [1]) + first + second) is none
+    expect broken_rule(withdraw_directly(2, 1, [1]) + first) == rule
+    expect broken_rule(withdraw_directly(2, 1, [1]) + second) == rule
+    expect broken_rule(withdraw_directly(2, 1, [1]) + first + second) is none
     expect broken_rule(log_directly(3)) == rule
     expect broken_rule(decide(1, 4, 4)) == rule
 
@@ -250,7 +256,7 @@ test "of all that a withdrawal could make of a sighting, the database accepts on
       :undecided([1, 3]),
       :undecided([3, 1]),
     ]
-    withdrawn = withdraw(2, 1, [1, 3])
+    withdrawn = withdraw_directly(2, 1, [1, 3])
     put_back = withdrawn + restore(1, 3, 1, :firm(1))
 
     // The lump moved sighting 1. A reviewer then confirms that, or a diver logs number 9 as lata.
@@ -275,7 +281,7 @@ fn set_depth(id: Int, depth_m: Int?) -> Statement {
   "update sighting set corrected_depth_m = {depth_m}::bigint where id = {id}"
 }
 
-fn correct(
+fn correct_directly(
   id: Int,
   version: Int,
   old_depth_m: Int?,
@@ -302,9 +308,9 @@ test "a sighting's depth is its last correction's, and the diver's is shown besi
     set_up()
     rule = "depth_is_its_last_correction"
     expect broken_rule([set_depth(2, 6)]) == rule
-    expect broken_rule(correct(2, 3, 5, 6, :firm(3))[..2]) == rule
-    expect broken_rule(correct(2, 3, 5, 6, :firm(3))) is none
-    expect broken_rule(correct(2, 4, 6, 7, :firm(3))) is none
+    expect broken_rule(correct_directly(2, 3, 5, 6, :firm(3))[..2]) == rule
+    expect broken_rule(correct_directly(2, 3, 5, 6, :firm(3))) is none
+    expect broken_rule(correct_directly(2, 4, 6, 7, :firm(3))) is none
     stale: List<Int?> = [none, 5, 6]
     for depth_m in stale { expect broken_rule([set_depth(2, depth_m)]) == rule }
 
@@ -318,21 +324,21 @@ test "a correction has two different depths, a reviewer and a note" {
     set_up()
     _ = hire("dee", "diver")
     rule = "correction_is_whole"
-    expect broken_rule(correct(2, 3, none, 6, :firm(3))) == rule
-    expect broken_rule(correct(2, 3, 5, none, :firm(3))) == rule
-    expect broken_rule(correct(2, 3, 5, 5, :firm(3))) == rule
-    expect broken_rule(correct(2, 3, 5, 6, :firm(3), note: none)) == rule
-    expect broken_rule(correct(2, 3, 5, 6, :firm(3), by: none)) == "change_has_one_cause"
-    expect broken_rule(correct(2, 3, 5, 6, :firm(3), by: 2)) == "decision_is_a_reviewers"
+    expect broken_rule(correct_directly(2, 3, none, 6, :firm(3))) == rule
+    expect broken_rule(correct_directly(2, 3, 5, none, :firm(3))) == rule
+    expect broken_rule(correct_directly(2, 3, 5, 5, :firm(3))) == rule
+    expect broken_rule(correct_directly(2, 3, 5, 6, :firm(3), note: none)) == rule
+    expect broken_rule(correct_directly(2, 3, 5, 6, :firm(3), by: none)) == "change_has_one_cause"
+    expect broken_rule(correct_directly(2, 3, 5, 6, :firm(3), by: 2)) == "decision_is_a_reviewers"
   })
 }
 
 test "a correction begins from the depth that the sighting had" {
   with_server(() => {
     set_up()
-    expect broken_rule(correct(2, 3, 4, 6, :firm(3))) == "history_has_no_gap"
-    expect broken_rule(correct(2, 3, 5, 6, :firm(3))) is none
-    expect broken_rule(correct(2, 4, 5, 7, :firm(3))) == "history_has_no_gap"
+    expect broken_rule(correct_directly(2, 3, 4, 6, :firm(3))) == "history_has_no_gap"
+    expect broken_rule(correct_directly(2, 3, 5, 6, :firm(3))) is none
+    expect broken_rule(correct_directly(2, 4, 5, 7, :firm(3))) == "history_has_no_gap"
   })
 }
 
@@ -355,12 +361,13 @@ test "of all that a correction could make of a sighting, the database accepts on
       ([], 3, 12, 16, :firm(4)),
       ([], 3, 12, 31, :undecided([3, 4, 5])),
       (decide(1, 3, 4), 4, 12, 5, :firm(4)),
-      (correct(1, 3, 12, 20, :firm(4)), 4, 20, 5, :firm(3)),
+      (correct_directly(1, 3, 12, 20, :firm(4)), 4, 20, 5, :firm(3)),
     ]
     for (before, version, old_depth_m, new_depth_m, right) in cases {
       for outcome in outcomes {
-        expect broken_rule(before + correct(1, version, old_depth_m, new_depth_m, outcome) + undo())
-          == if outcome == right { "passed" } else { "identification_follows_the_corrected_depth" }
+        expect broken_rule(
+          before + correct_directly(1, version, old_depth_m, new_depth_m, outcome) + undo()
+        ) == if outcome == right { "passed" } else { "identification_follows_the_corrected_depth" }
       }
     }
   })
@@ -369,16 +376,16 @@ test "of all that a correction could make of a sighting, the database accepts on
 test "a later revision and a withdrawal have to go by the corrected depth" {
   with_server(() => {
     set_up()
-    expect broken_rule(decide(1, 3, 4) + correct(1, 4, 12, 40, :firm(4))) is none
-    expect broken_rule(correct(2, 3, 5, 50, :undecided([3, 4, 5]))) is none
+    expect broken_rule(decide(1, 3, 4) + correct_directly(1, 4, 12, 40, :firm(4))) is none
+    expect broken_rule(correct_directly(2, 3, 5, 50, :undecided([3, 4, 5]))) is none
 
-    revised = redescribe(4) + reassign(2, 4, 2, :undecided([3, 5, 6]))
+    revised = redescribe_directly(4) + reassign(2, 4, 2, :undecided([3, 5, 6]))
     expect broken_rule(revised + reassign(1, 5, 2, :firm(6))) == "reassignment_follows_the_ranges"
     expect broken_rule(revised + reassign(1, 5, 2, :undecided([6])) + undo()) == "passed"
 
     // Both are now too deep for ficta, but nobody chose a successor for the second.
     rule = "identification_follows_the_corrected_depth"
-    withdrawn = withdraw(2, 1, [1])
+    withdrawn = withdraw_directly(2, 1, [1])
     (first, second) = (restore(1, 5, 1, :undecided([1])), restore(2, 4, 1, :firm(1)))
     expect broken_rule(withdrawn + restore(1, 5, 1, :firm(1)) + second) == rule
     expect broken_rule(withdrawn + first + restore(2, 4, 1, :undecided([1]))) == rule

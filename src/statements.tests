@@ -38,7 +38,13 @@ pub fn hold(lock: Statement, seconds: Int) {
 // Holding this stands in for the writes that get their turn first.
 pub fn lock_the_turn() -> Statement { "select from turn for update" }
 
-pub fn add_revision(id: Int, kind: Str, retired: Int, successors: Int, by: Int = 1) -> Statement {
+pub fn insert_revision(
+  id: Int,
+  kind: Str,
+  retired: Int,
+  successors: Int,
+  by: Int = 1,
+) -> Statement {
   """
     insert into revision (id, kind, reference, taxonomist_id, retired_count, successor_count)
     values ({id}, {kind}, 'A paper', {by}, {retired}, {successors})
@@ -49,19 +55,24 @@ pub fn retire(id: Int, revision_id: Int) -> Statement {
   "update species set retired_by = {revision_id} where id = {id}"
 }
 
-pub fn add_species(id: Int, introduced_by: Int?, range_count: Int = 1) -> Statement {
+pub fn insert_species(id: Int, introduced_by: Int?, range_count: Int = 1) -> Statement {
   """
     insert into species (id, name, name_key, introduced_by, range_count)
     values ({id}, 'nova', 'nova', {introduced_by}, {range_count})
     """
 }
 
-pub fn add_range(species_id: Int) -> Statement {
+pub fn insert_range(species_id: Int) -> Statement {
   "insert into species_range values ({species_id}, 1, 0, 30)"
 }
 
 // Adds a withdrawal, then withdraws the revision's successors, and then restores its species.
-pub fn withdraw(id: Int, revision_id: Int, restored_ids: [Int], by: Int = 1) -> List<Statement> {
+pub fn withdraw_directly(
+  id: Int,
+  revision_id: Int,
+  restored_ids: [Int],
+  by: Int = 1,
+) -> List<Statement> {
   [
     """
       insert into withdrawal (id, revision_id, restored_ids, reason, taxonomist_id)
