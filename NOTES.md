@@ -53,5 +53,5 @@
 - Reads may wait too, when 14 writes on one server are running or waiting behind a long revision. A larger `SQL_POOL` raises the 14, as it does for replacing a token.
 - A write whose token is replaced gets 503 instead of 401 if it spent several seconds before it started, as in sending its body.
 - A survey has 30 seconds, however late it is. One whose 1,000 sightings each missed 100 revisions or withdrawals takes about half of that. If the time ends during its commit, the 503 says that it may have been saved.
-- A survey whose 1,000 sightings each have about 900 candidates is too large. Reading it can get 500 for its CPU time, and logging one can run out of its 30 seconds.
+- A survey whose 1,000 sightings each have about 900 candidates may be too large. Reading it can get 500 for its CPU time or 507 for its memory, and logging one can run out of its 30 seconds.
 - A request has at most 1 MiB. A name has 200 characters, an account's 100, and a note, a reference or a withdrawal's reason 2,000. A survey has 1,000 sightings, each of 1 to 1,000,000 colonies at 0 to 11,000 m. A species has 1 to 1,000 ranges, and a revision up to 100 species on each side.
